@@ -1,0 +1,25 @@
+// Points on a flat plane.
+
+// Within this range a float tells points apart to well under a millimeter, and no sum or square of
+// distances can overflow.
+pub const max_coordinate = 1e9
+
+// A position, in meters.
+pub data Point { x: F64, y: F64 }
+
+// The straight distance, in meters.
+pub fn Point.distance_to(self, other: Point) -> F64 {
+  dx = other.x - @x
+  dy = other.y - @y
+  (dx * dx + dy * dy).sqrt()
+}
+
+// This is false if a coordinate is NaN.
+internal fn Point.is_in_range(self) -> Bool {
+  @x.abs() <= max_coordinate and @y.abs() <= max_coordinate
+}
+
+// The point that's `fraction` of the way from this one to `other`.
+internal fn Point.toward(self, other: Point, fraction: F64) -> Point {
+  Point { x: @x + (other.x - @x) * fraction, y: @y + (other.y - @y) * fraction }
+}

@@ -1,0 +1,35 @@
+const corner: List<Point> = [
+  Point { x: 0.0, y: 0.0 },
+  Point { x: 30.0, y: 40.0 },
+  Point { x: 30.0, y: 40.0004 },
+]
+
+test "a length is rounded up to a millimeter, and is never zero" {
+  links = [Link { from: 0, to: 1 }, Link { from: 0, to: 2 }, Link { from: 1, to: 1 }]
+  expect Network.new(corner, links).lengths_mm == [50_000, 50_001, 1]
+}
+
+test "a place on a link is measured from its first node" {
+  network = Network.new(corner, [Link { from: 1, to: 0 }])
+  expect network.point_at(0, 12_500) == Point { x: 22.5, y: 30.0 }
+}
+
+test "a one-way link is known at both ends, and allowed from one" {
+  network = Network.new(corner, [Link { from: 0, to: 1, is_one_way: true }])
+  forward = Arc { link: 0, is_forward: true }
+  expect network.arcs_from(0) == [forward] and network.arcs_from(1) == [forward.reversed()]
+  expect network.start_of(forward) == 0 and network.end_of(forward) == 1
+  expect network.allows(forward) and not network.allows(forward.reversed())
+}
+
+test "a node that's out of range is refused" {
+  bad = each(F64.nan(), F64.infinity(), -1.1e9)
+  node = each(Point { x: bad, y: 0.0 }, Point { x: 0.0, y: bad })
+  expect Network.new([corner[0], node], []) fails :node_out_of_range(1)
+}
+
+test "a link to a node that doesn't exist is refused" {
+  bad = each(-1, 3)
+  link = each(Link { from: bad, to: 0 }, Link { from: 0, to: bad })
+  expect Network.new(corner, [Link { from: 0, to: 1 }, link]) fails :link_to_unknown_node(1)
+}
