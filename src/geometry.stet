@@ -23,3 +23,8 @@ internal fn Point.is_in_range(self) -> Bool {
 internal fn Point.toward(self, other: Point, fraction: F64) -> Point {
   Point { x: @x + (other.x - @x) * fraction, y: @y + (other.y - @y) * fraction }
 }
+
+// Drops the fraction from a distance that was worked out from checked input.
+internal fn whole(millimeters: F64) -> Int {
+  millimeters.to_int() else panic("coordinates and options are checked, so distances fit in an Int")
+}

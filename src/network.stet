@@ -2,7 +2,8 @@
 //
 // Distances along a link are whole millimeters, so that they add up and compare exactly.
 
-import ./geometry { Point, max_coordinate }
+import ./box_tree { Bounds, BoxTree }
+import ./geometry { Point, max_coordinate, whole }
 
 // A straight path between two nodes, which are given by their positions in the list of nodes. A
 // one-way link can be traveled only from `from` to `to`.
@@ -32,6 +33,7 @@ pub type Network {
   pub readonly lengths_mm: List<Int>,
   // The arcs that leave each node, including those that go against a one-way link.
   exits: List<List<Arc>>,
+  index: BoxTree,
 }
   claim @lengths_mm.size == @links.size
 
@@ -44,23 +46,23 @@ pub fn Network.new(nodes: [Point], links: [Link]) -> Network fails NetworkProble
   }
 
   var exits = List.filled(nodes.size, List<Arc>())
-  for index, link in links {
+  for id, link in links {
     if not (0 <= link.from < nodes.size and 0 <= link.to < nodes.size) {
-      fail :link_to_unknown_node(index)
+      fail :link_to_unknown_node(id)
     }
 
-    exits[link.from].push(Arc { link: index, is_forward: true })
-    exits[link.to].push(Arc { link: index, is_forward: false })
+    exits[link.from].push(Arc { link: id, is_forward: true })
+    exits[link.to].push(Arc { link: id, is_forward: false })
   }
 
   lengths_mm = links.map(link => length_mm(nodes[link.from], nodes[link.to]))
-  Network { nodes, links, lengths_mm, exits }
+  index = BoxTree.new(links.map(link => Bounds.around(nodes[link.from], nodes[link.to])))
+  Network { nodes, links, lengths_mm, exits, index }
 }
 
 // A link between two nodes in the same place counts as 1 mm, so that it still has two ends.
 fn length_mm(from: Point, to: Point) -> Int {
-  rounded = (from.distance_to(to) * 1000.0).ceil().to_int() else panic("nodes are in range")
-  max(rounded, 1)
+  max(whole((from.distance_to(to) * 1000.0).ceil()), 1)
 }
 
 // The point on a link that's `offset_mm` from its `from` node.
@@ -81,4 +83,41 @@ internal fn Network.end_of(self, arc: Arc) -> Int { @start_of(arc.reversed()) }
 
 internal fn Network.allows(self, arc: Arc) -> Bool {
   arc.is_forward or not @links[arc.link].is_one_way
+}
+
+// Where a point is in relation to a link. `foot_mm` is the offset of the nearest place on the line
+// through the link, so it may be past either end, and `aside_mm` is the distance from that line.
+// The offsets in `low_mm..=high_mm` are on the link, and within the radius that was searched.
+internal data Nearby { link: Int, foot_mm: Int, aside_mm: F64, low_mm: Int, high_mm: Int }
+
+// The links that pass within `radius` meters of a point, in order.
+internal fn Network.links_near(self, point: Point, radius: F64) -> List<Nearby> {
+  @index.near(point, radius).filter_map(link => @nearby(link, point, radius))
+}
+
+fn Network.nearby(self, link: Int, point: Point, radius: F64) -> Nearby? {
+  from = @nodes[@links[link].from]
+  to = @nodes[@links[link].to]
+  length = from.distance_to(to)
+  last_mm = @lengths_mm[link]
+
+  // A link that's too short to have a direction is treated as a point.
+  if length < 0.001 {
+    aside = max(from.distance_to(point), to.distance_to(point))
+    if aside > radius { return none }
+    return Nearby { link, foot_mm: 0, aside_mm: aside * 1000.0, low_mm: 0, high_mm: last_mm }
+  }
+
+  along = ((point.x - from.x) * (to.x - from.x) + (point.y - from.y) * (to.y - from.y)) / length
+  aside = ((point.y - from.y) * (to.x - from.x) - (point.x - from.x) * (to.y - from.y)) / length
+  if aside.abs() > radius { return none }
+
+  half_chord = (radius * radius - aside * aside).sqrt()
+  mm_per_meter = F64(last_mm) / length
+  low_mm = max(whole(((along - half_chord) * mm_per_meter).ceil()), 0)
+  high_mm = min(whole(((along + half_chord) * mm_per_meter).floor()), last_mm)
+  if low_mm > high_mm { return none }
+
+  foot_mm = whole((along * mm_per_meter).round())
+  Nearby { link, foot_mm, aside_mm: aside.abs() * 1000.0, low_mm, high_mm }
 }

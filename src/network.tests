@@ -33,3 +33,22 @@ test "a link to a node that doesn't exist is refused" {
   link = each(Link { from: bad, to: 0 }, Link { from: 0, to: bad })
   expect Network.new(corner, [Link { from: 0, to: 1 }, link]) fails :link_to_unknown_node(1)
 }
+
+test "a nearby link comes with the part of it that's within the radius" {
+  nodes = [Point { x: 0.0, y: 0.0 }, Point { x: 100.0, y: 0.0 }]
+  network = Network.new(nodes, [Link { from: 0, to: 1 }])
+  expect network.links_near(Point { x: 50.0, y: -3.0 }, 5.0)
+    == [Nearby { link: 0, foot_mm: 50_000, aside_mm: 3000.0, low_mm: 46_000, high_mm: 54_000 }]
+
+  expect network.links_near(Point { x: -1.0, y: 3.0 }, 5.0)
+    == [Nearby { link: 0, foot_mm: -1000, aside_mm: 3000.0, low_mm: 0, high_mm: 3000 }]
+
+  expect network.links_near(Point { x: 104.0, y: 4.0 }, 5.0).is_empty()
+  expect network.links_near(Point { x: 50.0, y: 5.1 }, 5.0).is_empty()
+}
+
+test "a link of no length can be found" {
+  network = Network.new(corner, [Link { from: 1, to: 1 }])
+  expect network.links_near(Point { x: 33.0, y: 44.0 }, 5.0).size == 1
+  expect network.links_near(Point { x: 34.0, y: 44.0 }, 5.0).is_empty()
+}
