@@ -1,0 +1,60 @@
+// What a caller supplies with each trace, and the checks on it.
+
+import ./geometry { Point, max_coordinate, whole }
+
+// A link is a candidate for a reading if it's within this many times the noise. Only about one
+// ordinary reading in 16,000 is further than that to the side of its path.
+pub const radius_in_noise = 4.0
+
+pub data Reading { time: Moment, position: Point }
+
+pub data Options {
+  // The fastest that the vehicle can go, in meters a second. From 0.001 to 1e9.
+  speed_limit: F64,
+  // The standard deviation of a reading's error along each axis, in meters, such as 5 for a phone's
+  // GPS. From 0.001 to 1e9.
+  noise: F64,
+  // Travel between two readings is implausible if it's longer than this many times the straight
+  // distance, plus an allowance for noise. From 1 to 1000.
+  max_detour: F64 = 3.0,
+  // How many readings in a row may be rejected without splitting the route.
+  max_outliers: Size = 2,
+}
+
+// A case that holds an Int gives the position of the reading that's at fault.
+pub type TraceProblem =
+  | reading_out_of_range(Int)
+  | reading_out_of_order(Int)
+  | bad_speed_limit
+  | bad_noise
+  | bad_max_detour
+
+pub TraceProblem is Shown {
+  fn text(self) -> Text {
+    match self {
+      :reading_out_of_range(at) => "reading {at} needs coordinates within ±{max_coordinate} m"
+      :reading_out_of_order(at) => "reading {at} is earlier than the one before it"
+      :bad_speed_limit => "speed_limit has to be from 0.001 to 1e9 meters a second"
+      :bad_noise => "noise has to be from 0.001 to 1e9 meters"
+      :bad_max_detour => "max_detour has to be from 1 to 1000"
+    }
+  }
+}
+
+// The ranges keep every distance at a millimeter or more, and within an Int.
+internal fn check_input(readings: [Reading], options: Options) fails TraceProblem {
+  if not 0.001 <= options.speed_limit <= 1e9 { fail :bad_speed_limit }
+  if not 0.001 <= options.noise <= 1e9 { fail :bad_noise }
+  if not 1.0 <= options.max_detour <= 1000.0 { fail :bad_max_detour }
+
+  for at, reading in readings {
+    if not reading.position.is_in_range() { fail :reading_out_of_range(at) }
+    if at > 0 and reading.time < readings[at - 1].time { fail :reading_out_of_order(at) }
+  }
+}
+
+// How far a reading may be from the place that it's snapped to, in meters.
+pub fn Options.search_radius(self) -> F64 { radius_in_noise * @noise }
+
+// The speed limit, rounded down to whole millimeters a second.
+internal fn Options.speed_limit_mm(self) -> Int { whole(@speed_limit * 1000.0) }
