@@ -36,6 +36,7 @@ pub type Network {
   index: BoxTree,
 }
   claim @lengths_mm.size == @links.size
+  claim every length in @lengths_mm { length >= 1 }
 
 // Copies and indexes a map. Build it once, and match any number of traces to it.
 pub fn Network.new(nodes: [Point], links: [Link]) -> Network fails NetworkProblem {
@@ -71,6 +72,12 @@ pub fn Network.point_at(self, link: Int, offset_mm: Int) -> Point {
 
   fraction = F64(offset_mm) / F64(@lengths_mm[link])
   @nodes[@links[link].from].toward(@nodes[@links[link].to], fraction)
+}
+
+// The node that's `offset_mm` along a link, or none if that's between its ends.
+internal fn Network.node_at(self, link: Int, offset_mm: Int) -> Int? {
+  if offset_mm == 0 { return @links[link].from }
+  if offset_mm == @lengths_mm[link] { @links[link].to } else { none }
 }
 
 internal fn Network.arcs_from(self, node: Int) -> [Arc] { @exits[node] }

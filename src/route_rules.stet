@@ -1,0 +1,149 @@
+// The rules that every route keeps, and the check that each one passes before a caller sees it.
+
+import ./network { Network }
+import ./route { Route, Snap, Step }
+import ./trace { Reading }
+
+// Each step lies on a link of the network, and begins where the one before it ended.
+pub spec fn is_connected(steps: [Step], network: Network) -> Bool {
+  steps.size > 0
+    and (every step in steps { lies_on_a_link(step, network) })
+    and every i in 1..steps.size { leads_to(steps[i - 1], steps[i], network) }
+}
+
+spec fn lies_on_a_link(step: Step, network: Network) -> Bool {
+  0 <= step.link < network.links.size
+    and 0 <= step.from_mm <= network.lengths_mm[step.link]
+    and 0 <= step.to_mm <= network.lengths_mm[step.link]
+}
+
+// The only way from one link to another is through a node that both have.
+spec fn leads_to(step: Step, next: Step, network: Network) -> Bool {
+  if step.link == next.link and step.to_mm == next.from_mm { return true }
+  link = network.links.get(step.link) else return false
+  (step.to_mm == 0 and starts_at(next, link.from, network))
+    or (step.to_mm == network.lengths_mm[step.link] and starts_at(next, link.to, network))
+}
+
+spec fn starts_at(step: Step, node: Int, network: Network) -> Bool {
+  link = network.links.get(step.link) else return false
+  (step.from_mm == 0 and link.from == node)
+    or (step.from_mm == network.lengths_mm[step.link] and link.to == node)
+}
+
+pub spec fn obeys_one_way_links(steps: [Step], network: Network) -> Bool {
+  every step in steps {
+    if network.links.get(step.link) is some(link) and link.is_one_way { step.from_mm <= step.to_mm }
+  }
+}
+
+spec fn distance_mm(steps: [Step]) -> Int { steps.sum(step => (step.to_mm - step.from_mm).abs()) }
+
+// Each snap is on the route, `traveled_mm` from its start, and no part of the route lies before the
+// first snap or after the last, where no reading would limit its speed.
+pub spec fn holds_its_snaps(route: Route) -> Bool {
+  route.snaps.size > 0
+    and route.snaps[0].traveled_mm == 0
+    and route.snaps[route.snaps.size - 1].traveled_mm == distance_mm(route.steps)
+    and every snap in route.snaps { is_on_route(snap, route.steps) }
+}
+
+spec fn is_on_route(snap: Snap, steps: [Step]) -> Bool {
+  step = steps.get(snap.step) else return false
+  min(step.from_mm, step.to_mm) <= snap.offset_mm <= max(step.from_mm, step.to_mm)
+    and snap.traveled_mm == distance_mm(steps[..snap.step]) + (snap.offset_mm - step.from_mm).abs()
+}
+
+// Between any two snaps, and not only neighbors, the vehicle goes forward and keeps to the limit.
+pub spec fn obeys_speed_limit(snaps: [Snap], readings: [Reading], mm_per_second: Int) -> Bool {
+  every later in 0..snaps.size {
+    every earlier in 0..later {
+      can_follow(snaps[earlier], snaps[later], readings, mm_per_second)
+    }
+  }
+}
+
+spec fn can_follow(earlier: Snap, later: Snap, readings: [Reading], mm_per_second: Int) -> Bool {
+  0 <= earlier.reading < later.reading < readings.size
+    and earlier.traveled_mm <= later.traveled_mm
+    and (later.traveled_mm - earlier.traveled_mm) * 1_000_000
+      <= mm_per_second * (readings[later.reading].time - readings[earlier.reading].time).micros()
+}
+
+internal fn check_steps(steps: [Step], network: Network) -> Bool {
+  claim result == (is_connected(steps, network) and obeys_one_way_links(steps, network))
+
+  if steps.is_empty() or not steps.all(step => check_step(step, network)) { return false }
+  for i in 1..steps.size {
+    if not check_join(steps[i - 1], steps[i], network) { return false }
+  }
+
+  true
+}
+
+fn check_step(step: Step, network: Network) -> Bool {
+  link = network.links.get(step.link) else return false
+  min(step.from_mm, step.to_mm) >= 0
+    and max(step.from_mm, step.to_mm) <= network.lengths_mm[step.link]
+    and not (link.is_one_way and step.to_mm < step.from_mm)
+}
+
+fn check_join(step: Step, next: Step, network: Network) -> Bool {
+  if step.link == next.link and step.to_mm == next.from_mm { return true }
+  node = network.node_at(step.link, step.to_mm) else return false
+  network.node_at(next.link, next.from_mm) == node
+}
+
+internal fn check_snaps(route: Route) -> Bool {
+  claim result == holds_its_snaps(route)
+
+  var starts_mm = List<Int>(), total_mm = 0
+  for i, step in route.steps {
+    invariant total_mm == distance_mm(route.steps[..i]) and starts_mm.size == i
+    invariant every done in 0..i { starts_mm[done] == distance_mm(route.steps[..done]) }
+
+    starts_mm.push(total_mm)
+    total_mm += step.length_mm()
+  }
+
+  for snap in route.snaps {
+    step = route.steps.get(snap.step) else return false
+    is_inside =
+      step.from_mm <= snap.offset_mm <= step.to_mm or step.to_mm <= snap.offset_mm <= step.from_mm
+
+    if not is_inside { return false }
+    if snap.traveled_mm != starts_mm[snap.step] + (snap.offset_mm - step.from_mm).abs() {
+      return false
+    }
+  }
+
+  route.snaps.first()?.traveled_mm == 0 and route.snaps.last()?.traveled_mm == total_mm
+}
+
+internal fn check_speed(snaps: [Snap], readings: [Reading], mm_per_second: Int) -> Bool {
+  claim result == obeys_speed_limit(snaps, readings, mm_per_second)
+
+  for i in 1..snaps.size {
+    invariant obeys_speed_limit(snaps.first_items(i), readings, mm_per_second)
+
+    earlier = snaps[i - 1]
+    later = snaps[i]
+    if not 0 <= earlier.reading < later.reading < readings.size { return false }
+    micros = (readings[later.reading].time - readings[earlier.reading].time).micros()
+    gone_mm = i128(later.traveled_mm) - i128(earlier.traveled_mm)
+    if gone_mm < 0 or gone_mm * 1_000_000 > i128(mm_per_second) * i128(micros) { return false }
+
+    prove every j in 0..i { can_follow(snaps[j], later, readings, mm_per_second) } by {
+      if j < i - 1 {
+        limits_add_up(snaps[j], earlier, later, readings, mm_per_second)
+      }
+    }
+  }
+
+  true
+}
+
+proof fn limits_add_up(a: Snap, b: Snap, c: Snap, readings: [Reading], mm_per_second: Int) {
+  require can_follow(a, b, readings, mm_per_second), can_follow(b, c, readings, mm_per_second)
+  claim can_follow(a, c, readings, mm_per_second)
+}
