@@ -1,0 +1,56 @@
+import random
+import ./network { Link }
+
+const node_count = 9
+
+fn random_network(edit rng: random.Rng) -> Network {
+  nodes = List.filled_by(node_count, _ => Point { x: F64(rng.below(40)), y: F64(rng.below(40)) })
+  links = List.filled_by(1 + rng.below(24), _ => Link {
+    from: rng.below(node_count),
+    to: rng.below(node_count),
+    is_one_way: rng.chance(0.5),
+  })
+
+  Network.new(nodes, links)
+}
+
+// The plain version tries every link but the first, again and again.
+fn plain_distances(network: Network, ignores_one_way: Bool) -> List<Int?> {
+  var best = List<Int?>.filled(node_count, none)
+  best[network.links[0].to] = 0
+  for _ in 0..node_count {
+    for id in 1..network.links.size {
+      link = network.links[id]
+      var ways: List<(Int, Int)> = [(link.from, link.to)]
+      if ignores_one_way or not link.is_one_way { ways.push((link.to, link.from)) }
+      for (from, to) in ways {
+        distance = (best[from] else continue) + network.lengths_mm[id]
+        best[to] = min(best[to] else distance, distance)
+      }
+    }
+  }
+
+  best
+}
+
+test "it finds the same distances as a plain version" (seed: u32, ignores_one_way: Bool) {
+  var rng = random.new(seed)
+  network = random_network(edit rng)
+  goal = Point { x: 20.0, y: 20.0 }
+  after = Arc { link: 0, is_forward: true }
+  query = Query { after, goal, radius: 5.0, limit_mm: rng.below(150_000), ignores_one_way }
+  targets = Set.of(List.filled_by(3, _ => rng.below(node_count)))
+  paths = shortest_paths(network, query, targets)
+  expected = plain_distances(network, ignores_one_way)
+
+  for target in targets {
+    if paths.label(target) is some(label) {
+      expect label.distance_mm == expected[target]
+      arcs = paths.arcs_to(network, target)
+      expect arcs.sum(arc => network.lengths_mm[arc.link]) == label.distance_mm
+    } else if expected[target] is some(distance_mm) {
+      to_go = max(network.nodes[target].distance_to(goal) - 5.0, 0.0)
+      expect F64(distance_mm) + to_go * 1000.0 > F64(query.limit_mm)
+    }
+  }
+}
