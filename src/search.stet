@@ -65,6 +65,13 @@ fn Query.least_to_go_mm(self, from: Point) -> Int {
 
 internal fn Paths.label(self, node: Int) -> Label? { @labels.get(node) }
 
+// How far it is to the start of an arc. It's none if the path gets there along the arc's own link,
+// since that's a U-turn.
+internal fn Paths.distance_onto(self, network: Network, arc: Arc) -> Int? {
+  label = try @labels.get(network.start_of(arc))
+  if label.arrival?.link == arc.link { none } else { label.distance_mm }
+}
+
 // The arcs of the path to a node that was reached, in order.
 internal fn Paths.arcs_to(self, network: Network, node: Int) -> List<Arc> {
   var arcs = List<Arc>(), at = node

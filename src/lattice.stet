@@ -1,0 +1,296 @@
+// Chooses where the vehicle was at each reading, by the Viterbi algorithm.
+//
+// Snapping each reading to the nearest point of a link isn't enough. Noise would then move the
+// vehicle backward on one-way links, and faster than its limit. So the part of each arc that's near
+// a reading is cut into cells as long as the noise, and each cell keeps the cheapest way to be in
+// it. Within a cell, the vehicle is put as near to the reading as it could legally have got.
+
+import ./geometry { whole }
+import ./model { Leg, Model, outliers_cost, split_cost, u_turn_cost, unmatched_cost }
+import ./network { Arc, Network }
+import ./search { Paths, Query, shortest_paths }
+import ./trace { Reading }
+
+// How a state was reached. Each Int is the position of an earlier state.
+internal type Origin = first_route | after_split(Int) | along_arc(Int) | through_nodes(Int)
+
+// A place where the vehicle may have been at a reading.
+internal data State {
+  reading: Int,
+  arc: Arc,
+  // How far along the arc the vehicle is, and how much further along it the reading is.
+  progress_mm: Int,
+  lead_mm: Int,
+  // The cost of explaining the trace up to here.
+  cost: F64,
+  origin: Origin,
+  // The vehicle arrived on the opposite arc, and made a U-turn here.
+  has_turned: Bool = false,
+}
+
+// The state before this one on the same route.
+internal fn State.previous(self) -> Int? {
+  match @origin {
+    :along_arc(previous) | :through_nodes(previous) => previous
+    :first_route | :after_split(_) => none
+  }
+}
+
+internal fn State.turned(self, network: Network) -> State {
+  State {
+    ..self,
+    arc: @arc.reversed(),
+    progress_mm: @left_mm(network),
+    lead_mm: -@lead_mm,
+    has_turned: not @has_turned,
+  }
+}
+
+internal fn State.on_arrival(self, network: Network) -> State {
+  if @has_turned { @turned(network) } else { self }
+}
+
+internal fn State.left_mm(self, network: Network) -> Int {
+  network.lengths_mm[@arc.link] - @progress_mm
+}
+
+// A reading's states are `first..end`. Those on the same arc are next to each other.
+internal data Column { reading: Int, first: Int, end: Int, best: Int }
+
+// There's a column for each reading that has any states. `last` is the final state of the cheapest
+// explanation, or none if that has no route.
+internal data Lattice { states: List<State> = [], columns: List<Column> = [], last: Int? = none }
+
+// The cheapest explanation so far in which no route is under way, and where its last route ended.
+data Pause { cost: F64, last: Int? }
+
+internal fn Lattice.new(network: Network, readings: [Reading], model: Model) -> Lattice {
+  var lattice = Lattice {}, pause = Pause { cost: split_cost, last: none }
+
+  // The columns that a route could still carry on from, by rejecting the readings since.
+  var open = List<Column>()
+  for reading in 0..readings.size {
+    start = if reading <= model.options.max_outliers and outliers_cost(reading) < pause.cost {
+      Pause { cost: outliers_cost(reading), last: none }
+    } else {
+      pause
+    }
+
+    var cells = Cells.new(network, readings, model, reading, start)
+    for column in reverse open {
+      cells.arrive_from(network, readings, model, lattice.states, column)
+    }
+
+    cells.allow_u_turns(network)
+
+    pause.cost += unmatched_cost
+    if lattice.add_column(reading, cells.states, pause.cost) is some(column) {
+      open.push(column)
+      cost = lattice.states[column.best].cost + split_cost
+      if cost < pause.cost { pause = Pause { cost, last: column.best } }
+    }
+
+    open.retain(column => {
+      reading - column.reading <= model.options.max_outliers
+        and lattice.cost_through(column, reading) < pause.cost
+    })
+  }
+
+  final = open.min_by(column => lattice.cost_through(column, readings.size - 1))
+  lattice.last = if final is some(column) { column.best } else { pause.last }
+  lattice
+}
+
+// The least cost of being in a column, and rejecting each later reading up to this one.
+fn Lattice.cost_through(self, column: Column, reading: Int) -> F64 {
+  @states[column.best].cost + outliers_cost(reading - column.reading)
+}
+
+// Keeps the states that could be part of the cheapest explanation. One that costs as much as a
+// pause can't be, since a route can start anywhere after a pause.
+fn Lattice.add_column(edit self, reading: Int, states: [State], pause_cost: F64) -> Column? {
+  cheapest = try states.min_by(state => state.cost)
+  ceiling = min(pause_cost, cheapest.cost + split_cost)
+  first = @states.size
+  for state in states {
+    if state.cost < ceiling { @states.push(state) }
+  }
+
+  best = first + (try @states[first..].find_min_by(state => state.cost))
+  column = Column { reading, first, end: @states.size, best }
+  @columns.push(column)
+  column
+}
+
+// The states of each route in the cheapest explanation, in order.
+internal fn Lattice.best_chains(self) -> List<List<Int>> {
+  var chains = List<List<Int>>(), chain = List<Int>(), next = @last
+  while next is some(at) {
+    chain.push(at)
+    state = @states[at]
+    next = if state.origin is :after_split(last) { last } else { state.previous() }
+    if state.previous() is none { chains.push(replace(edit chain, []).reversed()) }
+  }
+
+  chains.reverse()
+  chains
+}
+
+// The search for the paths that lead on from an arc toward a reading.
+internal fn query_after(arc: Arc, goal: Reading, limit_mm: Int, model: Model) -> Query {
+  Query {
+    after: arc,
+    goal: goal.position,
+    radius: model.options.search_radius(),
+    limit_mm,
+    ignores_one_way: model.ignores_one_way,
+  }
+}
+
+// The part of an arc that's near a reading, measured along the arc. The states of its cells begin
+// at `first`.
+data Lane { arc: Arc, foot_mm: Int, aside_mm: F64, low_mm: Int, high_mm: Int, first: Int }
+
+// The cheapest way that's been found so far to be in each cell near one reading.
+data Cells { reading: Int, cell_mm: Int, lanes: List<Lane> = [], states: List<State> = [] }
+
+// Each cell begins as the start of a new route.
+fn Cells.new(
+  network: Network,
+  readings: [Reading],
+  model: Model,
+  reading: Int,
+  start: Pause,
+) -> Cells {
+  var cells = Cells { reading, cell_mm: whole(model.noise_mm().ceil()) }
+  origin: Origin = if start.last is some(last) { :after_split(last) } else { :first_route }
+  for near in network.links_near(readings[reading].position, model.options.search_radius()) {
+    length_mm = network.lengths_mm[near.link]
+    for is_forward in [true, false] {
+      arc = Arc { link: near.link, is_forward }
+      if not (model.ignores_one_way or network.allows(arc)) { continue }
+
+      lane = Lane {
+        arc,
+        foot_mm: if is_forward { near.foot_mm } else { length_mm - near.foot_mm },
+        aside_mm: near.aside_mm,
+        low_mm: if is_forward { near.low_mm } else { length_mm - near.high_mm },
+        high_mm: if is_forward { near.high_mm } else { length_mm - near.low_mm },
+        first: cells.states.size,
+      }
+
+      cells.lanes.push(lane)
+      for cell in lane.low_mm / cells.cell_mm..=lane.high_mm / cells.cell_mm {
+        progress_mm = cells.nearest(lane, cell, lane.low_mm, lane.high_mm)
+        lead_mm = lane.foot_mm - progress_mm
+        cost = start.cost + model.error_cost(lead_mm, lane.aside_mm)
+        cells.states.push(State { reading, arc, progress_mm, lead_mm, cost, origin })
+      }
+    }
+  }
+
+  cells
+}
+
+// The place nearest to the reading that's both in a cell and in `low_mm..=high_mm`.
+fn Cells.nearest(self, lane: Lane, cell: Int, low_mm: Int, high_mm: Int) -> Int {
+  lane.foot_mm.clamp(max(low_mm, cell * @cell_mm), min(high_mm, (cell + 1) * @cell_mm - 1))
+}
+
+fn Cells.slot(self, lane: Lane, cell: Int) -> Int { lane.first + cell - lane.low_mm / @cell_mm }
+
+// Tries each way to get here from the states of an earlier reading.
+fn Cells.arrive_from(
+  edit self,
+  network: Network,
+  readings: [Reading],
+  model: Model,
+  earlier: [State],
+  column: Column,
+) {
+  if @lanes.is_empty() { return }
+
+  leg = model.leg(readings, column.reading, @reading)
+  entries = Set.of(@lanes.map(lane => network.start_of(lane.arc)))
+  var first = column.first
+  for sources in earlier[column.first..column.end].chunks_by(state => state.arc) {
+    // The states on one arc share a search, from that arc's end.
+    arc = sources[0].arc
+    spare_mm = leg.limit_mm - sources[sources.size - 1].left_mm(network)
+    paths: Paths? = if spare_mm >= 0 {
+      shortest_paths(network, query_after(arc, readings[@reading], spare_mm, model), entries)
+    } else {
+      none
+    }
+
+    for lane in copy @lanes {
+      between_mm = if paths is some(found) { found.distance_onto(network, lane.arc) } else { none }
+      for i, source in sources {
+        if lane.arc == arc {
+          @arrive(model, leg, source, lane, -source.progress_mm, :along_arc(first + i))
+        }
+
+        if between_mm is some(between) {
+          to_start_mm = source.left_mm(network) + between
+          @arrive(model, leg, source, lane, to_start_mm, :through_nodes(first + i))
+        }
+      }
+    }
+
+    first += sources.size
+  }
+}
+
+// Tries going from one state to each cell of a lane, whose arc starts `to_start_mm` ahead of it.
+// That's negative if the vehicle is already on the arc.
+fn Cells.arrive(
+  edit self,
+  model: Model,
+  leg: Leg,
+  source: State,
+  lane: Lane,
+  to_start_mm: Int,
+  origin: Origin,
+) {
+  low_mm = max(lane.low_mm, -to_start_mm)
+  high_mm = min(lane.high_mm, leg.limit_mm - to_start_mm)
+  if low_mm > high_mm { return }
+
+  cost_so_far = source.cost + leg.cost(to_start_mm + lane.foot_mm - source.lead_mm)
+  for cell in low_mm / @cell_mm..=high_mm / @cell_mm {
+    progress_mm = @nearest(lane, cell, low_mm, high_mm)
+    lead_mm = lane.foot_mm - progress_mm
+    cost = cost_so_far + model.error_cost(lead_mm, lane.aside_mm)
+    @offer(@slot(lane, cell), State {
+      reading: @reading,
+      arc: lane.arc,
+      progress_mm,
+      lead_mm,
+      cost,
+      origin,
+    })
+  }
+}
+
+fn Cells.offer(edit self, slot: Int, state: State) {
+  if state.cost < @states[slot].cost { @states[slot] = state }
+}
+
+// A link that has two lanes has them next to each other, and the vehicle may cross between them.
+fn Cells.allow_u_turns(edit self, network: Network) {
+  for i in 1..@lanes.size {
+    if @lanes[i - 1].arc.link != @lanes[i].arc.link { continue }
+    @turn(network, @lanes[i - 1], @lanes[i])
+    @turn(network, @lanes[i], @lanes[i - 1])
+  }
+}
+
+fn Cells.turn(edit self, network: Network, from: Lane, onto: Lane) {
+  for slot in from.first..=@slot(from, from.high_mm / @cell_mm) {
+    state = @states[slot]
+    if state.has_turned { continue }
+
+    turned = State { ..state.turned(network), cost: state.cost + u_turn_cost }
+    @offer(@slot(onto, turned.progress_mm / @cell_mm), turned)
+  }
+}

@@ -1,0 +1,74 @@
+// How unlikely each way of explaining a reading is.
+//
+// A cost is a negative log of likelihood, so costs add up, and the cheapest explanation of a trace
+// is the likeliest.
+
+import ./geometry { whole }
+import ./trace { Options, Reading }
+
+// Ending a route. No connection that costs more than this is worth making.
+internal const split_cost = 16.0
+
+// Leaving a reading unmatched, which is as costly as a match at a little over 3 times the noise.
+internal const unmatched_cost = 5.0
+
+// Starting a run of outliers. With this, a lone outlier costs as much as a match at the edge of the
+// search radius.
+const rejection_cost = 3.0
+
+// Without this, a route would shuffle back and forth to follow the noise.
+internal const u_turn_cost = 4.0
+
+// The detour that's plausible however close two readings are, as a multiple of the noise.
+const detour_allowance = 24.0
+
+internal data Model {
+  options: Options,
+  speed_limit_mm: Int,
+  // This is only set to find out why a route had to be split.
+  ignores_one_way: Bool = false,
+}
+
+internal fn Model.new(options: Options) -> Model {
+  Model { options, speed_limit_mm: options.speed_limit_mm() }
+}
+
+internal fn Model.noise_mm(self) -> F64 { @options.noise * 1000.0 }
+
+// The cost of a reading that's this far from the vehicle, along its link and to the side of it.
+internal fn Model.error_cost(self, along_mm: Int, aside_mm: F64) -> F64 {
+  (F64(along_mm) * F64(along_mm) + aside_mm * aside_mm) / (2.0 * @noise_mm() * @noise_mm())
+}
+
+internal fn outliers_cost(count: Int) -> F64 {
+  if count == 0 { 0.0 } else { rejection_cost + unmatched_cost * F64(count) }
+}
+
+// What's known of the travel between two matched readings, before a path is chosen for it.
+internal data Leg {
+  straight_mm: F64,
+  // The furthest that both the speed limit and the limit on detours allow.
+  limit_mm: Int,
+  cost_per_mm: F64,
+  // The cost of rejecting the readings between the two.
+  base_cost: F64,
+}
+
+internal fn Model.leg(self, readings: [Reading], from: Int, to: Int) -> Leg {
+  straight_mm = readings[from].position.distance_to(readings[to].position) * 1000.0
+  detour_mm = (@options.max_detour - 1.0) * straight_mm + detour_allowance * @noise_mm()
+  micros = (readings[to].time - readings[from].time).micros()
+  in_time_mm = i128(@speed_limit_mm) * i128(micros) / 1_000_000
+  Leg {
+    straight_mm,
+    limit_mm: Int(min(in_time_mm, i128(whole(straight_mm + detour_mm)))),
+    cost_per_mm: split_cost / detour_mm,
+    base_cost: outliers_cost(to - from - 1),
+  }
+}
+
+// Compares travel along the network with the straight distance between the readings. `travel_mm` is
+// between the places level with each reading, so noise can make it negative.
+internal fn Leg.cost(self, travel_mm: Int) -> F64 {
+  @base_cost + (F64(travel_mm.abs()) - @straight_mm).abs() * @cost_per_mm
+}
