@@ -3,10 +3,36 @@
 
 pub module
 
+import ./src/gaps
 import ./src/geometry
-import ./src/network
+import ./src/matcher
+import ./src/matching
+import ./src/network as networks
+import ./src/route
+import ./src/trace as traces
 
+// What you supply.
 pub type Point = geometry.Point
-pub type Link = network.Link
-pub type Network = network.Network
-pub type NetworkProblem = network.NetworkProblem
+pub type Link = networks.Link
+pub type Network = networks.Network
+pub type Reading = traces.Reading
+pub type Options = traces.Options
+
+// What can be wrong with it.
+pub type NetworkProblem = networks.NetworkProblem
+pub type TraceProblem = traces.TraceProblem
+
+// What you get back.
+pub type Matching = matching.Matching
+pub type Fate = matching.Fate
+pub type Route = route.Route
+pub type Step = route.Step
+pub type Snap = route.Snap
+pub type Gap = gaps.Gap
+
+// Matches one vehicle's readings, which have to be in order of time. It fails only for input that's
+// out of range or out of order. A trail that fits nowhere comes back as a gap.
+pub fn match_trace(network: Network, readings: [Reading], options: Options) -> Matching
+    fails TraceProblem {
+  matcher.match_trace(network, readings, options)
+}

@@ -6,7 +6,7 @@
 // it. Within a cell, the vehicle is put as near to the reading as it could legally have got.
 
 import ./geometry { whole }
-import ./model { Leg, Model, outliers_cost, split_cost, u_turn_cost, unmatched_cost }
+import ./model { Leg, Model, outliers_cost, split_cost, unmatched_cost }
 import ./network { Arc, Network }
 import ./search { Paths, Query, shortest_paths }
 import ./trace { Reading }
@@ -81,7 +81,7 @@ internal fn Lattice.new(network: Network, readings: [Reading], model: Model) -> 
       cells.arrive_from(network, readings, model, lattice.states, column)
     }
 
-    cells.allow_u_turns(network)
+    cells.allow_u_turns(network, model.u_turn_cost(readings, reading))
 
     pause.cost += unmatched_cost
     if lattice.add_column(reading, cells.states, pause.cost) is some(column) {
@@ -277,20 +277,20 @@ fn Cells.offer(edit self, slot: Int, state: State) {
 }
 
 // A link that has two lanes has them next to each other, and the vehicle may cross between them.
-fn Cells.allow_u_turns(edit self, network: Network) {
+fn Cells.allow_u_turns(edit self, network: Network, cost: F64) {
   for i in 1..@lanes.size {
     if @lanes[i - 1].arc.link != @lanes[i].arc.link { continue }
-    @turn(network, @lanes[i - 1], @lanes[i])
-    @turn(network, @lanes[i], @lanes[i - 1])
+    @turn(network, @lanes[i - 1], @lanes[i], cost)
+    @turn(network, @lanes[i], @lanes[i - 1], cost)
   }
 }
 
-fn Cells.turn(edit self, network: Network, from: Lane, onto: Lane) {
+fn Cells.turn(edit self, network: Network, from: Lane, onto: Lane, cost: F64) {
   for slot in from.first..=@slot(from, from.high_mm / @cell_mm) {
     state = @states[slot]
     if state.has_turned { continue }
 
-    turned = State { ..state.turned(network), cost: state.cost + u_turn_cost }
+    turned = State { ..state.turned(network), cost: state.cost + cost }
     @offer(@slot(onto, turned.progress_mm / @cell_mm), turned)
   }
 }

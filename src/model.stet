@@ -16,9 +16,6 @@ internal const unmatched_cost = 5.0
 // search radius.
 const rejection_cost = 3.0
 
-// Without this, a route would shuffle back and forth to follow the noise.
-internal const u_turn_cost = 4.0
-
 // The detour that's plausible however close two readings are, as a multiple of the noise.
 const detour_allowance = 24.0
 
@@ -42,6 +39,14 @@ internal fn Model.error_cost(self, along_mm: Int, aside_mm: F64) -> F64 {
 
 internal fn outliers_cost(count: Int) -> F64 {
   if count == 0 { 0.0 } else { rejection_cost + unmatched_cost * F64(count) }
+}
+
+// Turning back at a reading. Where readings are close together, a high cost keeps the route from
+// shuffling back and forth to follow the noise. Where they're far apart, that cost would have a
+// delivery up a side street rejected as an outlier.
+internal fn Model.u_turn_cost(self, readings: [Reading], at: Int) -> F64 {
+  moved = if at > 0 { readings[at - 1].position.distance_to(readings[at].position) } else { 0.0 }
+  if moved > 2.0 * @options.search_radius() { 2.0 } else { 5.0 }
 }
 
 // What's known of the travel between two matched readings, before a path is chosen for it.

@@ -29,6 +29,8 @@ pub fn Route.points(self, network: Network) -> List<Point> {
   starts + @steps.map(step => network.point_at(step.link, step.to_mm))
 }
 
+internal fn Route.last_snap(self) -> Snap { @snaps[@snaps.size - 1] }
+
 internal fn Step.goes_same_way_as(self, other: Step) -> Bool {
   @link == other.link and (@from_mm < @to_mm) == (other.from_mm < other.to_mm)
 }

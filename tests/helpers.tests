@@ -1,0 +1,66 @@
+// Short ways to write a map and a trace, and to read what became of it.
+
+import tracematch { Link, Matching, Network, Options, Point, Reading }
+
+pub const bike = Options { speed_limit: 10.0, noise: 2.0 }
+
+pub fn at(x: Int, y: Int) -> Point { Point { x: F64(x), y: F64(y) } }
+
+// Each link is written as "0-1", or as "0>1" if it's one-way.
+pub fn map_of(places: [(Int, Int)], links: Str) -> Network {
+  Network.new(places.map(((x, y)) => at(x, y)), links.words().map(word => link_of(word)))
+}
+
+fn link_of(word: Str) -> Link {
+  is_one_way = word.has('>')
+  ends = word.split(if is_one_way { '>' } else { '-' }).filter_map(end => end.to_int())
+  Link { from: ends[0], to: ends[1], is_one_way }
+}
+
+pub fn timed(points: [Point], interval: Duration) -> List<Reading> {
+  List.filled_by(points.size, i => Reading {
+    time: Moment.epoch() + interval * i,
+    position: points[i],
+  })
+}
+
+pub fn trace_of(places: [(Int, Int)], interval: Duration) -> List<Reading> {
+  timed(places.map(((x, y)) => at(x, y)), interval)
+}
+
+// Exact readings, one a second, of a vehicle that goes from corner to corner at a steady speed.
+pub fn ride(corners: [(Int, Int)], speed: F64) -> List<Reading> {
+  timed(points_along(corners.map(((x, y)) => at(x, y)), speed), 1s)
+}
+
+pub fn points_along(corners: [Point], spacing: F64) -> List<Point> {
+  var points = List<Point>(), along = 0.0
+  for i in 1..corners.size {
+    (from, to) = (corners[i - 1], corners[i])
+    length = (to.x - from.x).hypot(to.y - from.y)
+    while along <= length {
+      x = from.x + (to.x - from.x) * along / length
+      points.push(Point { x, y: from.y + (to.y - from.y) * along / length })
+      along += spacing
+    }
+
+    along -= length
+  }
+
+  points
+}
+
+// One character for each reading: its route's number, x for an outlier, or a dot in a gap.
+pub fn picture(matching: Matching) -> Text {
+  marks = matching.fates.map(fate => match fate {
+    :matched(route, _) => "{route}"
+    :outlier => "x"
+    :in_gap(_) => "."
+  })
+
+  marks.join("")
+}
+
+pub fn links_of(matching: Matching) -> List<List<Int>> {
+  matching.routes.map(route => route.links())
+}
