@@ -34,5 +34,8 @@ pub type Gap = gaps.Gap
 // out of range or out of order. A trail that fits nowhere comes back as a gap.
 pub fn match_trace(network: Network, readings: [Reading], options: Options) -> Matching
     fails TraceProblem {
+  claim succeeds == traces.is_valid_input(readings, options)
+  claim if succeeds { matcher.keeps_the_rules(result, network, readings, options) }
+
   matcher.match_trace(network, readings, options)
 }

@@ -4,14 +4,49 @@ import ./assembly { route_through }
 import ./gaps { gaps_around }
 import ./lattice { Lattice }
 import ./matching { Matching, fates_of }
+import ./matching_rules
 import ./model { Model }
 import ./network { Network }
-import ./trace { Options, Reading, TraceProblem, check_input }
+import ./route_rules
+import ./trace { Options, Reading, TraceProblem, check_input, is_valid_input }
 
 pub fn match_trace(network: Network, readings: [Reading], options: Options) -> Matching
     fails TraceProblem {
-  check_input(readings, options)
+  claim succeeds == is_valid_input(readings, options)
+  claim if succeeds { keeps_the_rules(result, network, readings, options) }
 
+  check_input(readings, options)
+  found = explain(network, readings, options)
+
+  // The search isn't proved. If it had a bug, stopping would be better than a false route.
+  is_sound = found.routes.all(
+    route => matching_rules.check_route(route, network, readings, options)
+  )
+    and matching_rules.check_fates(found, readings.size)
+    and matching_rules.check_splits(found)
+
+  if not is_sound { panic("the matching broke one of its own rules") }
+  found
+}
+
+pub spec fn keeps_the_rules(
+  found: Matching,
+  network: Network,
+  readings: [Reading],
+  options: Options,
+) -> Bool {
+  matching_rules.accounts_for_every_reading(found, readings.size)
+    and matching_rules.reports_every_split(found)
+    and every route in found.routes {
+      route_rules.is_connected(route.steps, network)
+        and route_rules.obeys_one_way_links(route.steps, network)
+        and route_rules.holds_its_snaps(route)
+        and route_rules.obeys_speed_limit(route.snaps, readings, options.speed_limit_mm())
+        and matching_rules.snaps_nearby(route, network, readings, options.search_radius())
+    }
+}
+
+fn explain(network: Network, readings: [Reading], options: Options) -> Matching {
   model = Model.new(options)
   lattice = Lattice.new(network, readings, model)
   routes = lattice.best_chains().map(chain => {

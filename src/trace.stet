@@ -42,7 +42,19 @@ pub TraceProblem is Shown {
 }
 
 // The ranges keep every distance at a millimeter or more, and within an Int.
+pub spec fn is_valid_input(readings: [Reading], options: Options) -> Bool {
+  0.001 <= options.speed_limit <= 1e9
+    and 0.001 <= options.noise <= 1e9
+    and 1.0 <= options.max_detour <= 1000.0
+    and (every reading in readings {
+      reading.position.x.abs() <= 1e9 and reading.position.y.abs() <= 1e9
+    })
+    and every i in 1..readings.size { readings[i - 1].time <= readings[i].time }
+}
+
 internal fn check_input(readings: [Reading], options: Options) fails TraceProblem {
+  claim succeeds == is_valid_input(readings, options)
+
   if not 0.001 <= options.speed_limit <= 1e9 { fail :bad_speed_limit }
   if not 0.001 <= options.noise <= 1e9 { fail :bad_noise }
   if not 1.0 <= options.max_detour <= 1000.0 { fail :bad_max_detour }
@@ -57,4 +69,8 @@ internal fn check_input(readings: [Reading], options: Options) fails TraceProble
 pub fn Options.search_radius(self) -> F64 { radius_in_noise * @noise }
 
 // The speed limit, rounded down to whole millimeters a second.
-internal fn Options.speed_limit_mm(self) -> Int { whole(@speed_limit * 1000.0) }
+internal fn Options.speed_limit_mm(self) -> Int {
+  claim if 0.001 <= @speed_limit <= 1e9 { F64(result) <= @speed_limit * 1000.0 < F64(result + 1) }
+
+  whole(@speed_limit * 1000.0)
+}

@@ -1,0 +1,128 @@
+// The rules that a whole matching keeps, and the check that each one passes before a caller sees
+// it.
+
+import ./matching { Matching }
+import ./network { Network }
+import ./route { Route, Snap }
+import ./route_rules { check_snaps, check_speed, check_steps }
+import ./trace { Options, Reading }
+
+// Each reading has a fate, and a route or a gap has a reading exactly when its fate says so. So no
+// reading is in two places.
+pub spec fn accounts_for_every_reading(found: Matching, reading_count: Int) -> Bool {
+  found.fates.size == reading_count
+    and (every reading in 0..reading_count { is_where_its_fate_says(found, reading) })
+    and (every r, route in found.routes {
+      every s, snap in route.snaps { found.fates.get(snap.reading) == :matched(r, s) }
+    })
+    and every g, gap in found.gaps {
+      every reading in gap.first..gap.end { found.fates.get(reading) == :in_gap(g) }
+    }
+}
+
+spec fn is_where_its_fate_says(found: Matching, reading: Int) -> Bool {
+  match found.fates.get(reading) {
+    some(:matched(r, s)) =>
+      found.routes.get(r) is some(route) and route.snaps.get(s)?.reading == reading
+    some(:in_gap(g)) => found.gaps.get(g) is some(gap) and gap.first <= reading < gap.end
+    some(:outlier) => true
+    none => false
+  }
+}
+
+// Wherever one route ends and another begins, a gap has all of the readings between them.
+pub spec fn reports_every_split(found: Matching) -> Bool {
+  every r in 1..found.routes.size {
+    any g in 0..found.gaps.size { separates(found, g, r) }
+  }
+}
+
+spec fn separates(found: Matching, g: Int, r: Int) -> Bool {
+  gap = found.gaps.get(g) else return false
+  last = found.routes.get(r - 1)?.snaps.last() else return false
+  next = found.routes.get(r)?.snaps.first() else return false
+  gap.route_before == r - 1
+    and gap.route_after == r
+    and last.reading + 1 == gap.first <= gap.end == next.reading
+}
+
+// Each snap's point is the one that its offset names, and is within `radius` meters of its reading.
+// The extra millimeter is for rounding.
+pub spec fn snaps_nearby(route: Route, network: Network, readings: [Reading], radius: F64) -> Bool {
+  every snap in route.snaps {
+    route.steps.get(snap.step) is some(step)
+      and 0 <= step.link < network.links.size
+      and snap.point == network.point_at(step.link, snap.offset_mm)
+      and readings.get(snap.reading) is some(reading)
+      and reading.position.distance_to(snap.point) <= radius + 0.001
+  }
+}
+
+internal fn check_route(
+  route: Route,
+  network: Network,
+  readings: [Reading],
+  options: Options,
+) -> Bool {
+  check_steps(route.steps, network)
+    and check_snaps(route)
+    and check_speed(route.snaps, readings, options.speed_limit_mm())
+    and check_points(route, network, readings, options.search_radius())
+}
+
+fn check_points(route: Route, network: Network, readings: [Reading], radius: F64) -> Bool {
+  claim if result { snaps_nearby(route, network, readings, radius) }
+
+  for snap in route.snaps {
+    point = network.point_at(route.steps[snap.step].link, snap.offset_mm)
+    distance = readings[snap.reading].position.distance_to(snap.point)
+    if not (snap.point == point and distance <= radius + 0.001) { return false }
+  }
+
+  true
+}
+
+internal fn check_fates(found: Matching, reading_count: Int) -> Bool {
+  claim if result { accounts_for_every_reading(found, reading_count) }
+
+  if found.fates.size != reading_count { return false }
+  for reading, fate in found.fates {
+    is_there = match fate {
+      :matched(r, s) => found.routes[r].snaps[s].reading == reading
+      :in_gap(g) => found.gaps[g].first <= reading < found.gaps[g].end
+      :outlier => true
+    }
+
+    if not is_there { return false }
+  }
+
+  for r, route in found.routes {
+    for s, snap in route.snaps {
+      if found.fates[snap.reading] != :matched(r, s) { return false }
+    }
+  }
+
+  for g, gap in found.gaps {
+    for reading in gap.first..gap.end {
+      if found.fates[reading] != :in_gap(g) { return false }
+    }
+  }
+
+  true
+}
+
+internal fn check_splits(found: Matching) -> Bool {
+  claim if result { reports_every_split(found) }
+
+  has_leading_gap = found.gaps.first() is some(gap) and gap.route_before is none
+  for r in 1..found.routes.size {
+    g = if has_leading_gap { r } else { r - 1 }
+    gap = found.gaps.get(g) else return false
+    if gap.route_before != r - 1 or gap.route_after != r or gap.end < gap.first { return false }
+    if gap.first != found.routes[r - 1].last_snap().reading + 1 { return false }
+    if gap.end != found.routes[r].snaps[0].reading { return false }
+    prove separates(found, g, r)
+  }
+
+  true
+}
