@@ -15,48 +15,85 @@ internal fn route_through(
 ) -> Route {
   require chain.size > 0
 
+  between = List.filled_by(chain.size - 1, i => {
+    arcs_between(chain[i], chain[i + 1].on_arrival(network), network, readings, model)
+  })
+
+  places = exact_places(chain, between, network, readings, model)
   var steps = List<Step>(), traveled_mm = 0
   var milestones: List<Milestone> = [Milestone { reading: chain[0].reading, traveled_mm }]
-  for i in 1..chain.size {
-    for step in steps_between(chain[i - 1], chain[i], network, readings, model) {
+  for i, arcs in between {
+    for step in steps_along(
+      network,
+      arcs,
+      places[i],
+      arrival_mm(chain[i + 1], places[i + 1], network),
+    ) {
       add_step(edit steps, step)
       traveled_mm += step.length_mm()
     }
 
-    milestones.push(Milestone { reading: chain[i].reading, traveled_mm })
+    milestones.push(Milestone { reading: chain[i + 1].reading, traveled_mm })
   }
 
   if steps.is_empty() {
-    steps.push(step_on(network, chain[0].arc, chain[0].progress_mm, chain[0].progress_mm))
+    steps.push(step_on(network, chain[0].arc, places[0], places[0]))
   }
 
   Route.along(network, steps, milestones)
 }
 
-// The lattice doesn't store paths, since few of them are ever needed. So this searches again.
-fn steps_between(
+// The arcs from one state's to the next one's, with both of those. The lattice doesn't store paths,
+// since few of them are ever needed, so this searches again.
+fn arcs_between(
   from: State,
-  next: State,
+  to: State,
   network: Network,
   readings: [Reading],
   model: Model,
-) -> List<Step> {
-  to = next.on_arrival(network)
-  if to.origin is :along_arc(_) {
-    return [step_on(network, to.arc, from.progress_mm, to.progress_mm)]
-  }
+) -> List<Arc> {
+  if to.origin is :along_arc(_) { return [to.arc] }
 
   entry = network.start_of(to.arc)
   limit_mm = model.leg(readings, from.reading, to.reading).limit_mm
   query = query_after(from.arc, readings[to.reading], limit_mm, model)
-  arcs = shortest_paths(network, query, Set.of([entry])).arcs_to(network, entry)
-  steps_onward(network, from, arcs) + [step_on(network, to.arc, 0, to.progress_mm)]
+  [from.arc] + shortest_paths(network, query, Set.of([entry])).arcs_to(network, entry) + [to.arc]
 }
 
-// The steps from a state to the end of its arc, and then along the whole of each of `arcs`.
-internal fn steps_onward(network: Network, from: State, arcs: [Arc]) -> List<Step> {
-  rest = step_on(network, from.arc, from.progress_mm, network.lengths_mm[from.arc.link])
-  [rest] + arcs.map(arc => step_on(network, arc, 0, network.lengths_mm[arc.link]))
+// How far along each state's arc the vehicle was. Every place in a state can be reached from the
+// state before, so this works backward, and picks the nearest place from which the next is in
+// reach.
+fn exact_places(
+  chain: [State],
+  between: [List<Arc>],
+  network: Network,
+  readings: [Reading],
+  model: Model,
+) -> List<Int> {
+  var places = chain.map(state => state.nearest_mm())
+  for i, arcs in reverse between {
+    (state, next) = (chain[i], chain[i + 1])
+    shift_mm = arcs[..arcs.size - 1].sum(arc => network.lengths_mm[arc.link])
+    next_mm = shift_mm + arrival_mm(next, places[i + 1], network)
+    limit_mm = model.leg(readings, state.reading, next.reading).limit_mm
+    places[i] =
+      state.foot_mm.clamp(max(state.low_mm, next_mm - limit_mm), min(state.high_mm, next_mm))
+  }
+
+  places
+}
+
+// A place on a state's arc, measured along the arc that the vehicle arrived on.
+fn arrival_mm(state: State, place_mm: Int, network: Network) -> Int {
+  if state.has_turned { network.lengths_mm[state.arc.link] - place_mm } else { place_mm }
+}
+
+// The steps from `from_mm` along the first of the arcs to `to_mm` along the last.
+fn steps_along(network: Network, arcs: [Arc], from_mm: Int, to_mm: Int) -> List<Step> {
+  List.filled_by(arcs.size, i => {
+    end_mm = if i == arcs.size - 1 { to_mm } else { network.lengths_mm[arcs[i].link] }
+    step_on(network, arcs[i], if i == 0 { from_mm } else { 0 }, end_mm)
+  })
 }
 
 // Travel between two places that are measured along an arc, and not along its link.

@@ -3,7 +3,10 @@
 // Snapping each reading to the nearest point of a link isn't enough. Noise would then move the
 // vehicle backward on one-way links, and faster than its limit. So the part of each arc that's near
 // a reading is cut into cells as long as the noise, and each cell keeps the cheapest way to be in
-// it. Within a cell, the vehicle is put as near to the reading as it could legally have got.
+// it, with the part of the cell that the vehicle could legally have reached that way.
+//
+// A vehicle near its speed limit can't make up lost ground. So an exact place is only picked once
+// the whole route is known, and each cell also keeps a dearer way if that one reaches further.
 
 import ./geometry { whole }
 import ./model { Leg, Model, outliers_cost, split_cost, unmatched_cost }
@@ -11,16 +14,20 @@ import ./network { Arc, Network }
 import ./search { Paths, Query, shortest_paths }
 import ./trace { Reading }
 
+// The extra cost that a cell's front runner may have, for each cell's length that it's ahead.
+const worth_of_a_lead = 12.0
+
 // How a state was reached. Each Int is the position of an earlier state.
 internal type Origin = first_route | after_split(Int) | along_arc(Int) | through_nodes(Int)
 
-// A place where the vehicle may have been at a reading.
+// Where the vehicle may have been at a reading.
 internal data State {
   reading: Int,
   arc: Arc,
-  // How far along the arc the vehicle is, and how much further along it the reading is.
-  progress_mm: Int,
-  lead_mm: Int,
+  // The vehicle is in `low_mm..=high_mm` and the reading is level with `foot_mm`, along the arc.
+  low_mm: Int,
+  high_mm: Int,
+  foot_mm: Int,
   // The cost of explaining the trace up to here.
   cost: F64,
   origin: Origin,
@@ -36,12 +43,14 @@ internal fn State.previous(self) -> Int? {
   }
 }
 
-internal fn State.turned(self, network: Network) -> State {
+fn State.turned(self, network: Network) -> State {
+  length_mm = network.lengths_mm[@arc.link]
   State {
     ..self,
     arc: @arc.reversed(),
-    progress_mm: @left_mm(network),
-    lead_mm: -@lead_mm,
+    low_mm: length_mm - @high_mm,
+    high_mm: length_mm - @low_mm,
+    foot_mm: length_mm - @foot_mm,
     has_turned: not @has_turned,
   }
 }
@@ -50,9 +59,7 @@ internal fn State.on_arrival(self, network: Network) -> State {
   if @has_turned { @turned(network) } else { self }
 }
 
-internal fn State.left_mm(self, network: Network) -> Int {
-  network.lengths_mm[@arc.link] - @progress_mm
-}
+internal fn State.nearest_mm(self) -> Int { @foot_mm.clamp(@low_mm, @high_mm) }
 
 // A reading's states are `first..end`. Those on the same arc are next to each other.
 internal data Column { reading: Int, first: Int, end: Int, best: Int }
@@ -84,7 +91,7 @@ internal fn Lattice.new(network: Network, readings: [Reading], model: Model) -> 
     cells.allow_u_turns(network, model.u_turn_cost(readings, reading))
 
     pause.cost += unmatched_cost
-    if lattice.add_column(reading, cells.states, pause.cost) is some(column) {
+    if lattice.add_column(reading, cells.survivors(), pause.cost) is some(column) {
       open.push(column)
       cost = lattice.states[column.best].cost + split_cost
       if cost < pause.cost { pause = Pause { cost, last: column.best } }
@@ -147,12 +154,14 @@ internal fn query_after(arc: Arc, goal: Reading, limit_mm: Int, model: Model) ->
   }
 }
 
-// The part of an arc that's near a reading, measured along the arc. The states of its cells begin
-// at `first`.
+// The part of an arc that's near a reading, measured along the arc. Its cells begin at `first`.
 data Lane { arc: Arc, foot_mm: Int, aside_mm: F64, low_mm: Int, high_mm: Int, first: Int }
 
-// The cheapest way that's been found so far to be in each cell near one reading.
-data Cells { reading: Int, cell_mm: Int, lanes: List<Lane> = [], states: List<State> = [] }
+// The best ways that have been found so far to be in one cell. They're often the same.
+data Cell { cheapest: State, front_runner: State }
+
+// All of the cells near one reading.
+data Cells { reading: Int, cell_mm: Int, lanes: List<Lane> = [], slots: List<Cell> = [] }
 
 // Each cell begins as the start of a new route.
 fn Cells.new(
@@ -176,15 +185,23 @@ fn Cells.new(
         aside_mm: near.aside_mm,
         low_mm: if is_forward { near.low_mm } else { length_mm - near.high_mm },
         high_mm: if is_forward { near.high_mm } else { length_mm - near.low_mm },
-        first: cells.states.size,
+        first: cells.slots.size,
       }
 
       cells.lanes.push(lane)
+      whole_lane = State {
+        reading,
+        arc,
+        low_mm: lane.low_mm,
+        high_mm: lane.high_mm,
+        foot_mm: lane.foot_mm,
+        cost: start.cost,
+        origin,
+      }
+
       for cell in lane.low_mm / cells.cell_mm..=lane.high_mm / cells.cell_mm {
-        progress_mm = cells.nearest(lane, cell, lane.low_mm, lane.high_mm)
-        lead_mm = lane.foot_mm - progress_mm
-        cost = start.cost + model.error_cost(lead_mm, lane.aside_mm)
-        cells.states.push(State { reading, arc, progress_mm, lead_mm, cost, origin })
+        state = cells.part_in(whole_lane, cell).with_error(lane, model)
+        cells.slots.push(Cell { cheapest: state, front_runner: state })
       }
     }
   }
@@ -192,9 +209,14 @@ fn Cells.new(
   cells
 }
 
-// The place nearest to the reading that's both in a cell and in `low_mm..=high_mm`.
-fn Cells.nearest(self, lane: Lane, cell: Int, low_mm: Int, high_mm: Int) -> Int {
-  lane.foot_mm.clamp(max(low_mm, cell * @cell_mm), min(high_mm, (cell + 1) * @cell_mm - 1))
+fn Cells.part_in(self, state: State, cell: Int) -> State {
+  low_mm = max(state.low_mm, cell * @cell_mm)
+  State { ..state, low_mm, high_mm: min(state.high_mm, (cell + 1) * @cell_mm - 1) }
+}
+
+// Adds the cost of the reading's distance from the vehicle.
+fn State.with_error(self, lane: Lane, model: Model) -> State {
+  State { ..self, cost: @cost + model.error_cost(@foot_mm - @nearest_mm(), lane.aside_mm) }
 }
 
 fn Cells.slot(self, lane: Lane, cell: Int) -> Int { lane.first + cell - lane.low_mm / @cell_mm }
@@ -216,7 +238,8 @@ fn Cells.arrive_from(
   for sources in earlier[column.first..column.end].chunks_by(state => state.arc) {
     // The states on one arc share a search, from that arc's end.
     arc = sources[0].arc
-    spare_mm = leg.limit_mm - sources[sources.size - 1].left_mm(network)
+    length_mm = network.lengths_mm[arc.link]
+    spare_mm = leg.limit_mm - (length_mm - sources[sources.size - 1].high_mm)
     paths: Paths? = if spare_mm >= 0 {
       shortest_paths(network, query_after(arc, readings[@reading], spare_mm, model), entries)
     } else {
@@ -226,13 +249,9 @@ fn Cells.arrive_from(
     for lane in copy @lanes {
       between_mm = if paths is some(found) { found.distance_onto(network, lane.arc) } else { none }
       for i, source in sources {
-        if lane.arc == arc {
-          @arrive(model, leg, source, lane, -source.progress_mm, :along_arc(first + i))
-        }
-
+        if lane.arc == arc { @arrive(model, leg, source, lane, 0, :along_arc(first + i)) }
         if between_mm is some(between) {
-          to_start_mm = source.left_mm(network) + between
-          @arrive(model, leg, source, lane, to_start_mm, :through_nodes(first + i))
+          @arrive(model, leg, source, lane, length_mm + between, :through_nodes(first + i))
         }
       }
     }
@@ -241,39 +260,54 @@ fn Cells.arrive_from(
   }
 }
 
-// Tries going from one state to each cell of a lane, whose arc starts `to_start_mm` ahead of it.
-// That's negative if the vehicle is already on the arc.
+// Tries going from one state to each cell of a lane. `shift_mm` is the distance from the start of
+// the state's arc to the start of the lane's.
 fn Cells.arrive(
   edit self,
   model: Model,
   leg: Leg,
   source: State,
   lane: Lane,
-  to_start_mm: Int,
+  shift_mm: Int,
   origin: Origin,
 ) {
-  low_mm = max(lane.low_mm, -to_start_mm)
-  high_mm = min(lane.high_mm, leg.limit_mm - to_start_mm)
+  low_mm = max(lane.low_mm, source.low_mm - shift_mm)
+  high_mm = min(lane.high_mm, source.high_mm + leg.limit_mm - shift_mm)
   if low_mm > high_mm { return }
 
-  cost_so_far = source.cost + leg.cost(to_start_mm + lane.foot_mm - source.lead_mm)
+  cost = source.cost + leg.cost(shift_mm + lane.foot_mm - source.foot_mm)
+  reach = State {
+    reading: @reading,
+    arc: lane.arc,
+    low_mm,
+    high_mm,
+    foot_mm: lane.foot_mm,
+    cost,
+    origin,
+  }
+
   for cell in low_mm / @cell_mm..=high_mm / @cell_mm {
-    progress_mm = @nearest(lane, cell, low_mm, high_mm)
-    lead_mm = lane.foot_mm - progress_mm
-    cost = cost_so_far + model.error_cost(lead_mm, lane.aside_mm)
-    @offer(@slot(lane, cell), State {
-      reading: @reading,
-      arc: lane.arc,
-      progress_mm,
-      lead_mm,
-      cost,
-      origin,
-    })
+    @offer(@slot(lane, cell), @part_in(reach, cell).with_error(lane, model))
   }
 }
 
 fn Cells.offer(edit self, slot: Int, state: State) {
-  if state.cost < @states[slot].cost { @states[slot] = state }
+  edit cell = @slots[slot]
+  if state.cost < cell.cheapest.cost { cell.cheapest = state }
+
+  lead = F64(state.high_mm - cell.front_runner.high_mm) / F64(@cell_mm)
+  if state.cost - lead * worth_of_a_lead < cell.front_runner.cost { cell.front_runner = state }
+}
+
+// Along each arc, these are in order of how far they reach.
+fn Cells.survivors(self) -> List<State> {
+  var states = List<State>()
+  for cell in @slots {
+    states.push(cell.cheapest)
+    if cell.front_runner.high_mm > cell.cheapest.high_mm { states.push(cell.front_runner) }
+  }
+
+  states
 }
 
 // A link that has two lanes has them next to each other, and the vehicle may cross between them.
@@ -287,10 +321,11 @@ fn Cells.allow_u_turns(edit self, network: Network, cost: F64) {
 
 fn Cells.turn(edit self, network: Network, from: Lane, onto: Lane, cost: F64) {
   for slot in from.first..=@slot(from, from.high_mm / @cell_mm) {
-    state = @states[slot]
+    state = @slots[slot].cheapest
     if state.has_turned { continue }
 
     turned = State { ..state.turned(network), cost: state.cost + cost }
-    @offer(@slot(onto, turned.progress_mm / @cell_mm), turned)
+    cell = turned.nearest_mm() / @cell_mm
+    @offer(@slot(onto, cell), @part_in(turned, cell))
   }
 }

@@ -1,3 +1,4 @@
+import ./assembly { route_through }
 import ./geometry { Point }
 import ./network { Link }
 import ./trace { Options }
@@ -12,12 +13,12 @@ fn places(is_one_way: Bool, xs: [F64]) -> List<List<(Int, F64)>> {
     position: Point { x: xs[i], y: 0.0 },
   })
 
-  lattice = Lattice.new(network, readings, Model.new(Options { speed_limit: 10.0, noise: 2.0 }))
-  lattice.best_chains().map(chain => chain.map(at => {
-    state = lattice.states[at]
-    offset_mm = if state.arc.is_forward { state.progress_mm } else { state.left_mm(network) }
-    (state.reading, F64(offset_mm) / 1000.0)
-  }))
+  model = Model.new(Options { speed_limit: 10.0, noise: 2.0 })
+  lattice = Lattice.new(network, readings, model)
+  lattice.best_chains().map(chain => {
+    route = route_through(chain.map(at => lattice.states[at]), network, readings, model)
+    route.snaps.map(snap => (snap.reading, F64(snap.offset_mm) / 1000.0))
+  })
 }
 
 test "readings on a road stay where they are, through a U-turn" {
@@ -26,11 +27,11 @@ test "readings on a road stay where they are, through a U-turn" {
 }
 
 test "noise doesn't move the vehicle backward" {
-  expect places(true, [5.0, 11.0, 10.5, 15.0]) == [[(0, 5.0), (1, 11.0), (2, 11.0), (3, 15.0)]]
+  expect places(true, [5.0, 11.0, 10.5, 15.0]) == [[(0, 5.0), (1, 10.5), (2, 10.5), (3, 15.0)]]
 }
 
 test "noise doesn't move the vehicle faster than its limit" {
-  expect places(true, [5.0, 11.0, 21.5, 25.0]) == [[(0, 5.0), (1, 11.0), (2, 21.0), (3, 25.0)]]
+  expect places(true, [5.0, 11.0, 21.5, 25.0]) == [[(0, 5.0), (1, 11.5), (2, 21.5), (3, 25.0)]]
 }
 
 test "a reading that can't be reached is left out" {

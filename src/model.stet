@@ -46,7 +46,7 @@ internal fn outliers_cost(count: Int) -> F64 {
 // delivery up a side street rejected as an outlier.
 internal fn Model.u_turn_cost(self, readings: [Reading], at: Int) -> F64 {
   moved = if at > 0 { readings[at - 1].position.distance_to(readings[at].position) } else { 0.0 }
-  if moved > 2.0 * @options.search_radius() { 2.0 } else { 5.0 }
+  if moved > 2.0 * @options.search_radius() { 2.0 } else { 8.0 }
 }
 
 // What's known of the travel between two matched readings, before a path is chosen for it.
