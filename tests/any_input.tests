@@ -1,0 +1,138 @@
+// Tangled maps and erratic trails. Whatever comes back has to keep the rules, as a user would
+// measure them on a drawing. Nothing here uses the package's own checks.
+
+import random { Rng }
+import tracematch { Link, Matching, Network, Options, Point, Reading, Route, match_trace }
+
+// The grid is coarse, so nodes coincide, and links overlap, repeat or loop back to one node.
+fn tangle(edit rng: Rng, scale: F64) -> Network {
+  nodes = List.filled_by(1 + rng.below(9), _ => Point {
+    x: F64(rng.below(4)) * 20.0 * scale,
+    y: F64(rng.below(4)) * 20.0 * scale,
+  })
+
+  links = List.filled_by(rng.below(14), _ => Link {
+    from: rng.below(nodes.size),
+    to: rng.below(nodes.size),
+    is_one_way: rng.chance(0.4),
+  })
+
+  Network.new(nodes, links)
+}
+
+// It heads for one node after another, whether or not a link goes there.
+fn erratic_trail(edit rng: Rng, network: Network, scale: F64) -> List<Reading> {
+  waits = [0s, 1us, 200ms, 1s, 1s, 1s, 1s, 3s, 20s, 24h * 365_000]
+  var readings = List<Reading>(), time = Moment.from_seconds(-30_000_000_000)
+  var place = network.nodes[0], goal = place
+  for _ in 0..rng.below(30) {
+    if rng.chance(0.25) { goal = network.nodes[rng.below(network.nodes.size)] }
+    place = Point { x: place.x + (goal.x - place.x) * 0.4, y: place.y + (goal.y - place.y) * 0.4 }
+    noise = if rng.chance(0.1) { 30.0 * scale } else { 2.0 * scale }
+    position = Point { x: place.x + rng.normal() * noise, y: place.y + rng.normal() * noise }
+    time += waits[rng.below(waits.size)]
+    readings.push(Reading { time, position })
+  }
+
+  readings
+}
+
+fn distance(a: Point, b: Point) -> F64 { (a.x - b.x).hypot(a.y - b.y) }
+
+fn is_between(point: Point, a: Point, b: Point, slack: F64) -> Bool {
+  distance(a, point) + distance(point, b) <= distance(a, b) + slack
+}
+
+fn expect_drivable(
+  route: Route,
+  network: Network,
+  readings: [Reading],
+  options: Options,
+  slack: F64,
+) {
+  line = route.points(network)
+  var before: List<F64> = [0.0]
+  for i, id in route.links() {
+    link = network.links[id]
+    (from, to) = (network.nodes[link.from], network.nodes[link.to])
+    expect is_between(line[i], from, to, slack) and is_between(line[i + 1], from, to, slack)
+    if link.is_one_way {
+      expect distance(from, line[i]) <= distance(from, line[i + 1]) + slack
+    }
+
+    if i > 0 {
+      last = network.links[route.steps[i - 1].link]
+      expect [last.from, last.to].any(node => node == link.from or node == link.to)
+    }
+
+    before.push(before[i] + distance(line[i], line[i + 1]))
+  }
+
+  gone = route.snaps.map(snap => before[snap.step] + distance(line[snap.step], snap.point))
+  for i, snap in route.snaps {
+    expect is_between(snap.point, line[snap.step], line[snap.step + 1], slack)
+    expect distance(snap.point, readings[snap.reading].position) <= 4.0 * options.noise + 0.001
+    for j in 0..i {
+      seconds =
+        (readings[snap.reading].time - readings[route.snaps[j].reading].time).float_seconds()
+      expect -slack <= gone[i] - gone[j] <= options.speed_limit * seconds + slack
+    }
+  }
+}
+
+fn expect_accounted_for(found: Matching, count: Int, options: Options) {
+  var claims = List.filled(count, 0), run = 0
+  for route in found.routes {
+    for snap in route.snaps { claims[snap.reading] += 1 }
+  }
+
+  for gap in found.gaps {
+    for reading in gap.first..gap.end { claims[reading] += 1 }
+  }
+
+  expect found.fates.size == count
+  for reading, fate in found.fates {
+    expect claims[reading] == Int(fate is not :outlier)
+    run = if fate is :outlier { run + 1 } else { 0 }
+    expect run <= options.max_outliers
+  }
+}
+
+test "any trail on any map keeps the rules" (seed: u32) {
+  var rng = random.new(seed)
+  scale = [0.001, 1.0, 1.0, 1.0, 1e6][rng.below(5)]
+  network = tangle(edit rng, scale)
+  readings = erratic_trail(edit rng, network, scale)
+  options = Options {
+    speed_limit: [1.0, 12.0, 12.0, 1000.0][rng.below(4)] * scale,
+    noise: [1.0, 2.0, 9.0][rng.below(3)] * scale,
+    max_detour: [1.0, 3.0, 1000.0][rng.below(3)],
+    max_outliers: rng.below(4),
+  }
+
+  found = match_trace(network, readings, options)
+  expect_accounted_for(found, readings.size, options)
+  for route in found.routes {
+    expect_drivable(route, network, readings, options, 1e-9 * scale)
+  }
+}
+
+test "the extremes of every range can be matched" {
+  nodes = [Point { x: -1e9, y: -1e9 }, Point { x: 1e9, y: 1e9 }, Point { x: 1e9, y: 1e9 - 0.002 }]
+  network = Network.new(nodes, [Link { from: 0, to: 1 }, Link { from: 1, to: 2 }])
+  readings = [
+    Reading { time: Moment.from_seconds(-576_460_752_303), position: nodes[0] },
+    Reading { time: Moment.from_seconds(576_460_752_303), position: nodes[2] },
+  ]
+
+  options = Options {
+    speed_limit: each(0.001, 1e9),
+    noise: each(0.001, 1e9),
+    max_detour: each(1.0, 1000.0),
+    max_outliers: each(0, 1 << 56),
+  }
+
+  found = match_trace(network, readings, options)
+  expect_accounted_for(found, 2, options)
+  if options.speed_limit == 1e9 { expect found.routes.map(route => route.snaps.size) == [2] }
+}
