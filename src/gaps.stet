@@ -1,6 +1,7 @@
 // The places where a trace has no route.
 
 import ./route { Route }
+import ./trace { Options, Reading }
 
 // The readings `first..end` belong to no route. That range is empty if the trail went from one
 // route straight to the next, with no plausible way between them.
@@ -25,4 +26,32 @@ internal fn gaps_around(routes: [Route], reading_count: Int, max_outliers: Size)
   }
 
   gaps
+}
+
+// A vehicle that averages less than this share of its speed limit is taken to have stopped.
+const crawl = 0.05
+
+// A trail that's off the map still brushes against links, as where it crosses a road. A short route
+// with a gap on each side is no evidence that those were used, unless the vehicle stopped there.
+internal fn without_scraps(
+  take routes: List<Route>,
+  readings: [Reading],
+  options: Options,
+) -> List<Route> {
+  gaps = gaps_around(routes, readings.size, options.max_outliers)
+  follows_gap = Set.of(gaps.filter_map(gap => gap.route_after))
+  precedes_gap = Set.of(gaps.filter_map(gap => gap.route_before))
+  var kept = List<Route>()
+  for r, route in take routes {
+    is_stranded = follows_gap.has(r) and precedes_gap.has(r)
+    if not (is_stranded and is_fleeting(route, readings, options)) { kept.push(route) }
+  }
+
+  kept
+}
+
+fn is_fleeting(route: Route, readings: [Reading], options: Options) -> Bool {
+  width = 2.0 * options.search_radius()
+  stay = readings[route.last_snap().reading].time - readings[route.snaps[0].reading].time
+  route.length() < width and stay.float_seconds() * crawl * options.speed_limit < width
 }

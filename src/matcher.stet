@@ -1,7 +1,7 @@
 // Puts the stages of matching together.
 
 import ./assembly { route_through }
-import ./gaps { gaps_around }
+import ./gaps { gaps_around, without_scraps }
 import ./lattice { Lattice }
 import ./matching { Matching, fates_of }
 import ./matching_rules
@@ -49,10 +49,11 @@ pub spec fn keeps_the_rules(
 fn explain(network: Network, readings: [Reading], options: Options) -> Matching {
   model = Model.new(options)
   lattice = Lattice.new(network, readings, model)
-  routes = lattice.best_chains().map(chain => {
+  drafts = lattice.best_chains().map(chain => {
     route_through(chain.map(at => lattice.states[at]), network, readings, model)
   })
 
+  routes = without_scraps(drafts, readings, options)
   gaps = gaps_around(routes, readings.size, options.max_outliers)
   Matching { fates: fates_of(readings.size, routes, gaps), routes, gaps }
 }
