@@ -7,6 +7,7 @@ import ./src/gaps
 import ./src/geometry
 import ./src/matcher
 import ./src/matching
+import ./src/missing_paths
 import ./src/network as networks
 import ./src/route
 import ./src/trace as traces
@@ -29,6 +30,8 @@ pub type Route = route.Route
 pub type Step = route.Step
 pub type Snap = route.Snap
 pub type Gap = gaps.Gap
+pub type Cause = gaps.Cause
+pub type MissingPath = missing_paths.MissingPath
 
 // Matches one vehicle's readings, which have to be in order of time. It fails only for input that's
 // out of range or out of order. A trail that fits nowhere comes back as a gap.

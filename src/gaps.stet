@@ -3,19 +3,36 @@
 import ./route { Route }
 import ./trace { Options, Reading }
 
+// The likeliest reason for a gap.
+// - unmapped: the vehicle was somewhere, or went some way, that the map doesn't have.
+// - wrong_way: the trail fits the map, but goes against a one-way link.
+// - too_fast: the trail moves, or jumps, faster than the speed limit.
+pub type Cause = unmapped | wrong_way | too_fast
+
 // The readings `first..end` belong to no route. That range is empty if the trail went from one
 // route straight to the next, with no plausible way between them.
-pub data Gap { first: Int, end: Int, route_before: Int?, route_after: Int? }
+pub data Gap {
+  first: Int,
+  end: Int,
+  route_before: Int?,
+  route_after: Int?,
+  cause: Cause = :unmapped,
+}
+
+// The first and last readings of the gap, counting the matched one on each side.
+internal fn Gap.span(self) -> (Int, Int) {
+  (@first - Int(@route_before is not none), @end - Int(@route_after is none))
+}
 
 // There's a gap between each two routes. At either end of the trace, a few unmatched readings are
-// outliers, and more are a gap.
-internal fn gaps_around(routes: [Route], reading_count: Int, max_outliers: Size) -> List<Gap> {
+// outliers, and more are a gap. `spans` has each route's first and last readings.
+internal fn gaps_around(spans: [(Int, Int)], reading_count: Int, max_outliers: Size) -> List<Gap> {
   var gaps = List<Gap>()
-  for next in 0..=routes.size {
+  for next in 0..=spans.size {
     route_before = if next > 0 { some(next - 1) } else { none }
-    route_after = if next < routes.size { some(next) } else { none }
-    first = if next > 0 { routes[next - 1].last_snap().reading + 1 } else { 0 }
-    end = if next < routes.size { routes[next].snaps[0].reading } else { reading_count }
+    route_after = if next < spans.size { some(next) } else { none }
+    first = if next > 0 { spans[next - 1].1 + 1 } else { 0 }
+    end = if next < spans.size { spans[next].0 } else { reading_count }
     is_gap = match (route_before, route_after) {
       (some(_), some(_)) => true
       (none, none) => end > first
@@ -38,7 +55,7 @@ internal fn without_scraps(
   readings: [Reading],
   options: Options,
 ) -> List<Route> {
-  gaps = gaps_around(routes, readings.size, options.max_outliers)
+  gaps = gaps_around(routes.map(route => route.span()), readings.size, options.max_outliers)
   follows_gap = Set.of(gaps.filter_map(gap => gap.route_after))
   precedes_gap = Set.of(gaps.filter_map(gap => gap.route_before))
   var kept = List<Route>()
@@ -52,6 +69,7 @@ internal fn without_scraps(
 
 fn is_fleeting(route: Route, readings: [Reading], options: Options) -> Bool {
   width = 2.0 * options.search_radius()
-  stay = readings[route.last_snap().reading].time - readings[route.snaps[0].reading].time
+  (first, last) = route.span()
+  stay = readings[last].time - readings[first].time
   route.length() < width and stay.float_seconds() * crawl * options.speed_limit < width
 }

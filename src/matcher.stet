@@ -1,12 +1,14 @@
 // Puts the stages of matching together.
 
 import ./assembly { route_through }
+import ./diagnosis { diagnose }
 import ./gaps { gaps_around, without_scraps }
 import ./lattice { Lattice }
 import ./matching { Matching, fates_of }
 import ./matching_rules
 import ./model { Model }
 import ./network { Network }
+import ./route { Route }
 import ./route_rules
 import ./trace { Options, Reading, TraceProblem, check_input, is_valid_input }
 
@@ -48,12 +50,15 @@ pub spec fn keeps_the_rules(
 
 fn explain(network: Network, readings: [Reading], options: Options) -> Matching {
   model = Model.new(options)
+  routes = without_scraps(likeliest_routes(network, readings, model), readings, options)
+  var gaps = gaps_around(routes.map(route => route.span()), readings.size, options.max_outliers)
+  missing_paths = diagnose(edit gaps, routes, network, readings, model)
+  Matching { fates: fates_of(readings.size, routes, gaps), routes, gaps, missing_paths }
+}
+
+fn likeliest_routes(network: Network, readings: [Reading], model: Model) -> List<Route> {
   lattice = Lattice.new(network, readings, model)
-  drafts = lattice.best_chains().map(chain => {
+  lattice.best_chains().map(chain => {
     route_through(chain.map(at => lattice.states[at]), network, readings, model)
   })
-
-  routes = without_scraps(drafts, readings, options)
-  gaps = gaps_around(routes, readings.size, options.max_outliers)
-  Matching { fates: fates_of(readings.size, routes, gaps), routes, gaps }
 }

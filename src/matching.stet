@@ -1,13 +1,19 @@
 // All that was found out about a trace.
 
 import ./gaps { Gap }
+import ./missing_paths { MissingPath }
 import ./route { Route, Snap }
 
 // What became of a reading. Each Int is a position in the list that it's named for.
 pub type Fate = matched(route: Int, snap: Int) | outlier | in_gap(gap: Int)
 
 // There's one fate for each reading. The other lists are in order of time.
-pub data Matching { fates: List<Fate>, routes: List<Route>, gaps: List<Gap> }
+pub data Matching {
+  fates: List<Fate>,
+  routes: List<Route>,
+  gaps: List<Gap>,
+  missing_paths: List<MissingPath>,
+}
 
 // Where the vehicle was at a reading, or none if that reading wasn't matched.
 pub fn Matching.snap(self, reading: Int) -> Snap? {

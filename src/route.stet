@@ -31,6 +31,9 @@ pub fn Route.points(self, network: Network) -> List<Point> {
 
 internal fn Route.last_snap(self) -> Snap { @snaps[@snaps.size - 1] }
 
+// The first and last readings.
+internal fn Route.span(self) -> (Int, Int) { (@snaps[0].reading, @last_snap().reading) }
+
 internal fn Step.goes_same_way_as(self, other: Step) -> Bool {
   @link == other.link and (@from_mm < @to_mm) == (other.from_mm < other.to_mm)
 }

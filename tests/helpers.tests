@@ -1,5 +1,6 @@
 // Short ways to write a map and a trace, and to read what became of it.
 
+import random
 import tracematch { Link, Matching, Network, Options, Point, Reading }
 
 pub const bike = Options { speed_limit: 10.0, noise: 2.0 }
@@ -48,6 +49,17 @@ pub fn points_along(corners: [Point], spacing: F64) -> List<Point> {
   }
 
   points
+}
+
+// Adds as much noise as `bike` expects.
+pub fn shaken(take readings: List<Reading>, seed: Int) -> List<Reading> {
+  var rng = random.new(seed)
+  for edit reading in readings {
+    reading.position.x += rng.normal() * bike.noise
+    reading.position.y += rng.normal() * bike.noise
+  }
+
+  readings
 }
 
 // One character for each reading: its route's number, x for an outlier, or a dot in a gap.

@@ -1,0 +1,72 @@
+// Finds the parts of a gap that look like real travel along a path that the map doesn't have.
+
+import ./gaps { Gap }
+import ./geometry { Point }
+import ./route { Route }
+import ./trace { Options, Reading }
+
+// `points` is the trail from `first_reading` to `last_reading`, without its wild readings. If it
+// leaves or rejoins a route, it begins or ends at that route's snap, on the link that's given here.
+pub data MissingPath {
+  gap: Int,
+  first_reading: Int,
+  last_reading: Int,
+  points: List<Point>,
+  leaves_link: Int?,
+  rejoins_link: Int?,
+}
+
+// A gap's readings, with the matched reading on each side of it, cut wherever the trail jumps. Each
+// stretch lists readings that the vehicle could have passed in turn, if it had no need of links.
+internal fn stretches_of(gap: Gap, readings: [Reading], options: Options) -> List<List<Int>> {
+  (first, last) = gap.span()
+  var stretches = List<List<Int>>(), stretch: List<Int> = [first], at = first
+  while at < last {
+    ahead = readings[at + 1..min(at + 1 + options.max_outliers, last) + 1]
+    skipped = ahead.find_where(next => is_in_reach(readings[at], next, options))
+    if skipped is none { stretches.push(replace(edit stretch, [])) }
+    at += 1 + (skipped else 0)
+    stretch.push(at)
+  }
+
+  stretches.push(stretch)
+  stretches
+}
+
+// The allowance covers the noise in both readings.
+internal fn is_in_reach(from: Reading, to: Reading, options: Options) -> Bool {
+  in_time = options.speed_limit * (to.time - from.time).float_seconds()
+  from.position.distance_to(to.position) <= in_time + 1.5 * options.search_radius()
+}
+
+// A stretch suggests a path if it joins two routes, or goes further than noise could explain.
+internal fn missing_path(
+  gaps: [Gap],
+  gap: Int,
+  stretch: [Int],
+  routes: [Route],
+  readings: [Reading],
+  options: Options,
+) -> MissingPath? {
+  (first_reading, last_reading) = (stretch[0], stretch[stretch.size - 1])
+  if not is_in_reach(readings[first_reading], readings[last_reading], options) { return none }
+
+  var points = stretch.map(at => readings[at].position)
+  var leaves_link: Int? = none, rejoins_link: Int? = none
+  if first_reading < gaps[gap].first and gaps[gap].route_before is some(r) {
+    snap = routes[r].last_snap()
+    points[0] = snap.point
+    leaves_link = routes[r].steps[snap.step].link
+  }
+
+  if last_reading >= gaps[gap].end and gaps[gap].route_after is some(r) {
+    snap = routes[r].snaps[0]
+    points[points.size - 1] = snap.point
+    rejoins_link = routes[r].steps[snap.step].link
+  }
+
+  joins_routes = leaves_link is not none and rejoins_link is not none
+  goes_far = points.any(point => point.distance_to(points[0]) > 2.0 * options.search_radius())
+  if not (joins_routes or goes_far) { return none }
+  MissingPath { gap, first_reading, last_reading, points, leaves_link, rejoins_link }
+}
