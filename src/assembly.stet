@@ -1,34 +1,25 @@
 // Turns chains of states into the steps that lie between them.
 
-import ./lattice { State, query_after }
+import ./lattice { State }
 import ./model { Model }
 import ./network { Arc, Network }
 import ./route { Milestone, Route, Step, add_step }
 import ./search { shortest_paths }
-import ./trace { Reading }
 
-internal fn route_through(
-  chain: [State],
-  network: Network,
-  readings: [Reading],
-  model: Model,
-) -> Route {
+internal fn route_through(chain: [State], model: Model) -> Route {
   require chain.size > 0
 
+  network = model.network
   between = List.filled_by(chain.size - 1, i => {
-    arcs_between(chain[i], chain[i + 1].on_arrival(network), network, readings, model)
+    arcs_between(chain[i], chain[i + 1].on_arrival(network), model)
   })
 
-  places = exact_places(chain, between, network, readings, model)
+  places = exact_places(chain, between, model)
   var steps = List<Step>(), traveled_mm = 0
   var milestones: List<Milestone> = [Milestone { reading: chain[0].reading, traveled_mm }]
   for i, arcs in between {
-    for step in steps_along(
-      network,
-      arcs,
-      places[i],
-      arrival_mm(chain[i + 1], places[i + 1], network),
-    ) {
+    to_mm = arrival_mm(chain[i + 1], places[i + 1], network)
+    for step in steps_along(network, arcs, places[i], to_mm) {
       add_step(edit steps, step)
       traveled_mm += step.length_mm()
     }
@@ -45,37 +36,27 @@ internal fn route_through(
 
 // The arcs from one state's to the next one's, with both of those. The lattice doesn't store paths,
 // since few of them are ever needed, so this searches again.
-fn arcs_between(
-  from: State,
-  to: State,
-  network: Network,
-  readings: [Reading],
-  model: Model,
-) -> List<Arc> {
+fn arcs_between(from: State, to: State, model: Model) -> List<Arc> {
   if to.origin is :along_arc(_) { return [to.arc] }
 
+  network = model.network
   entry = network.start_of(to.arc)
-  limit_mm = model.leg(readings, from.reading, to.reading).limit_mm
-  query = query_after(from.arc, readings[to.reading], limit_mm, model)
+  limit_mm = model.leg(from.reading, to.reading).limit_mm
+  query = model.query_after(from.arc, to.reading, limit_mm)
   [from.arc] + shortest_paths(network, query, Set.of([entry])).arcs_to(network, entry) + [to.arc]
 }
 
 // How far along each state's arc the vehicle was. Every place in a state can be reached from the
 // state before, so this works backward, and picks the nearest place from which the next is in
 // reach.
-fn exact_places(
-  chain: [State],
-  between: [List<Arc>],
-  network: Network,
-  readings: [Reading],
-  model: Model,
-) -> List<Int> {
+fn exact_places(chain: [State], between: [List<Arc>], model: Model) -> List<Int> {
+  network = model.network
   var places = chain.map(state => state.nearest_mm())
   for i, arcs in reverse between {
     (state, next) = (chain[i], chain[i + 1])
     shift_mm = arcs[..arcs.size - 1].sum(arc => network.lengths_mm[arc.link])
     next_mm = shift_mm + arrival_mm(next, places[i + 1], network)
-    limit_mm = model.leg(readings, state.reading, next.reading).limit_mm
+    limit_mm = model.leg(state.reading, next.reading).limit_mm
     places[i] =
       state.foot_mm.clamp(max(state.low_mm, next_mm - limit_mm), min(state.high_mm, next_mm))
   }

@@ -6,7 +6,6 @@ import ./gaps { Gap, gaps_around }
 import ./lattice { Lattice }
 import ./missing_paths { MissingPath, is_in_reach, missing_path, stretches_of }
 import ./model { Model }
-import ./network { Network }
 import ./route { Route }
 import ./trace { Options, Reading }
 
@@ -14,36 +13,32 @@ import ./trace { Options, Reading }
 const speeding = 4
 
 // Sets the cause of each gap, and returns the paths that seem to be missing from the map.
-internal fn diagnose(
-  edit gaps: [Gap],
-  routes: [Route],
-  network: Network,
-  readings: [Reading],
-  model: Model,
-) -> List<MissingPath> {
+internal fn diagnose(edit gaps: [Gap], routes: [Route], model: Model) -> List<MissingPath> {
   if gaps.is_empty() { return [] }
 
   two_way = Model { ..model, ignores_one_way: true }
   faster = Model { ..two_way, speed_limit_mm: model.speed_limit_mm * speeding }
-  two_way_gaps = gaps_under(two_way, network, readings)
-  faster_gaps = gaps_under(faster, network, readings)
+  two_way_gaps = gaps_under(two_way)
+  faster_gaps = gaps_under(faster)
 
+  readings = model.readings
+  options = model.options
   var paths = List<MissingPath>()
   for g in 0..gaps.size {
     gap = gaps[g]
     if has_closed(gap, two_way_gaps, routes) {
       gaps[g].cause = :wrong_way
     } else if has_closed(gap, faster_gaps, routes)
-        and outruns_limit(gap, routes, readings, model.options) {
+        and outruns_limit(gap, routes, readings, options) {
       gaps[g].cause = :too_fast
     } else {
-      stretches = stretches_of(gap, readings, model.options)
+      stretches = stretches_of(gap, readings, options)
       found = stretches.filter_map(stretch => {
-        missing_path(gaps, g, stretch, routes, readings, model.options)
+        missing_path(gaps, g, stretch, routes, readings, options)
       })
 
       (first, last) = gap.span()
-      jumps = stretches.size > 1 or not is_in_reach(readings[first], readings[last], model.options)
+      jumps = stretches.size > 1 or not is_in_reach(readings[first], readings[last], options)
       gaps[g].cause = if jumps and found.is_empty() { :too_fast } else { :unmapped }
       paths.append(found)
     }
@@ -52,13 +47,13 @@ internal fn diagnose(
   paths
 }
 
-fn gaps_under(model: Model, network: Network, readings: [Reading]) -> List<Gap> {
-  lattice = Lattice.new(network, readings, model)
+fn gaps_under(model: Model) -> List<Gap> {
+  lattice = Lattice.new(model)
   spans = lattice.best_chains().map(chain => {
     (lattice.states[chain[0]].reading, lattice.states[chain[chain.size - 1]].reading)
   })
 
-  gaps_around(spans, readings.size, model.options.max_outliers)
+  gaps_around(spans, model.readings.size, model.options.max_outliers)
 }
 
 // Another matching may put the same gap a few readings earlier or later, so this looks for it as

@@ -11,8 +11,7 @@
 import ./geometry { whole }
 import ./model { Leg, Model, outliers_cost, split_cost, unmatched_cost }
 import ./network { Arc, Network }
-import ./search { Paths, Query, shortest_paths }
-import ./trace { Reading }
+import ./search { Paths, shortest_paths }
 
 // The extra cost that a cell's front runner may have, for each cell's length that it's ahead.
 const worth_of_a_lead = 12.0
@@ -71,24 +70,22 @@ internal data Lattice { states: List<State> = [], columns: List<Column> = [], la
 // The cheapest explanation so far in which no route is under way, and where its last route ended.
 data Pause { cost: F64, last: Int? }
 
-internal fn Lattice.new(network: Network, readings: [Reading], model: Model) -> Lattice {
+internal fn Lattice.new(model: Model) -> Lattice {
   var lattice = Lattice {}, pause = Pause { cost: split_cost, last: none }
 
   // The columns that a route could still carry on from, by rejecting the readings since.
   var open = List<Column>()
-  for reading in 0..readings.size {
+  for reading in 0..model.readings.size {
     start = if reading <= model.options.max_outliers and outliers_cost(reading) < pause.cost {
       Pause { cost: outliers_cost(reading), last: none }
     } else {
       pause
     }
 
-    var cells = Cells.new(network, readings, model, reading, start)
-    for column in reverse open {
-      cells.arrive_from(network, readings, model, lattice.states, column)
-    }
+    var cells = Cells.new(model, reading, start)
+    for column in reverse open { cells.arrive_from(model, lattice.states, column) }
 
-    cells.allow_u_turns(network, model.u_turn_cost(readings, reading))
+    cells.allow_u_turns(model.network, model.u_turn_cost(reading))
 
     pause.cost += unmatched_cost
     if lattice.add_column(reading, cells.survivors(), pause.cost) is some(column) {
@@ -103,7 +100,7 @@ internal fn Lattice.new(network: Network, readings: [Reading], model: Model) -> 
     })
   }
 
-  final = open.min_by(column => lattice.cost_through(column, readings.size - 1))
+  final = open.min_by(column => lattice.cost_through(column, model.readings.size - 1))
   lattice.last = if final is some(column) { column.best } else { pause.last }
   lattice
 }
@@ -143,17 +140,6 @@ internal fn Lattice.best_chains(self) -> List<List<Int>> {
   chains
 }
 
-// The search for the paths that lead on from an arc toward a reading.
-internal fn query_after(arc: Arc, goal: Reading, limit_mm: Int, model: Model) -> Query {
-  Query {
-    after: arc,
-    goal: goal.position,
-    radius: model.options.search_radius(),
-    limit_mm,
-    ignores_one_way: model.ignores_one_way,
-  }
-}
-
 // The part of an arc that's near a reading, measured along the arc. Its cells begin at `first`.
 data Lane { arc: Arc, foot_mm: Int, aside_mm: F64, low_mm: Int, high_mm: Int, first: Int }
 
@@ -164,16 +150,11 @@ data Cell { cheapest: State, front_runner: State }
 data Cells { reading: Int, cell_mm: Int, lanes: List<Lane> = [], slots: List<Cell> = [] }
 
 // Each cell begins as the start of a new route.
-fn Cells.new(
-  network: Network,
-  readings: [Reading],
-  model: Model,
-  reading: Int,
-  start: Pause,
-) -> Cells {
+fn Cells.new(model: Model, reading: Int, start: Pause) -> Cells {
   var cells = Cells { reading, cell_mm: whole(model.noise_mm().ceil()) }
   origin: Origin = if start.last is some(last) { :after_split(last) } else { :first_route }
-  for near in network.links_near(readings[reading].position, model.options.search_radius()) {
+  network = model.network
+  for near in network.links_near(model.readings[reading].position, model.options.search_radius()) {
     length_mm = network.lengths_mm[near.link]
     for is_forward in [true, false] {
       arc = Arc { link: near.link, is_forward }
@@ -222,17 +203,11 @@ fn State.with_error(self, lane: Lane, model: Model) -> State {
 fn Cells.slot(self, lane: Lane, cell: Int) -> Int { lane.first + cell - lane.low_mm / @cell_mm }
 
 // Tries each way to get here from the states of an earlier reading.
-fn Cells.arrive_from(
-  edit self,
-  network: Network,
-  readings: [Reading],
-  model: Model,
-  earlier: [State],
-  column: Column,
-) {
+fn Cells.arrive_from(edit self, model: Model, earlier: [State], column: Column) {
   if @lanes.is_empty() { return }
 
-  leg = model.leg(readings, column.reading, @reading)
+  network = model.network
+  leg = model.leg(column.reading, @reading)
   entries = Set.of(@lanes.map(lane => network.start_of(lane.arc)))
   var first = column.first
   for sources in earlier[column.first..column.end].chunks_by(state => state.arc) {
@@ -241,7 +216,7 @@ fn Cells.arrive_from(
     length_mm = network.lengths_mm[arc.link]
     spare_mm = leg.limit_mm - (length_mm - sources[sources.size - 1].high_mm)
     paths: Paths? = if spare_mm >= 0 {
-      shortest_paths(network, query_after(arc, readings[@reading], spare_mm, model), entries)
+      shortest_paths(network, model.query_after(arc, @reading, spare_mm), entries)
     } else {
       none
     }

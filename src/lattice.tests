@@ -1,7 +1,7 @@
 import ./assembly { route_through }
 import ./geometry { Point }
 import ./network { Link }
-import ./trace { Options }
+import ./trace { Options, Reading }
 
 // Matches one reading a second to a straight road, and returns each route's readings, with how many
 // meters along the road each was put.
@@ -13,10 +13,10 @@ fn places(is_one_way: Bool, xs: [F64]) -> List<List<(Int, F64)>> {
     position: Point { x: xs[i], y: 0.0 },
   })
 
-  model = Model.new(Options { speed_limit: 10.0, noise: 2.0 })
-  lattice = Lattice.new(network, readings, model)
+  model = Model.new(network, readings, Options { speed_limit: 10.0, noise: 2.0 })
+  lattice = Lattice.new(model)
   lattice.best_chains().map(chain => {
-    route = route_through(chain.map(at => lattice.states[at]), network, readings, model)
+    route = route_through(chain.map(at => lattice.states[at]), model)
     route.snaps.map(snap => (snap.reading, F64(snap.offset_mm) / 1000.0))
   })
 }

@@ -49,16 +49,14 @@ pub spec fn keeps_the_rules(
 }
 
 fn explain(network: Network, readings: [Reading], options: Options) -> Matching {
-  model = Model.new(options)
-  routes = without_scraps(likeliest_routes(network, readings, model), readings, options)
+  model = Model.new(network, readings, options)
+  routes = without_scraps(likeliest_routes(model), readings, options)
   var gaps = gaps_around(routes.map(route => route.span()), readings.size, options.max_outliers)
-  missing_paths = diagnose(edit gaps, routes, network, readings, model)
+  missing_paths = diagnose(edit gaps, routes, model)
   Matching { fates: fates_of(readings.size, routes, gaps), routes, gaps, missing_paths }
 }
 
-fn likeliest_routes(network: Network, readings: [Reading], model: Model) -> List<Route> {
-  lattice = Lattice.new(network, readings, model)
-  lattice.best_chains().map(chain => {
-    route_through(chain.map(at => lattice.states[at]), network, readings, model)
-  })
+fn likeliest_routes(model: Model) -> List<Route> {
+  lattice = Lattice.new(model)
+  lattice.best_chains().map(chain => { route_through(chain.map(at => lattice.states[at]), model) })
 }

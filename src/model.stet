@@ -4,6 +4,8 @@
 // is the likeliest.
 
 import ./geometry { whole }
+import ./network { Arc, Network }
+import ./search { Query }
 import ./trace { Options, Reading }
 
 // Ending a route. No connection that costs more than this is worth making.
@@ -19,15 +21,18 @@ const rejection_cost = 3.0
 // The detour that's plausible however close two readings are, as a multiple of the noise.
 const detour_allowance = 24.0
 
+// One trace on one network, and the rules that it's matched by.
 internal data Model {
+  network: read Network,
+  readings: [Reading],
   options: Options,
   speed_limit_mm: Int,
   // This is only set to find out why a route had to be split.
   ignores_one_way: Bool = false,
 }
 
-internal fn Model.new(options: Options) -> Model {
-  Model { options, speed_limit_mm: options.speed_limit_mm() }
+internal fn Model.new(network: Network, readings: [Reading], options: Options) -> Model {
+  Model { network, readings, options, speed_limit_mm: options.speed_limit_mm() }
 }
 
 internal fn Model.noise_mm(self) -> F64 { @options.noise * 1000.0 }
@@ -44,8 +49,13 @@ internal fn outliers_cost(count: Int) -> F64 {
 // Turning back at a reading. Where readings are close together, a high cost keeps the route from
 // shuffling back and forth to follow the noise. Where they're far apart, that cost would have a
 // delivery up a side street rejected as an outlier.
-internal fn Model.u_turn_cost(self, readings: [Reading], at: Int) -> F64 {
-  moved = if at > 0 { readings[at - 1].position.distance_to(readings[at].position) } else { 0.0 }
+internal fn Model.u_turn_cost(self, at: Int) -> F64 {
+  moved = if at > 0 {
+    @readings[at - 1].position.distance_to(@readings[at].position)
+  } else {
+    0.0
+  }
+
   if moved > 2.0 * @options.search_radius() { 2.0 } else { 8.0 }
 }
 
@@ -59,16 +69,27 @@ internal data Leg {
   base_cost: F64,
 }
 
-internal fn Model.leg(self, readings: [Reading], from: Int, to: Int) -> Leg {
-  straight_mm = readings[from].position.distance_to(readings[to].position) * 1000.0
+internal fn Model.leg(self, from: Int, to: Int) -> Leg {
+  straight_mm = @readings[from].position.distance_to(@readings[to].position) * 1000.0
   detour_mm = (@options.max_detour - 1.0) * straight_mm + detour_allowance * @noise_mm()
-  micros = (readings[to].time - readings[from].time).micros()
+  micros = (@readings[to].time - @readings[from].time).micros()
   in_time_mm = i128(@speed_limit_mm) * i128(micros) / 1_000_000
   Leg {
     straight_mm,
     limit_mm: Int(min(in_time_mm, i128(whole(straight_mm + detour_mm)))),
     cost_per_mm: split_cost / detour_mm,
     base_cost: outliers_cost(to - from - 1),
+  }
+}
+
+// The search for the paths that lead on from an arc toward a reading.
+internal fn Model.query_after(self, arc: Arc, reading: Int, limit_mm: Int) -> Query {
+  Query {
+    after: arc,
+    goal: @readings[reading].position,
+    radius: @options.search_radius(),
+    limit_mm,
+    ignores_one_way: @ignores_one_way,
   }
 }
 
