@@ -3,6 +3,7 @@
 
 pub module
 
+import ./src/forks
 import ./src/gaps
 import ./src/geometry
 import ./src/matcher
@@ -29,6 +30,7 @@ pub type Fate = matching.Fate
 pub type Route = route.Route
 pub type Step = route.Step
 pub type Snap = route.Snap
+pub type Fork = forks.Fork
 pub type Gap = gaps.Gap
 pub type Cause = gaps.Cause
 pub type MissingPath = missing_paths.MissingPath

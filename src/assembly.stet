@@ -36,7 +36,7 @@ internal fn route_through(chain: [State], model: Model) -> Route {
 
 // The arcs from one state's to the next one's, with both of those. The lattice doesn't store paths,
 // since few of them are ever needed, so this searches again.
-fn arcs_between(from: State, to: State, model: Model) -> List<Arc> {
+internal fn arcs_between(from: State, to: State, model: Model) -> List<Arc> {
   if to.origin is :along_arc(_) { return [to.arc] }
 
   network = model.network

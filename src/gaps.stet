@@ -50,21 +50,12 @@ const crawl = 0.05
 
 // A trail that's off the map still brushes against links, as where it crosses a road. A short route
 // with a gap on each side is no evidence that those were used, unless the vehicle stopped there.
-internal fn without_scraps(
-  take routes: List<Route>,
-  readings: [Reading],
-  options: Options,
-) -> List<Route> {
+// Returns the positions of such routes.
+internal fn scraps_among(routes: [Route], readings: [Reading], options: Options) -> Set<Int> {
   gaps = gaps_around(routes.map(route => route.span()), readings.size, options.max_outliers)
   follows_gap = Set.of(gaps.filter_map(gap => gap.route_after))
-  precedes_gap = Set.of(gaps.filter_map(gap => gap.route_before))
-  var kept = List<Route>()
-  for r, route in take routes {
-    is_stranded = follows_gap.has(r) and precedes_gap.has(r)
-    if not (is_stranded and is_fleeting(route, readings, options)) { kept.push(route) }
-  }
-
-  kept
+  stranded = gaps.filter_map(gap => gap.route_before).filter(r => follows_gap.has(r))
+  Set.of(stranded.filter(r => is_fleeting(routes[r], readings, options)))
 }
 
 fn is_fleeting(route: Route, readings: [Reading], options: Options) -> Bool {

@@ -60,8 +60,9 @@ internal fn State.on_arrival(self, network: Network) -> State {
 
 internal fn State.nearest_mm(self) -> Int { @foot_mm.clamp(@low_mm, @high_mm) }
 
-// A reading's states are `first..end`. Those on the same arc are next to each other.
-internal data Column { reading: Int, first: Int, end: Int, best: Int }
+// A reading's states are `first..end`. Those on the same arc are next to each other. None of
+// them carries on from a reading before `earliest_source`.
+internal data Column { reading: Int, first: Int, end: Int, best: Int, earliest_source: Int }
 
 // There's a column for each reading that has any states. `last` is the final state of the cheapest
 // explanation, or none if that has no route.
@@ -88,7 +89,8 @@ internal fn Lattice.new(model: Model) -> Lattice {
     cells.allow_u_turns(model.network, model.u_turn_cost(reading))
 
     pause.cost += unmatched_cost
-    if lattice.add_column(reading, cells.survivors(), pause.cost) is some(column) {
+    earliest_source = open.first()?.reading else reading
+    if lattice.add_column(reading, earliest_source, cells.survivors(), pause.cost) is some(column) {
       open.push(column)
       cost = lattice.states[column.best].cost + split_cost
       if cost < pause.cost { pause = Pause { cost, last: column.best } }
@@ -112,7 +114,13 @@ fn Lattice.cost_through(self, column: Column, reading: Int) -> F64 {
 
 // Keeps the states that could be part of the cheapest explanation. One that costs as much as a
 // pause can't be, since a route can start anywhere after a pause.
-fn Lattice.add_column(edit self, reading: Int, states: [State], pause_cost: F64) -> Column? {
+fn Lattice.add_column(
+  edit self,
+  reading: Int,
+  earliest_source: Int,
+  states: [State],
+  pause_cost: F64,
+) -> Column? {
   cheapest = try states.min_by(state => state.cost)
   ceiling = min(pause_cost, cheapest.cost + split_cost)
   first = @states.size
@@ -121,9 +129,21 @@ fn Lattice.add_column(edit self, reading: Int, states: [State], pause_cost: F64)
   }
 
   best = first + (try @states[first..].find_min_by(state => state.cost))
-  column = Column { reading, first, end: @states.size, best }
+  column = Column { reading, first, end: @states.size, best, earliest_source }
   @columns.push(column)
   column
+}
+
+// The column of a reading that has states.
+internal fn Lattice.column_of(self, reading: Int) -> Column { @columns[@columns_before(reading)] }
+
+// The columns that a reading's states may have carried on from.
+internal fn Lattice.sources_of(self, reading: Int) -> [Column] {
+  @columns[@columns_before(@column_of(reading).earliest_source)..@columns_before(reading)]
+}
+
+fn Lattice.columns_before(self, reading: Int) -> Int {
+  @columns.partition_point(column => column.reading < reading)
 }
 
 // The states of each route in the cheapest explanation, in order.

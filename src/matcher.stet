@@ -2,7 +2,8 @@
 
 import ./assembly { route_through }
 import ./diagnosis { diagnose }
-import ./gaps { gaps_around, without_scraps }
+import ./forks { Fork, forks_of }
+import ./gaps { gaps_around, scraps_among }
 import ./lattice { Lattice }
 import ./matching { Matching, fates_of }
 import ./matching_rules
@@ -50,13 +51,24 @@ pub spec fn keeps_the_rules(
 
 fn explain(network: Network, readings: [Reading], options: Options) -> Matching {
   model = Model.new(network, readings, options)
-  routes = without_scraps(likeliest_routes(model), readings, options)
+  (routes, forks) = routes_and_forks(model)
   var gaps = gaps_around(routes.map(route => route.span()), readings.size, options.max_outliers)
   missing_paths = diagnose(edit gaps, routes, model)
-  Matching { fates: fates_of(readings.size, routes, gaps), routes, gaps, missing_paths }
+  Matching { fates: fates_of(readings.size, routes, gaps), routes, gaps, forks, missing_paths }
 }
 
-fn likeliest_routes(model: Model) -> List<Route> {
+fn routes_and_forks(model: Model) -> (List<Route>, List<Fork>) {
   lattice = Lattice.new(model)
-  lattice.best_chains().map(chain => { route_through(chain.map(at => lattice.states[at]), model) })
+  chains = lattice.best_chains()
+  drafts = chains.map(chain => route_through(chain.map(at => lattice.states[at]), model))
+  scraps = scraps_among(drafts, model.readings, model.options)
+
+  var routes = List<Route>(), forks = List<Fork>()
+  for i, route in take drafts {
+    if scraps.has(i) { continue }
+    forks.append(forks_of(route, routes.size, chains[i], lattice, model))
+    routes.push(route)
+  }
+
+  (routes, forks)
 }

@@ -1,5 +1,6 @@
 // All that was found out about a trace.
 
+import ./forks { Fork }
 import ./gaps { Gap }
 import ./missing_paths { MissingPath }
 import ./route { Route, Snap }
@@ -12,6 +13,7 @@ pub data Matching {
   fates: List<Fate>,
   routes: List<Route>,
   gaps: List<Gap>,
+  forks: List<Fork>,
   missing_paths: List<MissingPath>,
 }
 

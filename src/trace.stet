@@ -19,6 +19,9 @@ pub data Options {
   max_detour: F64 = 3.0,
   // How many readings in a row may be rejected without splitting the route.
   max_outliers: Size = 2,
+  // A fork is doubtful if the way that was taken is less than this many times as likely as another.
+  // From 1 to 1e6.
+  doubt_odds: F64 = 10.0,
 }
 
 // A case that holds an Int gives the position of the reading that's at fault.
@@ -28,6 +31,7 @@ pub type TraceProblem =
   | bad_speed_limit
   | bad_noise
   | bad_max_detour
+  | bad_doubt_odds
 
 pub TraceProblem is Shown {
   fn text(self) -> Text {
@@ -37,15 +41,18 @@ pub TraceProblem is Shown {
       :bad_speed_limit => "speed_limit has to be from 0.001 to 1e9 meters a second"
       :bad_noise => "noise has to be from 0.001 to 1e9 meters"
       :bad_max_detour => "max_detour has to be from 1 to 1000"
+      :bad_doubt_odds => "doubt_odds has to be from 1 to 1e6"
     }
   }
 }
 
-// The ranges keep every distance at a millimeter or more, and within an Int.
+// The ranges keep every distance at a millimeter or more, and within an Int. An explanation that's
+// much more than a million times less likely than the best is forgotten, so it can't be a fork.
 pub spec fn is_valid_input(readings: [Reading], options: Options) -> Bool {
   0.001 <= options.speed_limit <= 1e9
     and 0.001 <= options.noise <= 1e9
     and 1.0 <= options.max_detour <= 1000.0
+    and 1.0 <= options.doubt_odds <= 1e6
     and (every reading in readings {
       reading.position.x.abs() <= 1e9 and reading.position.y.abs() <= 1e9
     })
@@ -58,6 +65,7 @@ internal fn check_input(readings: [Reading], options: Options) fails TraceProble
   if not 0.001 <= options.speed_limit <= 1e9 { fail :bad_speed_limit }
   if not 0.001 <= options.noise <= 1e9 { fail :bad_noise }
   if not 1.0 <= options.max_detour <= 1000.0 { fail :bad_max_detour }
+  if not 1.0 <= options.doubt_odds <= 1e6 { fail :bad_doubt_odds }
 
   for at, reading in readings {
     if not reading.position.is_in_range() { fail :reading_out_of_range(at) }

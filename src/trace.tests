@@ -20,6 +20,7 @@ test "an option that's out of range is refused" {
   expect check_input([], Options { ..usual, speed_limit: bad }) fails :bad_speed_limit
   expect check_input([], Options { ..usual, noise: bad }) fails :bad_noise
   expect check_input([], Options { ..usual, max_detour: bad }) fails :bad_max_detour
+  expect check_input([], Options { ..usual, doubt_odds: bad }) fails :bad_doubt_odds
 }
 
 test "the speed limit is rounded down" {

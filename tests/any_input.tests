@@ -98,6 +98,28 @@ fn expect_accounted_for(found: Matching, count: Int, options: Options) {
   }
 }
 
+// Each way of a fork is a legal walk between the nodes that it names.
+fn expect_real_forks(found: Matching, network: Network, options: Options) {
+  for fork in found.forks {
+    route = found.routes[fork.route]
+    expect fork.taken.all(link => route.links().has(link))
+    expect not fork.taken.is_empty() and not fork.alternative.is_empty()
+    expect fork.odds <= options.doubt_odds and fork.first_reading <= fork.last_reading
+    for reading in [fork.first_reading, fork.last_reading] {
+      expect found.fates[reading] is :matched(r, _) and r == fork.route
+    }
+
+    var node = fork.parts_at else continue
+    for id in fork.alternative {
+      link = network.links[id]
+      expect link.from == node or (link.to == node and not link.is_one_way)
+      node = if link.from == node { link.to } else { link.from }
+    }
+
+    expect fork.rejoins_at is none or fork.rejoins_at == node
+  }
+}
+
 test "any trail on any map keeps the rules" (seed: u32) {
   var rng = random.new(seed)
   scale = [0.001, 1.0, 1.0, 1.0, 1e6][rng.below(5)]
@@ -108,10 +130,12 @@ test "any trail on any map keeps the rules" (seed: u32) {
     noise: [1.0, 2.0, 9.0][rng.below(3)] * scale,
     max_detour: [1.0, 3.0, 1000.0][rng.below(3)],
     max_outliers: rng.below(4),
+    doubt_odds: [1.0, 10.0, 1e6][rng.below(3)],
   }
 
   found = match_trace(network, readings, options)
   expect_accounted_for(found, readings.size, options)
+  expect_real_forks(found, network, options)
   for route in found.routes {
     expect_drivable(route, network, readings, options, 1e-9 * scale)
   }

@@ -1,0 +1,255 @@
+// Finds the stretches of a route where another way would explain the readings nearly as well.
+//
+// Any other way either rejoins the route at a junction, or is still apart from it at the end. So
+// this goes back along the route, prices arriving at each junction by another link, and follows a
+// cheap rival back to where it left. That also finds a choice that falls between two readings.
+
+import ./assembly { arcs_between }
+import ./geometry { Point }
+import ./lattice { Lattice, State }
+import ./model { Leg, Model }
+import ./network { Arc }
+import ./route { Route }
+import ./search { shortest_paths }
+
+// Route number `route` used the links in `taken`, and might have used `alternative` instead.
+pub data Fork {
+  route: Int,
+  // The matched readings on each side of the choice.
+  first_reading: Int,
+  last_reading: Int,
+  // The nodes where the two ways part and meet. One is none if the route begins or ends first.
+  parts_at: Int?,
+  rejoins_at: Int?,
+  taken: List<Int>,
+  alternative: List<Int>,
+  // How many times likelier `taken` is. It's about 1 for a toss-up.
+  odds: F64,
+}
+
+// The arcs that a chain of states follows. `entered` has the position in the chain of the first
+// state that's on or past each arc, and `reached` has the position of each state's own arc.
+data Course { arcs: List<Arc>, entered: List<Int>, reached: List<Int> }
+
+fn Course.new(chain: [Int], lattice: Lattice, model: Model) -> Course {
+  var course = Course { arcs: [lattice.states[chain[0]].arc], entered: [0], reached: [0] }
+  for i in 1..chain.size {
+    state = lattice.states[chain[i]]
+    between = arcs_between(lattice.states[chain[i - 1]], state.on_arrival(model.network), model)
+    course.arcs.extend(between[1..])
+    if state.has_turned { course.arcs.push(state.arc) }
+    course.entered.grow_to(course.arcs.size, i)
+    course.reached.push(course.arcs.size - 1)
+  }
+
+  course
+}
+
+// Another way to explain the readings. It passes through state `source`, goes on along `onward`,
+// and then takes the course's arc number `rejoins`. That's past the last arc if it never rejoins.
+data Rival { source: Int, onward: List<Arc>, rejoins: Int, extra_cost: F64 }
+
+// One route, while it's searched for forks.
+data Survey { index: Int, chain: [Int], course: Course, links: Set<Int>, max_extra_cost: F64 }
+
+// The forks of a route, in order. They don't overlap: one that's within another is left out.
+internal fn forks_of(
+  route: Route,
+  index: Int,
+  chain: [Int],
+  lattice: Lattice,
+  model: Model,
+) -> List<Fork> {
+  course = Course.new(chain, lattice, model)
+  links = Set.of(route.links())
+  survey = Survey { index, chain, course, links, max_extra_cost: model.options.doubt_odds.ln() }
+
+  // The course's arcs from `unsettled` on are in, or after, a fork that has been found.
+  var forks = List<Fork>(), unsettled = survey.course.arcs.size
+  for i in reverse 1..chain.size + 1 {
+    var rivals = if i == chain.size {
+      survey.rivals_at_end(lattice)
+    } else {
+      survey.rivals_before(i, lattice, model)
+    }
+
+    rivals.sort_by(rival => (-rival.rejoins, rival.extra_cost))
+    for rival in rivals {
+      if rival.rejoins > unsettled { continue }
+      (fork, first_arc) = survey.fork_with(rival, lattice, model) else continue
+      forks.push(fork)
+      unsettled = first_arc
+    }
+  }
+
+  forks.reverse()
+  forks
+}
+
+fn Survey.rivals_at_end(self, lattice: Lattice) -> List<Rival> {
+  last = lattice.states[@chain[@chain.size - 1]]
+  column = lattice.column_of(last.reading)
+  var rivals = List<Rival>()
+  for source in column.first..column.end {
+    extra_cost = lattice.states[source].cost - last.cost
+    if extra_cost < @max_extra_cost and lattice.states[source].arc.link != last.arc.link {
+      rivals.push(Rival { source, onward: [], rejoins: @course.arcs.size, extra_cost })
+    }
+  }
+
+  rivals
+}
+
+// A link by which a rival could reach a junction on the course. `rest_mm` is how far the course
+// goes from there to the start of the arc that the next reading is on.
+data Approach { arc: Arc, rejoins: Int, rest_mm: Int }
+
+// The other ways into the junctions that the route passes on its way to the chain's state `i`, and
+// how far it goes from the start of the previous state's arc to the start of that one's.
+fn Survey.approaches_before(self, i: Int, has_turned: Bool, model: Model) -> (List<Approach>, Int) {
+  network = model.network
+  arcs = @course.arcs
+  var approaches = List<Approach>(), rest_mm = 0
+  for rejoins in reverse @course.reached[i - 1] + 1..@course.reached[i] + 1 - Int(has_turned) {
+    for exit in network.arcs_from(network.start_of(arcs[rejoins])) {
+      is_other = exit.link != arcs[rejoins].link and exit.link != arcs[rejoins - 1].link
+      if is_other and network.allows(exit.reversed()) {
+        approaches.push(Approach { arc: exit.reversed(), rejoins, rest_mm })
+      }
+    }
+
+    rest_mm += network.lengths_mm[arcs[rejoins - 1].link]
+  }
+
+  (approaches, rest_mm)
+}
+
+// The rivals that rejoin the route just before the chain's state `i`.
+fn Survey.rivals_before(self, i: Int, lattice: Lattice, model: Model) -> List<Rival> {
+  network = model.network
+  goal = lattice.states[@chain[i]].on_arrival(network)
+  (approaches, own_shift_mm) = @approaches_before(i, lattice.states[@chain[i]].has_turned, model)
+  if approaches.is_empty() { return [] }
+
+  previous = lattice.states[@chain[i - 1]]
+  own_cost = cost_to(goal, previous, model.leg(previous.reading, goal.reading), own_shift_mm)
+    else panic("the route itself is within reach")
+
+  ceiling = own_cost + @max_extra_cost
+  entries = Set.of(approaches.map(approach => network.start_of(approach.arc)))
+  var rivals = List<Rival>()
+  for column in lattice.sources_of(goal.reading) {
+    leg = model.leg(column.reading, goal.reading)
+    for source in column.first..column.end {
+      state = lattice.states[source]
+      if state.cost + leg.base_cost >= ceiling { continue }
+
+      query = model.query_after(state.arc, goal.reading, leg.limit_mm)
+      paths = shortest_paths(network, query, entries)
+      for approach in approaches {
+        is_on_it = approach.arc == state.arc
+        var shift_mm = network.lengths_mm[approach.arc.link] + approach.rest_mm
+        if not is_on_it {
+          between_mm = paths.distance_onto(network, approach.arc) else continue
+          shift_mm += network.lengths_mm[state.arc.link] + between_mm
+        }
+
+        cost = cost_to(goal, state, leg, shift_mm) else continue
+        if cost >= ceiling { continue }
+
+        onward = if is_on_it {
+          List<Arc>()
+        } else {
+          paths.arcs_to(network, network.start_of(approach.arc)) + [approach.arc]
+        }
+
+        rivals.push(Rival {
+          source,
+          onward,
+          rejoins: approach.rejoins,
+          extra_cost: cost - own_cost,
+        })
+      }
+    }
+  }
+
+  rivals
+}
+
+// The cost of getting to `goal` from `source`, whose arc starts `shift_mm` before its own, or none
+// if that's too far. It leaves out the cost of the goal's reading, which every rival shares.
+fn cost_to(goal: State, source: State, leg: Leg, shift_mm: Int) -> F64? {
+  if source.high_mm + leg.limit_mm < shift_mm + goal.low_mm { return none }
+  source.cost + leg.cost(shift_mm + goal.foot_mm - source.foot_mm)
+}
+
+// Follows a rival back until it meets the route, or the route begins. Returns its states from
+// there, and the position of the course's arc at that point.
+fn Survey.history_of(self, rival: Rival, lattice: Lattice) -> (List<Int>, Int) {
+  var history = List<Int>(), at = rival.source
+  loop {
+    history.push(at)
+
+    // A later reading's states are later in the lattice, so the chain is sorted.
+    i = @chain.partition_point(own => own < at)
+    if @chain.get(i) == at { return (history.reversed(), @course.reached[i]) }
+    if lattice.states[at].reading <= lattice.states[@chain[0]].reading { break }
+    at = lattice.states[at].previous() else break
+  }
+
+  (history.reversed(), 0)
+}
+
+// The choice between the route and a rival, and the position of its first arc on the course. It's
+// none if the two differ only by a U-turn, or by less than the noise.
+fn Survey.fork_with(self, rival: Rival, lattice: Lattice, model: Model) -> (Fork, Int)? {
+  network = model.network
+  (history, common) = @history_of(rival, lattice)
+  if common >= rival.rejoins { return none }
+
+  // The two ways part after the last arc that they share.
+  own = @course.arcs[common..rival.rejoins]
+  other = Course.new(history, lattice, model).arcs + rival.onward
+  shared = Set.of(own)
+  last_shared = other.find_last_where(arc => shared.has(arc))
+  other_from = if last_shared is some(at) { at + 1 } else { 0 }
+  own_from = if last_shared is some(at) {
+    (try own.find_last_where(arc => arc == other[at])) + 1
+  } else {
+    0
+  }
+
+  if own_from == own.size or other_from == other.size { return none }
+  if other_from > 0 and own[own_from - 1].link == own[own_from].link { return none }
+  if other_from > 0 and other[other_from - 1].link == other[other_from].link { return none }
+
+  first_arc = common + own_from
+  first_state = max(@course.entered[first_arc] - 1, 0)
+  last_state = @course.entered.get(rival.rejoins) else @chain.size - 1
+  fork = Fork {
+    route: @index,
+    first_reading: lattice.states[@chain[first_state]].reading,
+    last_reading: lattice.states[@chain[last_state]].reading,
+    parts_at: if own_from > 0 { network.start_of(own[own_from]) } else { none },
+    rejoins_at: @course.arcs.get(rival.rejoins).map(arc => network.start_of(arc)),
+    // The course may begin or end at the very tip of a link that the route doesn't go along.
+    taken: own[own_from..].map(arc => arc.link).filter(link => @links.has(link)),
+    alternative: other[other_from..].map(arc => arc.link),
+    odds: rival.extra_cost.exp(),
+  }
+
+  if fork.taken.is_empty() or fork.is_within_noise(model) { return none }
+  (fork, first_arc)
+}
+
+// A trace that begins or ends at a junction might be a few meters up any of its links.
+fn Fork.is_within_noise(self, model: Model) -> Bool {
+  if @parts_at is not none and @rejoins_at is not none { return false }
+
+  start = place_of(@parts_at, @first_reading, model)
+  start.distance_to(place_of(@rejoins_at, @last_reading, model)) <= model.options.search_radius()
+}
+
+fn place_of(node: Int?, reading: Int, model: Model) -> Point {
+  if node is some(at) { model.network.nodes[at] } else { model.readings[reading].position }
+}

@@ -1,0 +1,66 @@
+import tracematch { Network, Options, match_trace }
+import ./helpers { bike, map_of, ride, shaken, trace_of }
+
+// A road that divides at node 1 into two lanes, 4 m apart, which meet again at node 6.
+fn island() -> Network {
+  places = [(0, 0), (50, 0), (55, 2), (145, 2), (55, -2), (145, -2), (150, 0), (200, 0)]
+  map_of(places, "0-1 1-2 2-3 3-6 1-4 4-5 5-6 6-7")
+}
+
+test "a trail midway between two lanes is a toss-up" {
+  found = match_trace(island(), ride([(0, 0), (200, 0)], each(2.0, 7.0)), bike)
+  expect found.forks.size == 1
+
+  fork = found.forks[0]
+  expect fork.route == 0 and fork.parts_at == 1 and fork.rejoins_at == 6
+  expect [fork.taken, fork.alternative].sorted() == [[1, 2, 3], [4, 5, 6]]
+  expect found.routes[0].links() == [0] + fork.taken + [7] and fork.odds.is_near(1.0, 0.01)
+  expect found.snap(fork.first_reading) is some(snap) and 40.0 < snap.point.x <= 50.0
+  expect found.snap(fork.last_reading) is some(snap) and 150.0 <= snap.point.x < 160.0
+}
+
+test "a trail that keeps to one lane leaves no doubt" {
+  readings = ride([(0, 0), (50, 0), (55, 2), (145, 2), (150, 0), (200, 0)], 5.0)
+  found = match_trace(island(), readings, bike)
+  expect found.routes[0].links() == [0, 1, 2, 3, 7] and found.forks.is_empty()
+}
+
+test "the caller chooses how much doubt is reported" {
+  // The middle reading is twice the noise from the other lane, which makes that e² times less
+  // likely.
+  readings = trace_of([(20, 0), (100, 2), (180, 0)], 20s)
+  forks = match_trace(island(), readings, bike).forks
+  expect forks.size == 1 and forks[0].taken == [1, 2, 3] and forks[0].odds.is_near(7.39, 0.01)
+  expect match_trace(island(), readings, Options { ..bike, doubt_odds: 7.0 }).forks.is_empty()
+}
+
+test "a choice between two readings is a fork, unless one way is barred" {
+  places = [(-50, 0), (0, 0), (50, 0), (0, 50), (50, 50), (100, 50)]
+  readings = trace_of([(-30, 0), (80, 50)], 30s)
+  forks = match_trace(map_of(places, "0-1 1-2 2-4 1-3 3-4 4-5"), readings, bike).forks
+  expect forks.map(fork => [fork.taken, fork.alternative].sorted()) == [[[1, 2], [3, 4]]]
+  expect match_trace(map_of(places, "0-1 1-2 2-4 3>1 3-4 4-5"), readings, bike).forks.is_empty()
+}
+
+test "a trace may begin or end between the lanes" {
+  ending = match_trace(island(), ride([(0, 0), (100, 0)], 5.0), bike)
+  beginning = match_trace(island(), ride([(100, 0), (200, 0)], 5.0), bike)
+  within = match_trace(island(), ride([(70, 0), (130, 0)], 5.0), bike)
+  expect ending.forks.map(fork => (fork.parts_at, fork.rejoins_at)) == [(some(1), none)]
+  expect beginning.forks.map(fork => (fork.parts_at, fork.rejoins_at)) == [(none, some(6))]
+  expect within.forks.map(fork => (fork.parts_at, fork.rejoins_at)) == [(none, none)]
+}
+
+test "forks come in order, each with its own route" {
+  readings = ride([(0, 0), (200, 0), (200, 60), (0, 60), (0, 0), (200, 0), (0, 0)], 5.0)
+  forks = match_trace(island(), readings, bike).forks
+  expect forks.map(fork => (fork.route, fork.parts_at))
+    == [(0, some(1)), (1, some(1)), (1, some(6))]
+}
+
+test "plain junctions aren't in doubt, even where a trace begins or ends" {
+  places = [(0, 0), (100, 0), (200, 0), (-50, 0), (0, 50), (100, 50), (200, 50), (250, 0)]
+  network = map_of(places, "0-1 1-2 0-3 0-4 1-5 2-6 2-7")
+  readings = shaken(ride([(0, 0), (200, 0)], 5.0), each(0..10))
+  expect match_trace(network, readings, bike).forks.is_empty()
+}
