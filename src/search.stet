@@ -21,7 +21,7 @@ internal data Query {
 // `arrival` is the last arc of the path, or none at the node where the paths begin.
 internal data Label { distance_mm: Int, arrival: Arc? }
 
-internal type Paths { labels: Map<Int, Label> }
+internal type Paths { after: Arc, labels: Map<Int, Label> }
 
 data Pending { estimate_mm: Int, node: Int, distance_mm: Int }
 
@@ -55,7 +55,7 @@ internal fn shortest_paths(network: Network, query: Query, targets: Set<Int>) ->
     }
   }
 
-  Paths { labels }
+  Paths { after: query.after, labels }
 }
 
 // It's kept a little under the straight distance, so that rounding can't make it an overestimate.
@@ -69,7 +69,7 @@ internal fn Paths.label(self, node: Int) -> Label? { @labels.get(node) }
 // since that's a U-turn.
 internal fn Paths.distance_onto(self, network: Network, arc: Arc) -> Int? {
   label = try @labels.get(network.start_of(arc))
-  if label.arrival?.link == arc.link { none } else { label.distance_mm }
+  if (label.arrival else @after).link == arc.link { none } else { label.distance_mm }
 }
 
 // The arcs of the path to a node that was reached, in order.

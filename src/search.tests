@@ -54,3 +54,21 @@ test "it finds the same distances as a plain version" (seed: u32, ignores_one_wa
     }
   }
 }
+
+test "turning back at the end of a link isn't a path" {
+  nodes = List.filled_by(3, i => Point { x: F64(i), y: 0.0 })
+  network = Network.new(nodes, [Link { from: 0, to: 1 }, Link { from: 1, to: 2 }])
+  (first, second) = (Arc { link: 0, is_forward: true }, Arc { link: 1, is_forward: true })
+  query = Query {
+    after: first,
+    goal: nodes[1],
+    radius: 5.0,
+    limit_mm: 9000,
+    ignores_one_way: false,
+  }
+
+  paths = shortest_paths(network, query, Set.of([1, 2]))
+  expect paths.distance_onto(network, second) == 0
+  expect paths.distance_onto(network, first.reversed()) is none
+  expect paths.distance_onto(network, second.reversed()) is none
+}
