@@ -8,9 +8,9 @@ import ./assembly { arcs_between }
 import ./geometry { Point }
 import ./lattice { Lattice, State }
 import ./model { Leg, Model }
-import ./network { Arc }
+import ./network { Arc, Network }
 import ./route { Route }
-import ./search { shortest_paths }
+import ./search { Paths, shortest_paths }
 
 // Route number `route` used the links in `taken`, and might have used `alternative` instead.
 pub data Fork {
@@ -104,6 +104,19 @@ fn Survey.rivals_at_end(self, lattice: Lattice) -> List<Rival> {
 // goes from there to the start of the arc that the next reading is on.
 data Approach { arc: Arc, rejoins: Int, rest_mm: Int }
 
+// How far it is by this approach from the start of an arc to the start of the next reading's.
+// `paths` lead on from that arc.
+fn Approach.shift_from(self, arc: Arc, paths: Paths, network: Network) -> Int? {
+  last_part_mm = network.lengths_mm[@arc.link] + @rest_mm
+  if arc == @arc { return last_part_mm }
+  network.lengths_mm[arc.link] + (try paths.distance_onto(network, @arc)) + last_part_mm
+}
+
+// The arcs from the end of an arc to the junction.
+fn Approach.arcs_after(self, arc: Arc, paths: Paths, network: Network) -> List<Arc> {
+  if arc == @arc { [] } else { paths.arcs_to(network, network.start_of(@arc)) + [@arc] }
+}
+
 // The other ways into the junctions that the route passes on its way to the chain's state `i`, and
 // how far it goes from the start of the previous state's arc to the start of that one's.
 fn Survey.approaches_before(self, i: Int, has_turned: Bool, model: Model) -> (List<Approach>, Int) {
@@ -140,35 +153,25 @@ fn Survey.rivals_before(self, i: Int, lattice: Lattice, model: Model) -> List<Ri
   var rivals = List<Rival>()
   for column in lattice.sources_of(goal.reading) {
     leg = model.leg(column.reading, goal.reading)
-    for source in column.first..column.end {
-      state = lattice.states[source]
-      if state.cost + leg.base_cost >= ceiling { continue }
-
-      query = model.query_after(state.arc, goal.reading, leg.limit_mm)
-      paths = shortest_paths(network, query, entries)
+    var sources = List.filled_by(column.end - column.first, at => column.first + at)
+    sources.retain(source => lattice.states[source].cost + leg.base_cost < ceiling)
+    for group in sources.chunks_by(source => lattice.states[source].arc) {
+      arc = lattice.states[group[0]].arc
+      paths = shortest_paths(network, model.query_after(arc, goal.reading, leg.limit_mm), entries)
       for approach in approaches {
-        is_on_it = approach.arc == state.arc
-        var shift_mm = network.lengths_mm[approach.arc.link] + approach.rest_mm
-        if not is_on_it {
-          between_mm = paths.distance_onto(network, approach.arc) else continue
-          shift_mm += network.lengths_mm[state.arc.link] + between_mm
+        shift_mm = approach.shift_from(arc, paths, network) else continue
+        for source in group {
+          cost = cost_to(goal, lattice.states[source], leg, shift_mm) else continue
+          if cost >= ceiling { continue }
+
+          onward = approach.arcs_after(arc, paths, network)
+          rivals.push(Rival {
+            source,
+            onward,
+            rejoins: approach.rejoins,
+            extra_cost: cost - own_cost,
+          })
         }
-
-        cost = cost_to(goal, state, leg, shift_mm) else continue
-        if cost >= ceiling { continue }
-
-        onward = if is_on_it {
-          List<Arc>()
-        } else {
-          paths.arcs_to(network, network.start_of(approach.arc)) + [approach.arc]
-        }
-
-        rivals.push(Rival {
-          source,
-          onward,
-          rejoins: approach.rejoins,
-          extra_cost: cost - own_cost,
-        })
       }
     }
   }

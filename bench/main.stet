@@ -1,0 +1,60 @@
+// Times matching on a town of a million junctions.
+
+import random
+import tracematch { Link, Network, Options, Point, Reading, match_trace }
+import ./town { Habits, ride, town }
+
+const phone = Options { speed_limit: 10.0, noise: 5.0 }
+
+fn report(name: Str, network: Network, readings: [Reading], options: Options) {
+  start = Clock.monotonic()
+  found = match_trace(network, readings, options)
+  took = (Clock.monotonic() - start).ms()
+  counts = "{found.routes.size} routes, {found.gaps.size} gaps, {found.forks.size} forks"
+  Console.print("{name}: {readings.size} readings in {took} ms ({counts})")
+}
+
+// The same streets, with each link cut into pieces, as a map draws a curve.
+fn in_pieces(network: Network, pieces: Int) -> Network {
+  var nodes = copy network.nodes, links = List<Link>()
+  for link in network.links {
+    (a, b) = (network.nodes[link.from], network.nodes[link.to])
+    var from = link.from
+    for piece in 1..pieces {
+      part = F64(piece) / F64(pieces)
+      nodes.push(Point { x: a.x + (b.x - a.x) * part, y: a.y + (b.y - a.y) * part })
+      links.push(Link { ..link, from, to: nodes.size - 1 })
+      from = nodes.size - 1
+    }
+
+    links.push(Link { ..link, from })
+  }
+
+  Network.new(nodes, links)
+}
+
+fn main() {
+  var rng = random.new(1)
+  start = Clock.monotonic()
+  city = town(edit rng, 1000)
+  Console.print("a map of {city.links.size} links in {(Clock.monotonic() - start).ms()} ms")
+
+  habits = Habits { speed: 5.0, interval: 1s, noise: 5.0, stop_chance: 0.002, wild_chance: 0.001 }
+  var day = ride(edit rng, city, habits, 86_400).readings
+  report("a day, every second", city, day, phone)
+  report("a short ride", city, day[..600], phone)
+  report("noise set to 30 m", city, day[..10_000], Options { ..phone, noise: 30.0 })
+  for i in 500..510 { day[i].position.x = -1000.0 }
+  report("a day with a gap", city, day, phone)
+
+  sparse = ride(edit rng, city, Habits { ..habits, interval: 30s }, 2880).readings
+  report("a day, every 30 seconds", city, sparse, phone)
+
+  across = [city.nodes[0], city.nodes[1], city.nodes[500_500], city.nodes[500_501]]
+  silent = List.filled_by(4, i => Reading { time: Moment.epoch() + 4h * i, position: across[i] })
+  report("a silence of 56 km", city, silent, phone)
+
+  village = town(edit rng, 30)
+  readings = ride(edit rng, village, habits, 10_000).readings
+  report("links of 2 m", in_pieces(village, 40), readings, phone)
+}
