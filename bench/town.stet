@@ -31,6 +31,9 @@ pub data Habits {
   // The chance of waiting for a minute at a reading, and of a reading being hundreds of meters out.
   stop_chance: F64 = 0.0,
   wild_chance: F64 = 0.0,
+  // How much of one reading's error carries over to the next, from 0 to 1, as it does with real
+  // GPS.
+  drift: F64 = 0.0,
 }
 
 // `places` has where the vehicle really was at each reading.
@@ -42,6 +45,9 @@ pub fn ride(edit rng: Rng, network: Network, habits: Habits, count: Int) -> Ride
   var trip = Ride {}, from = rng.below(network.nodes.size), along = 0.0, wait = 0s
   var (link, to) = exits[from][0]
   trip.links.push(link)
+
+  var error_x = rng.normal(), error_y = rng.normal()
+  fresh = (1.0 - habits.drift * habits.drift).sqrt()
   for i in 0..count {
     while along > network.nodes[from].distance_to(network.nodes[to]) {
       along -= network.nodes[from].distance_to(network.nodes[to])
@@ -62,7 +68,9 @@ pub fn ride(edit rng: Rng, network: Network, habits: Habits, count: Int) -> Ride
     part = along / a.distance_to(b)
     place = Point { x: a.x + (b.x - a.x) * part, y: a.y + (b.y - a.y) * part }
     noise = if rng.chance(habits.wild_chance) { 300.0 } else { habits.noise }
-    position = Point { x: place.x + rng.normal() * noise, y: place.y + rng.normal() * noise }
+    error_x = error_x * habits.drift + rng.normal() * fresh
+    error_y = error_y * habits.drift + rng.normal() * fresh
+    position = Point { x: place.x + error_x * noise, y: place.y + error_y * noise }
     trip.places.push(place)
     trip.readings.push(Reading { time: Moment.epoch() + habits.interval * i, position })
 

@@ -9,7 +9,7 @@
 // the whole route is known, and each cell also keeps a dearer way if that one reaches further.
 
 import ./geometry { whole }
-import ./model { Leg, Model, outliers_cost, split_cost, unmatched_cost }
+import ./model { Leg, Model, split_cost }
 import ./network { Arc, Network }
 import ./search { Paths, shortest_paths }
 
@@ -77,18 +77,16 @@ internal fn Lattice.new(model: Model) -> Lattice {
   // The columns that a route could still carry on from, by rejecting the readings since.
   var open = List<Column>()
   for reading in 0..model.readings.size {
-    start = if reading <= model.options.max_outliers and outliers_cost(reading) < pause.cost {
-      Pause { cost: outliers_cost(reading), last: none }
-    } else {
-      pause
-    }
+    late_start = Pause { cost: model.outliers_cost(0, reading), last: none }
+    may_start_late = reading <= model.options.max_outliers and late_start.cost < pause.cost
+    start = if may_start_late { late_start } else { pause }
 
     var cells = Cells.new(model, reading, start)
     for column in reverse open { cells.arrive_from(model, lattice.states, column) }
 
     cells.allow_u_turns(model.network, model.u_turn_cost(reading))
 
-    pause.cost += unmatched_cost
+    pause.cost += model.gap_cost(reading, reading + 1)
     earliest_source = open.first()?.reading else reading
     if lattice.add_column(reading, earliest_source, cells.survivors(), pause.cost) is some(column) {
       open.push(column)
@@ -98,18 +96,18 @@ internal fn Lattice.new(model: Model) -> Lattice {
 
     open.retain(column => {
       reading - column.reading <= model.options.max_outliers
-        and lattice.cost_through(column, reading) < pause.cost
+        and lattice.cost_through(column, reading, model) < pause.cost
     })
   }
 
-  final = open.min_by(column => lattice.cost_through(column, model.readings.size - 1))
+  final = open.min_by(column => lattice.cost_through(column, model.readings.size - 1, model))
   lattice.last = if final is some(column) { column.best } else { pause.last }
   lattice
 }
 
 // The least cost of being in a column, and rejecting each later reading up to this one.
-fn Lattice.cost_through(self, column: Column, reading: Int) -> F64 {
-  @states[column.best].cost + outliers_cost(reading - column.reading)
+fn Lattice.cost_through(self, column: Column, reading: Int, model: Model) -> F64 {
+  @states[column.best].cost + model.outliers_cost(column.reading + 1, reading + 1)
 }
 
 // Keeps the states that could be part of the cheapest explanation. One that costs as much as a
@@ -217,7 +215,10 @@ fn Cells.part_in(self, state: State, cell: Int) -> State {
 
 // Adds the cost of the reading's distance from the vehicle.
 fn State.with_error(self, lane: Lane, model: Model) -> State {
-  State { ..self, cost: @cost + model.error_cost(@foot_mm - @nearest_mm(), lane.aside_mm) }
+  State {
+    ..self,
+    cost: @cost + model.error_cost(@reading, @foot_mm - @nearest_mm(), lane.aside_mm),
+  }
 }
 
 fn Cells.slot(self, lane: Lane, cell: Int) -> Int { lane.first + cell - lane.low_mm / @cell_mm }

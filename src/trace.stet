@@ -17,7 +17,8 @@ pub data Options {
   // Travel between two readings is implausible if it's longer than this many times the straight
   // distance, plus an allowance for noise. From 1 to 1000.
   max_detour: F64 = 3.0,
-  // How many readings in a row may be rejected without splitting the route.
+  // How many readings in a row may be rejected without splitting the route. Matching takes longer
+  // as this grows.
   max_outliers: Size = 2,
   // A fork is doubtful if the way that was taken is less than this many times as likely as another.
   // From 1 to 1e6.

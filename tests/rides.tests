@@ -40,6 +40,18 @@ test "a ride is found through stops and wild readings" {
   expect_found(habits, 800, each(1, 2, 3))
 }
 
+test "a slow ride with many stops is found, though its errors drift" {
+  habits = Habits {
+    speed: each(1.0, 5.0),
+    interval: 1s,
+    noise: 5.0,
+    stop_chance: 0.02,
+    drift: 0.95,
+  }
+
+  expect_found(habits, 3000, each(1, 2))
+}
+
 test "a ride that's always close to the speed limit isn't split" {
   expect_found(Habits { speed: 9.5, interval: each(100ms, 1s, 5s), noise: 5.0 }, 800, each(1, 2))
 }

@@ -1,5 +1,5 @@
 import tracematch { Network, Options, Step, match_trace }
-import ./helpers { at, bike, links_of, map_of, picture, ride, trace_of }
+import ./helpers { at, bike, links_of, map_of, picture, points_along, ride, timed, trace_of }
 
 fn road() -> Network { map_of([(0, 0), (1000, 0)], "0-1") }
 
@@ -100,4 +100,18 @@ test "readings that share a time share a place" {
 
 test "readings that are out of order are refused" {
   expect match_trace(road(), trace_of([(5, 0), (9, 0)], -1s), bike) fails :reading_out_of_order(1)
+}
+
+test "a long wait at a junction doesn't pull the route up a side street" {
+  network = map_of([(0, 0), (50, 0), (100, 0), (50, 50)], "0>1 1>2 1>3")
+  waiting = List.filled(600, at(50, 3))
+  points =
+    points_along([at(0, 0), at(50, 0)], 5.0) + waiting + points_along([at(50, 0), at(100, 0)], 5.0)
+  expect links_of(match_trace(network, timed(points, 1s), bike)) == [[0, 1]]
+}
+
+test "a cart that's read only at each end of its run has every trip matched" {
+  places = List.filled_by(20, i => (100 * (i % 2), 0))
+  found = match_trace(road(), trace_of(places, 30s), bike)
+  expect found.routes.map(route => route.length()) == [1900.0]
 }
