@@ -1,7 +1,7 @@
 // Simulated rides, whose true routes are known.
 
 import random
-import tracematch { Options, match_trace }
+import tracematch { Network, Options, match_trace }
 import ../bench/town { Habits, ride, town }
 import ./helpers { at, map_of, timed }
 
@@ -68,4 +68,24 @@ test "a vehicle that's parked for an hour goes nowhere" {
 
   found = match_trace(network, timed(points, 1s), phone)
   expect found.routes.size == 1 and found.routes[0].length() < 20.0
+}
+
+test "a street that's left off the map is reported each time that it's used" {
+  var rng = random.new(each(1..=6))
+  network = town(edit rng, 12)
+  trip =
+    ride(edit rng, network, Habits { speed: 5.0, interval: each(200ms, 1s, 3s), noise: 5.0 }, 900)
+  lost = trip.links[trip.links.size / 2]
+  var links = copy network.links
+  street = links.remove(lost)
+  middle = network.point_at(lost, network.lengths_mm[lost] / 2)
+
+  found = match_trace(Network.new(network.nodes, links), trip.readings, phone)
+  expect found.missing_paths.size == trip.links.count(link => link == lost)
+  expect found.gaps.size == found.missing_paths.size
+  for path in found.missing_paths {
+    for end in [network.nodes[street.from], middle, network.nodes[street.to]] {
+      expect path.points.any(point => point.distance_to(end) < 30.0)
+    }
+  }
 }
