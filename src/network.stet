@@ -68,7 +68,7 @@ fn length_mm(from: Point, to: Point) -> Int {
 
 // The point on a link that's `offset_mm` from its `from` node.
 pub fn Network.point_at(self, link: Int, offset_mm: Int) -> Point {
-  require 0 <= link < @links.size
+  require 0 <= link < @links.size, 0 <= offset_mm <= @lengths_mm[link]
 
   fraction = F64(offset_mm) / F64(@lengths_mm[link])
   @nodes[@links[link].from].toward(@nodes[@links[link].to], fraction)
