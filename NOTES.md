@@ -15,3 +15,25 @@
 4. Each of my readings is matched, rejected as an outlier or placed in a gap, and only one of those.
 5. A matched reading is snapped to a place that's on its route, and near where it was read.
 6. Where no plausible connection exists, the route is split, and I'm told of the gap.
+
+## Other rules
+- Readings may share a time. The vehicle is then in the same place at each.
+- A trace that's out of order, or has a position that isn't finite, is refused whole. It isn't sorted
+  or filtered.
+- Coordinates have to be within ±1e9 m. A link's length is rounded up to a millimeter, and is at
+  least 1 mm. The speed limit is rounded down to a millimeter a second.
+- A snap isn't always the nearest point of its link. It's moved where the nearest would mean going
+  backward or too fast.
+- Between two readings, the vehicle is taken to have gone a shortest way. It may make a U-turn on a
+  two-way link, but only at a reading. A long silence doesn't split a route by itself.
+- Up to `max_outliers` unmatched readings at either end of a trace are outliers, and more are a gap.
+  If nothing is matched, the whole trace is one gap.
+- A gap has no readings if the trail goes straight from one route to the next.
+- A route with a gap on each side is dropped into the gap if it's shorter than 8 times the noise,
+  unless the vehicle stayed there for 20 times as long as that distance takes at the limit.
+- Readings that are taken in one place count for as much as six, however many there are.
+- A gap has one cause. If it's partly off the map and partly the wrong way, it's `:unmapped`, and its
+  missing path covers both parts. Only an `:unmapped` gap has missing paths.
+- A missing path either joins two routes, or goes further than 8 times the noise.
+- Forks don't overlap. Doubt about a U-turn isn't a fork, and nor is doubt about the first or last
+  few meters of a route (4 times the noise).
