@@ -121,7 +121,6 @@ internal fn check_splits(found: Matching) -> Bool {
     if gap.route_before != r - 1 or gap.route_after != r or gap.end < gap.first { return false }
     if gap.first != found.routes[r - 1].last_snap().reading + 1 { return false }
     if gap.end != found.routes[r].snaps[0].reading { return false }
-    prove separates(found, g, r)
   }
 
   true

@@ -124,6 +124,7 @@ internal fn check_speed(snaps: [Snap], readings: [Reading], mm_per_second: Int) 
   claim result == obeys_speed_limit(snaps, readings, mm_per_second)
 
   for i in 1..snaps.size {
+    // Only neighbors are compared, and that is enough for every pair so far.
     invariant obeys_speed_limit(snaps.first_items(i), readings, mm_per_second)
 
     earlier = snaps[i - 1]
