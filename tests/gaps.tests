@@ -1,5 +1,5 @@
-import tracematch { Cause, Matching, Network, match_trace }
-import ./helpers { at, bike, links_of, map_of, points_along, ride, shaken, timed, trace_of }
+import tracematch { Network, match_trace }
+import ./helpers { at, bike, causes, links_of, map_of, points_along, ride, shaken, timed, trace_of }
 
 // Three parallel roads that don't meet.
 fn terraces() -> Network {
@@ -18,8 +18,6 @@ test "a road where the vehicle stopped is a route" {
   readings = timed(arriving + List.filled(60, at(100, 50)) + leaving, 1s)
   expect links_of(match_trace(terraces(), readings, bike)) == [[0], [1], [2]]
 }
-
-fn causes(found: Matching) -> List<Cause> { found.gaps.map(gap => gap.cause) }
 
 test "a shortcut between two roads suggests a missing path" {
   readings = shaken(ride([(0, 0), (100, 0), (100, 50), (200, 50)], each(1.5, 5.0)), each(0..5))

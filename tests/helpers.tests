@@ -1,7 +1,7 @@
 // Short ways to write a map and a trace, and to read what became of it.
 
 import random
-import tracematch { Link, Matching, Network, Options, Point, Reading }
+import tracematch { Cause, Link, Matching, Network, Options, Point, Reading }
 
 pub const bike = Options { speed_limit: 10.0, noise: 2.0 }
 
@@ -51,12 +51,12 @@ pub fn points_along(corners: [Point], spacing: F64) -> List<Point> {
   points
 }
 
-// Adds as much noise as `bike` expects.
-pub fn shaken(take readings: List<Reading>, seed: Int) -> List<Reading> {
+// Adds as much noise as `options` expects.
+pub fn shaken(take readings: List<Reading>, seed: Int, options: Options = bike) -> List<Reading> {
   var rng = random.new(seed)
   for edit reading in readings {
-    reading.position.x += rng.normal() * bike.noise
-    reading.position.y += rng.normal() * bike.noise
+    reading.position.x += rng.normal() * options.noise
+    reading.position.y += rng.normal() * options.noise
   }
 
   readings
@@ -76,3 +76,5 @@ pub fn picture(matching: Matching) -> Text {
 pub fn links_of(matching: Matching) -> List<List<Int>> {
   matching.routes.map(route => route.links())
 }
+
+pub fn causes(found: Matching) -> List<Cause> { found.gaps.map(gap => gap.cause) }
