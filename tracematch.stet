@@ -41,6 +41,9 @@ pub fn match_trace(network: Network, readings: [Reading], options: Options) -> M
     fails TraceProblem {
   claim succeeds == traces.is_valid_input(readings, options)
   claim if succeeds { matcher.keeps_the_rules(result, network, readings, options) }
+  claim if succeeds {
+    gaps.blames_only_speeders(result.gaps, readings, options.speed_limit)
+  }
 
   matcher.match_trace(network, readings, options)
 }

@@ -19,6 +19,21 @@ pub data Gap {
   cause: Cause = :unmapped,
 }
 
+// A trail that never moves faster than the limit has no gap that's too fast.
+pub spec fn blames_only_speeders(gaps: [Gap], readings: [Reading], speed_limit: F64) -> Bool {
+  if keeps_to(speed_limit, readings) {
+    every gap in gaps { gap.cause is not :too_fast }
+  }
+}
+
+// No reading is further from the one before it than the limit allows in that time.
+spec fn keeps_to(speed_limit: F64, readings: [Reading]) -> Bool {
+  every i in 1..readings.size {
+    readings[i - 1].position.distance_to(readings[i].position)
+      <= speed_limit * (readings[i].time - readings[i - 1].time).float_seconds()
+  }
+}
+
 // The first and last readings of the gap, counting the matched one on each side.
 internal fn Gap.span(self) -> (Int, Int) {
   (@first - Int(@route_before is not none), @end - Int(@route_after is none))

@@ -3,7 +3,7 @@
 import ./assembly { route_through }
 import ./diagnosis { diagnose }
 import ./forks { Fork, forks_of }
-import ./gaps { gaps_around, scraps_among }
+import ./gaps { blames_only_speeders, gaps_around, scraps_among }
 import ./lattice { Lattice }
 import ./matching { Matching, fates_of }
 import ./matching_rules
@@ -17,6 +17,9 @@ pub fn match_trace(network: Network, readings: [Reading], options: Options) -> M
     fails TraceProblem {
   claim succeeds == is_valid_input(readings, options)
   claim if succeeds { keeps_the_rules(result, network, readings, options) }
+  claim if succeeds {
+    blames_only_speeders(result.gaps, readings, options.speed_limit)
+  }
 
   check_input(readings, options)
   found = explain(network, readings, options)

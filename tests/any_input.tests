@@ -141,6 +141,27 @@ test "any trail on any map keeps the rules" (seed: u32) {
   }
 }
 
+test "a trail that keeps to the limit is never too fast, on any map" (seed: u32) {
+  var rng = random.new(seed)
+  scale = [0.001, 1.0, 1.0, 1.0, 1e6][rng.below(5)]
+  network = tangle(edit rng, scale)
+  options = Options {
+    speed_limit: 12.0 * scale,
+    noise: [1.0, 2.0, 9.0][rng.below(3)] * scale,
+    max_outliers: rng.below(4),
+  }
+
+  // Each reading comes as soon as the limit allows.
+  var readings = erratic_trail(edit rng, network, scale)
+  for i in 1..readings.size {
+    seconds = distance(readings[i - 1].position, readings[i].position) / options.speed_limit
+    micros = (seconds * 1e6).ceil().to_int() else panic("the trail is finite")
+    readings[i].time = readings[i - 1].time + 1us * micros
+  }
+
+  expect match_trace(network, readings, options).gaps.all(gap => gap.cause is not :too_fast)
+}
+
 test "the extremes of every range can be matched" {
   nodes = [Point { x: -1e9, y: -1e9 }, Point { x: 1e9, y: 1e9 }, Point { x: 1e9, y: 1e9 - 0.002 }]
   network = Network.new(nodes, [Link { from: 0, to: 1 }, Link { from: 1, to: 2 }])

@@ -1,7 +1,9 @@
 // Telling a rider who speeds from one who takes a way that the map lacks.
 
-import tracematch { Matching, Network, Options, match_trace }
-import ./helpers { causes, map_of, ride, shaken }
+import random { Rng }
+import tracematch { Cause, Matching, Network, Options, Point, match_trace }
+import ../bench/town { Habits }
+import ./helpers { at, causes, map_of, points_along, ride, shaken, timed, trace_of }
 
 const courier = Options { speed_limit: 9.0, noise: 5.0 }
 
@@ -52,4 +54,70 @@ test "speeding round a block is too fast" {
   found = match_trace(ladder(), ride(round_the_ladder, 16.0), courier)
   expect found.fates.size == 21 and gap_ranges(found) == [(5, 16)]
   expect causes(found) == [:too_fast] and found.missing_paths.is_empty()
+}
+
+// Blocks of about 45 m, so that the way round one is seldom far out of reach.
+fn old_town(edit rng: Rng) -> Network {
+  network = town.town(edit rng, 8)
+  nodes = network.nodes.map(node => Point { x: node.x * 45.0 / 80.0, y: node.y * 45.0 / 80.0 })
+  Network.new(nodes, network.links)
+}
+
+// Matches 600 m of riding in an old town. If `is_mapped` is false, the map lacks one of its
+// streets.
+fn match_town_ride(seed: Int, habits: Habits, is_mapped: Bool) -> Matching {
+  var rng = random.new(seed)
+  network = old_town(edit rng)
+  count = (600.0 / habits.speed / habits.interval.float_seconds()).to_int() else panic("it moves")
+  trip = town.ride(edit rng, network, habits, count)
+  var links = copy network.links
+  if not is_mapped { _ = links.remove(trip.links[trip.links.size / 2]) }
+  match_trace(Network.new(network.nodes, links), trip.readings, courier)
+}
+
+test "a rider who keeps to the limit in a town is never too fast" (seed: u32) {
+  var rng = random.new(seed)
+  speed = [5.0, 7.0, 8.5, 9.0][rng.below(4)]
+  habits = Habits { speed, interval: 500ms * (1 + rng.below(8)), noise: 0.0 }
+  expect not causes(match_town_ride(seed, habits, false)).has(:too_fast)
+}
+
+test "noise seldom makes a rider in a town too fast" {
+  habits = Habits { speed: each(5.0, 8.0), interval: each(1s, 3s), noise: courier.noise }
+  var gaps = List<Cause>()
+  for seed in 0..100 { gaps.append(causes(match_town_ride(seed, habits, false))) }
+  expect gaps.size >= 80 and gaps.count(cause => cause is :too_fast) <= 2
+}
+
+test "speeding along a town's streets is never a missing path" (seed: u32) {
+  var rng = random.new(seed)
+  speed = [9.5, 10.0, 11.0, 13.0, 16.0, 25.0][rng.below(6)]
+  habits = Habits { speed, interval: 500ms * (1 + rng.below(4)), noise: 0.0 }
+  found = match_town_ride(seed, habits, true)
+  expect found.missing_paths.is_empty() and not causes(found).has(:unmapped)
+}
+
+test "noise seldom makes speeding in a town a missing path" {
+  habits = Habits { speed: each(10.5, 16.0), interval: each(1s, 2s), noise: courier.noise }
+  var gaps = List<Cause>()
+  for seed in 0..100 { gaps.append(causes(match_town_ride(seed, habits, true))) }
+  expect gaps.size >= 80 and gaps.count(cause => cause is :unmapped) * 100 <= gaps.size
+}
+
+test "a jump across a block is too fast, though the way round is near" {
+  width = each(30, 40, 60)
+  network = map_of([(0, 0), (120, 0), (120, width), (0, width)], "0-1 1-2 2-3")
+  places = List.filled_by(21, i => (5 * i, 0)) + List.filled_by(21, i => (100 - 5 * i, width))
+  found = match_trace(network, trace_of(places, 1s), courier)
+  expect causes(found) == [:too_fast] and found.missing_paths.is_empty()
+}
+
+test "speeding elsewhere on the ride doesn't hide a passage" {
+  network = map_of([(-600, 0), (140, 0), (140, 40), (0, 40)], "0-1 1-2 2-3")
+  sprint = points_along([at(-600, 0), at(-5, 0)], 14.0)
+  passage = points_along(through_the_passage.map(((x, y)) => at(x, y)), 5.0)
+  found = match_trace(network, timed(sprint + passage, 1s), courier)
+  (speeding, last) = (found.gaps[..found.gaps.size - 1], found.gaps[found.gaps.size - 1])
+  expect speeding.size > 0 and speeding.all(gap => gap.cause is :too_fast)
+  expect last.cause is :unmapped and joins(found) == [(some(0), some(2))]
 }
