@@ -1,12 +1,9 @@
 # Notes
 
 ## Open questions about the spec
-- **Is "the speed limit given" one number, or one for each link?** Taken as one for the whole trace:
-  the fastest that the vehicle can go.
-- **What are the units?** Meters and meters a second, on a flat plane. Latitude and longitude have
-  to be projected first.
-- **Does "planar" forbid links that cross?** Taken to mean only that positions are on a plane. Links
-  may cross, as at a bridge, and they join only where they share a node.
+- **Which of rules 7 and 8 wins where readings can't tell?** Sparse readings of speeding round a bend
+  can be the very readings of a lawful shortcut. Rule 7 wins, and so does the allowance for noise, so
+  that gap is `:unmapped` and has a missing path. README.md gives the rule and its limits.
 
 ## Rules that must always hold
 1. My route is connected, and runs only along links that I supplied. No link is invented.
@@ -15,8 +12,11 @@
 4. Each of my readings is matched, rejected as an outlier or placed in a gap, and only one of those.
 5. A matched reading is snapped to a place that's on its route, and near where it was read.
 6. Where no plausible connection exists, the route is split, and I'm told of the gap.
+7. A trail that never moves faster than my limit is never reported as too fast.
+8. Speeding along my map's links isn't reported as a missing path.
 
 ## Other rules
+- Links may cross without joining, as at a bridge.
 - Readings may share a time. The vehicle is then in the same place at each.
 - A trace that's out of order, or has a position that isn't finite, is refused whole. It isn't sorted
   or filtered.
@@ -34,6 +34,8 @@
 - Readings that are taken in one place count for as much as six, however many there are.
 - A gap has one cause. If it's partly off the map and partly the wrong way, it's `:unmapped`, and its
   missing path covers both parts. Only an `:unmapped` gap has missing paths.
+- A gap is `:too_fast` only if a reading outruns the limit, by over a micrometer, between the middle
+  of the route before it and the middle of the route after it. "More speed" is 4 times the limit.
 - A missing path either joins two routes, or goes further than 8 times the noise.
 - Forks don't overlap. Doubt about a U-turn isn't a fork, and nor is doubt about the first or last
   few meters of a route (4 times the noise).

@@ -2,8 +2,9 @@
 // map. It matches the trace again with a rule relaxed, and sees which gaps close. Nothing that's
 // found that way becomes part of a route.
 
-import ./gaps { Gap, gaps_around }
-import ./lattice { Lattice }
+import ./assembly { level_travel_mm }
+import ./gaps { Gap, blames_only_speeders, gaps_around, keeps_to }
+import ./lattice { Lattice, State }
 import ./missing_paths { MissingPath, is_in_reach, missing_path, stretches_of }
 import ./model { Model }
 import ./route { Route }
@@ -12,24 +13,41 @@ import ./trace { Options, Reading }
 // How many times the speed limit is tried. Anything faster is plain from the readings alone.
 const speeding = 4
 
+// How far past the limit noise may carry a reading, as a multiple of the noise.
+const noisy_excess = 4.0
+
+// How much a trail has to save between two readings to be a shortcut, as a multiple of the noise.
+// With less, a noisy or sparse trail that rounds a mapped corner would often count as one.
+const least_saving = 5.0
+
+// In meters. Without it, rounding could put a trail that's exactly at the limit over it.
+const rounding = 1e-6
+
 // Sets the cause of each gap, and returns the paths that seem to be missing from the map.
 internal fn diagnose(edit gaps: [Gap], routes: [Route], model: Model) -> List<MissingPath> {
+  claim blames_only_speeders(gaps, model.readings, model.options.speed_limit)
+
   if gaps.is_empty() { return [] }
 
   two_way = Model { ..model, ignores_one_way: true }
   faster = Model { ..two_way, speed_limit_mm: model.speed_limit_mm * speeding }
-  two_way_gaps = gaps_under(two_way)
-  faster_gaps = gaps_under(faster)
+  two_way_gaps = rematch(two_way).gaps
+  at_speed = rematch(faster)
 
   readings = model.readings
   options = model.options
   var paths = List<MissingPath>()
   for g in 0..gaps.size {
+    invariant blames_only_speeders(gaps[..g], readings, options.speed_limit)
+
     gap = gaps[g]
-    if has_closed(gap, two_way_gaps, routes) {
+    around = surroundings(gap, routes)
+    may_have_sped = outruns_limit(around, readings, options, rounding)
+    if has_closed(around, two_way_gaps) {
       gaps[g].cause = :wrong_way
-    } else if has_closed(gap, faster_gaps, routes)
-        and outruns_limit(gap, routes, readings, options) {
+    } else if may_have_sped
+        and has_closed(around, at_speed.gaps)
+        and not may_be_shortcut(gap, at_speed.states, faster) {
       gaps[g].cause = :too_fast
     } else {
       stretches = stretches_of(gap, readings, options)
@@ -39,7 +57,12 @@ internal fn diagnose(edit gaps: [Gap], routes: [Route], model: Model) -> List<Mi
 
       (first, last) = gap.span()
       jumps = stretches.size > 1 or not is_in_reach(readings[first], readings[last], options)
-      gaps[g].cause = if jumps and found.is_empty() { :too_fast } else { :unmapped }
+      gaps[g].cause = if may_have_sped and jumps and found.is_empty() {
+        :too_fast
+      } else {
+        :unmapped
+      }
+
       paths.append(found)
     }
   }
@@ -47,35 +70,74 @@ internal fn diagnose(edit gaps: [Gap], routes: [Route], model: Model) -> List<Mi
   paths
 }
 
-fn gaps_under(model: Model) -> List<Gap> {
+// A matching under relaxed rules. It has a state for each reading that it matched, in order.
+data Rematch { states: List<State>, gaps: List<Gap> }
+
+fn rematch(model: Model) -> Rematch {
   lattice = Lattice.new(model)
-  spans = lattice.best_chains().map(chain => {
+  chains = lattice.best_chains()
+  spans = chains.map(chain => {
     (lattice.states[chain[0]].reading, lattice.states[chain[chain.size - 1]].reading)
   })
 
-  gaps_around(spans, model.readings.size, model.options.max_outliers)
+  Rematch {
+    states: chains.flat_map(chain => chain.map(at => lattice.states[at])),
+    gaps: gaps_around(spans, model.readings.size, model.options.max_outliers),
+  }
 }
 
-// Another matching may put the same gap a few readings earlier or later, so this looks for it as
-// far as the middle of the route on each side.
-fn has_closed(gap: Gap, others: [Gap], routes: [Route]) -> Bool {
-  from = if gap.route_before is some(r) { middle_reading(routes[r]) } else { -1 }
-  to = if gap.route_after is some(r) { middle_reading(routes[r]) } else { gap.end }
-  next = others.get(others.partition_point(other => other.end <= from)) else return true
-  next.first > to
+// A gap may lie a few readings before or after whatever caused it, so this goes as far as the
+// middle of the route on each side. It returns the first and last readings.
+fn surroundings(gap: Gap, routes: [Route]) -> (Int, Int) {
+  from = if gap.route_before is some(r) { middle_reading(routes[r]) } else { gap.first }
+  to = if gap.route_after is some(r) { middle_reading(routes[r]) } else { gap.end - 1 }
+  (from, to)
 }
 
 fn middle_reading(route: Route) -> Int { route.snaps[route.snaps.size / 2].reading }
 
-// Whether even straight lines through the gap are too long for the time. If they aren't, a shortcut
-// is a likelier explanation than a fast detour.
-fn outruns_limit(gap: Gap, routes: [Route], readings: [Reading], options: Options) -> Bool {
-  var points = readings[gap.first..gap.end].map(reading => reading.position)
-  if gap.route_before is some(r) { points.insert(0, routes[r].last_snap().point) }
-  if gap.route_after is some(r) { points.push(routes[r].snaps[0].point) }
+// Whether another matching has no gap in a span of readings.
+fn has_closed(span: (Int, Int), others: [Gap]) -> Bool {
+  (from, to) = span
+  next = others.get(others.partition_point(other => other.end <= from)) else return true
+  next.first > to
+}
 
-  var length = 0.0
-  for i in 1..points.size { length += points[i - 1].distance_to(points[i]) }
+// Whether some reading in a span is further from the one before it than the limit allows, by more
+// than `allowance` meters. Snaps can't show this, since they may be far from where the vehicle was.
+fn outruns_limit(span: (Int, Int), readings: [Reading], options: Options, allowance: F64) -> Bool {
+  claim if allowance >= 0.0 and keeps_to(options.speed_limit, readings) { not result }
+
+  (first, last) = span
+  for at in first..last {
+    (from, to) = (readings[at], readings[at + 1])
+    in_time = options.speed_limit * (to.time - from.time).float_seconds()
+    if from.position.distance_to(to.position) > in_time + allowance { return true }
+  }
+
+  false
+}
+
+// More speed closes a gap if the vehicle sped, but also if it took a shortcut and the links go the
+// long way round. That's the likelier if the trail saves more distance than noise could explain,
+// and breaks the limit by no more than noise could. The readings' speed can't settle it alone,
+// since a vehicle that's a little over the limit gains less at each reading than noise does.
+//
+// `states` are from the faster matching, which has to cross the gap on one route.
+fn may_be_shortcut(gap: Gap, states: [State], faster: Model) -> Bool {
+  readings = faster.readings
+  options = faster.options
+  if outruns_limit(gap.span(), readings, options, noisy_excess * options.noise) { return false }
+
   (first, last) = gap.span()
-  length > options.speed_limit * (readings[last].time - readings[first].time).float_seconds()
+  for i in max(states.partition_point(state => state.reading <= first), 1)..states.size {
+    (from, to) = (states[i - 1], states[i])
+    if from.reading >= last { break }
+
+    straight = readings[from.reading].position.distance_to(readings[to.reading].position)
+    saving = F64(level_travel_mm(from, to, faster)) / 1000.0 - straight
+    if saving > least_saving * options.noise { return true }
+  }
+
+  false
 }

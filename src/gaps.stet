@@ -27,7 +27,7 @@ pub spec fn blames_only_speeders(gaps: [Gap], readings: [Reading], speed_limit: 
 }
 
 // No reading is further from the one before it than the limit allows in that time.
-spec fn keeps_to(speed_limit: F64, readings: [Reading]) -> Bool {
+pub spec fn keeps_to(speed_limit: F64, readings: [Reading]) -> Bool {
   every i in 1..readings.size {
     readings[i - 1].position.distance_to(readings[i].position)
       <= speed_limit * (readings[i].time - readings[i - 1].time).float_seconds()

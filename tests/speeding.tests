@@ -98,7 +98,7 @@ test "speeding along a town's streets is never a missing path" (seed: u32) {
 }
 
 test "noise seldom makes speeding in a town a missing path" {
-  habits = Habits { speed: each(10.5, 16.0), interval: each(1s, 2s), noise: courier.noise }
+  habits = Habits { speed: each(10.5, 16.0), interval: each(1s, 2s, 3s), noise: courier.noise }
   var gaps = List<Cause>()
   for seed in 0..100 { gaps.append(causes(match_town_ride(seed, habits, true))) }
   expect gaps.size >= 80 and gaps.count(cause => cause is :unmapped) * 100 <= gaps.size
