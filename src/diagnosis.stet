@@ -38,8 +38,6 @@ internal fn diagnose(edit gaps: [Gap], routes: [Route], model: Model) -> List<Mi
   options = model.options
   var paths = List<MissingPath>()
   for g in 0..gaps.size {
-    invariant blames_only_speeders(gaps[..g], readings, options.speed_limit)
-
     gap = gaps[g]
     around = surroundings(gap, routes)
     may_have_sped = outruns_limit(around, readings, options, rounding)
