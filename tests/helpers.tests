@@ -4,6 +4,7 @@ import random
 import tracematch { Cause, Link, Matching, Network, Options, Point, Reading }
 
 pub const bike = Options { speed_limit: 10.0, noise: 2.0 }
+pub const courier = Options { speed_limit: 9.0, noise: 5.0 }
 
 pub fn at(x: Int, y: Int) -> Point { Point { x: F64(x), y: F64(y) } }
 
@@ -78,3 +79,12 @@ pub fn links_of(matching: Matching) -> List<List<Int>> {
 }
 
 pub fn causes(found: Matching) -> List<Cause> { found.gaps.map(gap => gap.cause) }
+
+pub fn gap_ranges(found: Matching) -> List<(Int, Int)> {
+  found.gaps.map(gap => (gap.first, gap.end))
+}
+
+// The links that each missing path leaves and rejoins.
+pub fn joins(found: Matching) -> List<(Int?, Int?)> {
+  found.missing_paths.map(path => (path.leaves_link, path.rejoins_link))
+}

@@ -1,23 +1,16 @@
 // Telling a rider who speeds from one who takes a way that the map lacks.
 
 import random { Rng }
-import tracematch { Cause, Matching, Network, Options, Point, match_trace }
+import tracematch { Cause, Matching, Network, Point, match_trace }
 import ../bench/town { Habits }
-import ./helpers { at, causes, map_of, points_along, ride, shaken, timed, trace_of }
-
-const courier = Options { speed_limit: 9.0, noise: 5.0 }
+import ./helpers {
+  at, causes, courier, gap_ranges, joins, map_of, points_along, ride, shaken, timed, trace_of,
+}
 
 const round_the_ladder: List<(Int, Int)> = [(0, 0), (140, 0), (140, 40), (0, 40)]
 const through_the_passage: List<(Int, Int)> = [(0, 0), (100, 0), (100, 40), (0, 40)]
 
 fn ladder() -> Network { map_of(round_the_ladder, "0-1 1-2 2-3") }
-
-fn gap_ranges(found: Matching) -> List<(Int, Int)> { found.gaps.map(gap => (gap.first, gap.end)) }
-
-// The links that each missing path leaves and rejoins.
-fn joins(found: Matching) -> List<(Int?, Int?)> {
-  found.missing_paths.map(path => (path.leaves_link, path.rejoins_link))
-}
 
 test "a short passage is a missing path" {
   (speed, count, gap) = each((5.0, 49, (23, 26)), (8.0, 31, (15, 16)))
