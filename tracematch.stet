@@ -45,5 +45,9 @@ pub fn match_trace(network: Network, readings: [Reading], options: Options) -> M
     gaps.blames_only_speeders(result.gaps, readings, options.speed_limit)
   }
 
+  claim if succeeds {
+    gaps.blames_nobody_off_the_map(result.gaps, network, readings, 4.0 * options.noise)
+  }
+
   matcher.match_trace(network, readings, options)
 }

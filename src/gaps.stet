@@ -1,5 +1,7 @@
 // The places where a trace has no route.
 
+import ./geometry { Point }
+import ./network { Network }
 import ./route { Route }
 import ./trace { Options, Reading }
 
@@ -31,6 +33,39 @@ pub spec fn keeps_to(speed_limit: F64, readings: [Reading]) -> Bool {
   every i in 1..readings.size {
     readings[i - 1].position.distance_to(readings[i].position)
       <= speed_limit * (readings[i].time - readings[i - 1].time).float_seconds()
+  }
+}
+
+// A gap isn't the wrong way if it has readings, and each is over `radius` meters from every link.
+pub spec fn blames_nobody_off_the_map(
+  gaps: [Gap],
+  network: Network,
+  readings: [Reading],
+  radius: F64,
+) -> Bool {
+  every gap in gaps {
+    if gap.first < gap.end and has_only_far_readings(gap, network, readings, radius) {
+      gap.cause is not :wrong_way
+    }
+  }
+}
+
+spec fn has_only_far_readings(
+  gap: Gap,
+  network: Network,
+  readings: [Reading],
+  radius: F64,
+) -> Bool {
+  every at, reading in readings {
+    if gap.first <= at < gap.end { is_far_from_links(reading.position, network, radius) }
+  }
+}
+
+spec fn is_far_from_links(point: Point, network: Network, radius: F64) -> Bool {
+  every link in 0..network.links.size {
+    every offset_mm in 0..=network.lengths_mm[link] {
+      point.distance_to(network.point_at(link, offset_mm)) > radius
+    }
   }
 }
 

@@ -3,7 +3,7 @@
 import ./assembly { route_through }
 import ./diagnosis { diagnose }
 import ./forks { Fork, forks_of }
-import ./gaps { blames_only_speeders, gaps_around, scraps_among }
+import ./gaps { blames_nobody_off_the_map, blames_only_speeders, gaps_around, scraps_among }
 import ./lattice { Lattice }
 import ./matching { Matching, fates_of }
 import ./matching_rules
@@ -19,6 +19,10 @@ pub fn match_trace(network: Network, readings: [Reading], options: Options) -> M
   claim if succeeds { keeps_the_rules(result, network, readings, options) }
   claim if succeeds {
     blames_only_speeders(result.gaps, readings, options.speed_limit)
+  }
+
+  claim if succeeds {
+    blames_nobody_off_the_map(result.gaps, network, readings, 4.0 * options.noise)
   }
 
   check_input(readings, options)

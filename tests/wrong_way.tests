@@ -1,6 +1,8 @@
 // Telling a rider who goes the wrong way from one who takes a street that the map lacks.
 
-import tracematch { Matching, Network, Reading, match_trace }
+import random { Rng }
+import tracematch { Gap, Link, Matching, Network, Point, Reading, match_trace }
+import ../bench/town { Habits }
 import ./helpers {
   at, causes, courier, gap_ranges, joins, map_of, points_along, ride, shaken, timed,
 }
@@ -57,4 +59,81 @@ test "a wild reading doesn't excuse riding the wrong way" {
 test "a one-way link that's passed between two readings is the wrong way" {
   network = map_of([(0, 0), (320, 0), (360, 0), (700, 0)], "0-1 2>1 2-3")
   expect_wrong_way(match_trace(network, sparse_ride([(0, 0), (675, 0)]), courier), 10, (5, 5))
+}
+
+// Blocks of about 90 m.
+fn new_town(edit rng: Rng) -> Network {
+  network = town.town(edit rng, 8)
+  nodes = network.nodes.map(node => Point { x: node.x * 90.0 / 80.0, y: node.y * 90.0 / 80.0 })
+  Network.new(nodes, network.links)
+}
+
+fn distance_to_link(point: Point, link: Link, network: Network) -> F64 {
+  (from, to) = (network.nodes[link.from], network.nodes[link.to])
+  (dx, dy) = (to.x - from.x, to.y - from.y)
+  part = (((point.x - from.x) * dx + (point.y - from.y) * dy) / (dx * dx + dy * dy)).clamp(0.0, 1.0)
+  (from.x + dx * part - point.x).hypot(from.y + dy * part - point.y)
+}
+
+fn is_all_off_the_map(gap: Gap, network: Network, readings: [Reading]) -> Bool {
+  gap.first < gap.end and readings[gap.first..gap.end].all(reading => {
+    network.links.all(
+      link => distance_to_link(reading.position, link, network) > 4.0 * courier.noise
+    )
+  })
+}
+
+test "a lawful rider who's seen only off a town's map has found a missing path" {
+  habits = Habits { speed: each(5.0, 8.0), interval: each(8s, 15s), noise: each(0.0, 5.0) }
+  var seen = 0
+  for seed in 0..100 {
+    var rng = random.new(seed)
+    whole = new_town(edit rng)
+    trip = town.ride(edit rng, whole, habits, 30)
+    var links = copy whole.links
+    _ = links.remove(trip.links[trip.links.size / 2])
+    network = Network.new(whole.nodes, links)
+
+    found = match_trace(network, trip.readings, courier)
+    for g, gap in found.gaps {
+      if not is_all_off_the_map(gap, network, trip.readings) { continue }
+      expect gap.cause is :unmapped and found.missing_paths.any(path => path.gap == g)
+      seen += 1
+    }
+  }
+
+  expect seen >= 10
+}
+
+// A town, and a ride along its streets that takes no notice of which are one-way.
+fn heedless_ride(seed: Int, habits: Habits) -> (Network, List<Reading>) {
+  var rng = random.new(seed)
+  network = new_town(edit rng)
+  two_way =
+    Network.new(network.nodes, network.links.map(link => Link { ..link, is_one_way: false }))
+  (network, town.ride(edit rng, two_way, habits, 60).readings)
+}
+
+test "a ride that's split for ignoring a town's one-way streets is the wrong way" (seed: u32) {
+  var rng = random.new(seed)
+  habits = Habits {
+    speed: [3.0, 5.0, 8.0][rng.below(3)],
+    interval: 1s * (1 + rng.below(15)),
+    noise: 0.0,
+  }
+
+  (network, readings) = heedless_ride(seed, habits)
+  found = match_trace(network, readings, courier)
+  expect found.gaps.all(gap => gap.cause is :wrong_way) and found.missing_paths.is_empty()
+}
+
+test "wild readings don't excuse the wrong way, while one of the gap's is on the map" {
+  // Readings 7 to 10 are on the one-way street.
+  var readings = timed(points_along(up_the_one_way_street.map(((x, y)) => at(x, y)), 50.0), 10s)
+  for wild in each([7], [8], [7, 8], [8, 9], [7, 9], [9, 10]) {
+    readings[wild].position = at(each(220, 5000), 100)
+  }
+
+  found = match_trace(block(225), readings, courier)
+  expect causes(found) == [:wrong_way] and found.missing_paths.is_empty()
 }
