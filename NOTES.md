@@ -4,6 +4,9 @@
 - **Which of rules 7 and 8 wins where readings can't tell?** Sparse readings of speeding round a bend
   can be the very readings of a lawful shortcut. Rule 7 wins, and so does the allowance for noise, so
   that gap is `:unmapped` and has a missing path. README.md gives the rule and its limits.
+- **Which of rules 9 and 10 wins if a wrong-way ride's gap has only wild readings?** They can be the
+  very readings of a lawful ride off the map. Rule 9 wins, so that gap is `:unmapped` and has a missing
+  path, or is `:too_fast` if the trail jumps.
 
 ## Rules that must always hold
 1. My route is connected, and runs only along links that I supplied. No link is invented.
@@ -14,6 +17,9 @@
 6. Where no plausible connection exists, the route is split, and I'm told of the gap.
 7. A trail that never moves faster than my limit is never reported as too fast.
 8. Speeding along my map's links isn't reported as a missing path.
+9. A gap whose readings, one or more, are all far from my links (more than 4 times the noise) is never
+   reported as wrong way.
+10. Where a ride along my links is split for going against a one-way link, that gap is wrong way.
 
 ## Other rules
 - Links may cross without joining, as at a bridge.
@@ -32,10 +38,12 @@
 - A route with a gap on each side is dropped into the gap if it's shorter than 8 times the noise,
   unless the vehicle stayed there for 20 times as long as that distance takes at the limit.
 - Readings that are taken in one place count for as much as six, however many there are.
-- A gap has one cause. If it's partly off the map and partly the wrong way, it's `:unmapped`, and its
-  missing path covers both parts. Only an `:unmapped` gap has missing paths.
+- A gap has one cause. If it's partly the wrong way, and partly off the map for more readings than can
+  be outliers, it's `:unmapped`, and its missing path covers both parts. Only an `:unmapped` gap has
+  missing paths.
 - A gap is `:too_fast` only if a reading outruns the limit, by over a micrometer, between the middle
-  of the route before it and the middle of the route after it. "More speed" is 4 times the limit.
+  of the route before it and the middle of the route after it. "More speed" is 4 times the limit,
+  with one-way links open in both directions.
 - A missing path either joins two routes, or goes further than 8 times the noise.
 - Forks don't overlap. Doubt about a U-turn isn't a fork, and nor is doubt about the first or last
   few meters of a route (4 times the noise).

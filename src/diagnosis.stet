@@ -3,7 +3,7 @@
 // found that way becomes part of a route.
 
 import ./assembly { level_travel_mm }
-import ./gaps { Gap, blames_only_speeders, gaps_around, keeps_to }
+import ./gaps { Gap, blames_nobody_off_the_map, blames_only_speeders, gaps_around, keeps_to }
 import ./lattice { Lattice, State }
 import ./missing_paths { MissingPath, is_in_reach, missing_path, stretches_of }
 import ./model { Model }
@@ -26,6 +26,7 @@ const rounding = 1e-6
 // Sets the cause of each gap, and returns the paths that seem to be missing from the map.
 internal fn diagnose(edit gaps: [Gap], routes: [Route], model: Model) -> List<MissingPath> {
   claim blames_only_speeders(gaps, model.readings, model.options.speed_limit)
+  claim blames_nobody_off_the_map(gaps, model.network, model.readings, 4.0 * model.options.noise)
 
   if gaps.is_empty() { return [] }
 
@@ -41,7 +42,7 @@ internal fn diagnose(edit gaps: [Gap], routes: [Route], model: Model) -> List<Mi
     gap = gaps[g]
     around = surroundings(gap, routes)
     may_have_sped = outruns_limit(around, readings, options, rounding)
-    if has_closed(around, two_way_gaps) {
+    if has_closed(around, two_way_gaps) and not is_off_the_map(gap, model) {
       gaps[g].cause = :wrong_way
     } else if may_have_sped
         and has_closed(around, at_speed.gaps)
@@ -99,6 +100,17 @@ fn has_closed(span: (Int, Int), others: [Gap]) -> Bool {
   (from, to) = span
   next = others.get(others.partition_point(other => other.end <= from)) else return true
   next.first > to
+}
+
+// Whether a gap has readings, and none is near a link. Another matching can close such a gap, by
+// rejecting them all and going round by links that the vehicle was never seen on. One reading near
+// a link is enough to say no, since the others may be wild.
+fn is_off_the_map(gap: Gap, model: Model) -> Bool {
+  radius = model.options.search_radius()
+  gap.first < gap.end
+    and not model.readings[gap.first..gap.end].any(
+      reading => model.network.passes_near(reading.position, radius)
+    )
 }
 
 // Whether some reading in a span is further from the one before it than the limit allows, by more

@@ -102,6 +102,14 @@ internal fn Network.links_near(self, point: Point, radius: F64) -> List<Nearby> 
   @index.near(point, radius).filter_map(link => @nearby(link, point, radius))
 }
 
+// Whether some place on a link is within `radius` meters of a point.
+internal fn Network.passes_near(self, point: Point, radius: F64) -> Bool {
+  @links_near(point, radius).any(near => {
+    nearest = @point_at(near.link, near.foot_mm.clamp(near.low_mm, near.high_mm))
+    point.distance_to(nearest) <= radius
+  })
+}
+
 fn Network.nearby(self, link: Int, point: Point, radius: F64) -> Nearby? {
   from = @nodes[@links[link].from]
   to = @nodes[@links[link].to]

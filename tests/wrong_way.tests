@@ -1,7 +1,7 @@
 // Telling a rider who goes the wrong way from one who takes a street that the map lacks.
 
 import random { Rng }
-import tracematch { Gap, Link, Matching, Network, Point, Reading, match_trace }
+import tracematch { Cause, Gap, Link, Matching, Network, Point, Reading, match_trace }
 import ../bench/town { Habits }
 import ./helpers {
   at, causes, courier, gap_ranges, joins, map_of, points_along, ride, shaken, timed,
@@ -10,6 +10,10 @@ import ./helpers {
 // Two roads, with a one-way street from the upper to the lower.
 fn block(height: Int) -> Network {
   map_of([(0, 0), (300, 0), (0, height), (300, height), (600, height)], "0-1 2-3 3-4 3>1")
+}
+
+fn road_with_a_short_one_way() -> Network {
+  map_of([(0, 0), (320, 0), (360, 0), (700, 0)], "0-1 2>1 2-3")
 }
 
 // A ride at 5 m/s, with a reading every 15 seconds.
@@ -57,8 +61,8 @@ test "a wild reading doesn't excuse riding the wrong way" {
 }
 
 test "a one-way link that's passed between two readings is the wrong way" {
-  network = map_of([(0, 0), (320, 0), (360, 0), (700, 0)], "0-1 2>1 2-3")
-  expect_wrong_way(match_trace(network, sparse_ride([(0, 0), (675, 0)]), courier), 10, (5, 5))
+  found = match_trace(road_with_a_short_one_way(), sparse_ride([(0, 0), (675, 0)]), courier)
+  expect_wrong_way(found, 10, (5, 5))
 }
 
 // Blocks of about 90 m.
@@ -136,4 +140,22 @@ test "wild readings don't excuse the wrong way, while one of the gap's is on the
 
   found = match_trace(block(225), readings, courier)
   expect causes(found) == [:wrong_way] and found.missing_paths.is_empty()
+}
+
+test "a reading is off the map only if it's more than 4 times the noise from every link" {
+  // Only reading 4 is in the gap. The spur is near it, and joins nothing.
+  (spur, cause) = each((205.0, Cause.wrong_way), (204.99, Cause.unmapped))
+  ends = [Point { x: each(100.0, spur), y: 75.0 }, Point { x: spur, y: 75.0 }]
+  network = Network.new(block(150).nodes + ends, block(150).links + [Link { from: 5, to: 6 }])
+  found = match_trace(network, up_the_unmapped_street(150), courier)
+  expect gap_ranges(found) == [(4, 5)] and causes(found) == [cause]
+}
+
+test "a gap whose only reading is wild isn't the wrong way, though the ride was" {
+  (wild, cause, paths) = each((at(300, 60), Cause.unmapped, 1), (at(300, 900), Cause.too_fast, 0))
+  var readings = sparse_ride([(0, 0), (675, 0)])
+  readings[4].position = wild
+  found = match_trace(road_with_a_short_one_way(), readings, courier)
+  expect gap_ranges(found) == [(4, 5)] and causes(found) == [cause]
+  expect found.missing_paths.size == paths
 }
