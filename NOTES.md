@@ -1,9 +1,6 @@
 # Notes
 
 ## Open questions about the spec
-- **Which of rules 7 and 8 wins where readings can't tell?** Sparse readings of speeding round a bend
-  can be the very readings of a lawful shortcut. Rule 7 wins, and so does the allowance for noise, so
-  that gap is `:unmapped` and has a missing path. README.md gives the rule and its limits.
 - **Which of rules 9 and 10 wins if a wrong-way ride's gap has only wild readings?** They can be the
   very readings of a lawful ride off the map. Rule 9 wins, so that gap is `:unmapped` and has a missing
   path, or is `:too_fast` if the trail jumps.
@@ -16,7 +13,8 @@
 5. A matched reading is snapped to a place that's on its route, and near where it was read.
 6. Where no plausible connection exists, the route is split, and I'm told of the gap.
 7. A trail that never moves faster than my limit is never reported as too fast.
-8. Speeding along my map's links isn't reported as a missing path.
+8. Speeding along my map's links isn't reported as a missing path, unless the readings can't tell it
+   from a lawful shortcut. Then the rider gets the benefit of the doubt.
 9. A gap whose readings, one or more, are all far from my links (more than 4 times the noise) is never
    reported as wrong way.
 10. Where a ride along my links is split for going against a one-way link, that gap is wrong way.
