@@ -23,7 +23,7 @@ pub data Fork {
   rejoins_at: Int?,
   taken: List<Int>,
   alternative: List<Int>,
-  // How many times likelier `taken` is. It's about 1 for a toss-up.
+  // How many times likelier `taken` is. It's 1 for a toss-up, and always under `doubt_odds`.
   odds: F64,
 }
 
@@ -48,6 +48,11 @@ fn Course.new(chain: [Int], lattice: Lattice, model: Model) -> Course {
 // Another way to explain the readings. It passes through state `source`, goes on along `onward`,
 // and then takes the course's arc number `rejoins`. That's past the last arc if it never rejoins.
 data Rival { source: Int, onward: List<Arc>, rejoins: Int, extra_cost: F64 }
+
+// A rival's price leaves out two things that the search counts: that it may be too far behind to
+// keep up with later readings, and that the vehicle goes a shortest way between two readings. So
+// one that seems cheaper than the route is no likelier.
+fn Rival.odds(self) -> F64 { max(@extra_cost, 0.0).exp() }
 
 // One route, while it's searched for forks.
 data Survey { index: Int, chain: [Int], course: Course, links: Set<Int>, max_extra_cost: F64 }
@@ -204,11 +209,11 @@ fn Survey.history_of(self, rival: Rival, lattice: Lattice) -> (List<Int>, Int) {
 }
 
 // The choice between the route and a rival, and the position of its first arc on the course. It's
-// none if the two differ only by a U-turn, or by less than the noise.
+// none if there's too little doubt, or the two differ only by a U-turn or by less than the noise.
 fn Survey.fork_with(self, rival: Rival, lattice: Lattice, model: Model) -> (Fork, Int)? {
   network = model.network
   (history, common) = @history_of(rival, lattice)
-  if common >= rival.rejoins { return none }
+  if common >= rival.rejoins or rival.odds() >= model.options.doubt_odds { return none }
 
   // The two ways part after the last arc that they share.
   own = @course.arcs[common..rival.rejoins]
@@ -238,7 +243,7 @@ fn Survey.fork_with(self, rival: Rival, lattice: Lattice, model: Model) -> (Fork
     // The course may begin or end at the very tip of a link that the route doesn't go along.
     taken: own[own_from..].map(arc => arc.link).filter(link => @links.has(link)),
     alternative: other[other_from..].map(arc => arc.link),
-    odds: rival.extra_cost.exp(),
+    odds: rival.odds(),
   }
 
   if fork.taken.is_empty() or fork.is_within_noise(model) { return none }

@@ -104,7 +104,7 @@ fn expect_real_forks(found: Matching, network: Network, options: Options) {
     route = found.routes[fork.route]
     expect fork.taken.all(link => route.links().has(link))
     expect not fork.taken.is_empty() and not fork.alternative.is_empty()
-    expect fork.odds <= options.doubt_odds and fork.first_reading <= fork.last_reading
+    expect 1.0 <= fork.odds < options.doubt_odds and fork.first_reading <= fork.last_reading
     for reading in [fork.first_reading, fork.last_reading] {
       expect found.fates[reading] is :matched(r, _) and r == fork.route
     }

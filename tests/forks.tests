@@ -1,5 +1,5 @@
 import tracematch { Network, Options, match_trace }
-import ./helpers { bike, map_of, ride, shaken, trace_of }
+import ./helpers { bike, courier, map_of, ride, shaken, trace_of }
 
 // A road that divides at node 1 into two lanes, 4 m apart, which meet again at node 6.
 fn island() -> Network {
@@ -63,4 +63,19 @@ test "plain junctions aren't in doubt, even where a trace begins or ends" {
   network = map_of(places, "0-1 1-2 0-3 0-4 1-5 2-6 2-7")
   readings = shaken(ride([(0, 0), (200, 0)], 5.0), each(0..10))
   expect match_trace(network, readings, bike).forks.is_empty()
+}
+
+test "a way that only seems likelier than the route is a toss-up" {
+  // The way by link 0 fits the first readings better, but then it can't keep up with the rest.
+  network = map_of([(30, 0), (0, 40), (10, 10), (40, 10)], "0-1 1-2 2-3 3-1")
+  readings = trace_of([(21, 0), (1, 22), (18, 35), (26, 30)], 2s)
+  forks = match_trace(network, readings, courier).forks
+  expect forks.map(fork => (fork.taken, fork.alternative, fork.odds)) == [([1], [0], 1.0)]
+  expect match_trace(network, readings, Options { ..courier, doubt_odds: 1.0 }).forks.is_empty()
+}
+
+test "a longer way between two readings is at best a toss-up" {
+  network = map_of([(30, 40), (0, 30), (0, 10), (0, 20)], "0-1 1-2 2-3 3-1")
+  forks = match_trace(network, trace_of([(11, -1), (43, 35)], 5s), courier).forks
+  expect forks.map(fork => (fork.taken, fork.alternative, fork.odds)) == [([1], [1, 2, 3], 1.0)]
 }
