@@ -6,7 +6,12 @@ import ./network { Arc, Network }
 import ./route { Milestone, Route, Step, add_step }
 import ./search { shortest_paths }
 
-internal fn route_through(chain: [State], model: Model) -> Route {
+// A route, and how it lines up with the arcs that its chain follows, where a U-turn begins a new
+// arc. `steps_before` has the number of steps before each arc, and then after the last. An arc
+// that's only touched at its tip has no step.
+internal data Draft { route: Route, steps_before: List<Int> }
+
+internal fn draft_through(chain: [State], model: Model) -> Draft {
   require chain.size > 0
 
   network = model.network
@@ -15,23 +20,26 @@ internal fn route_through(chain: [State], model: Model) -> Route {
   })
 
   places = exact_places(chain, between, model)
-  var steps = List<Step>(), traveled_mm = 0
+  var steps = List<Step>(), traveled_mm = 0, steps_before: List<Int> = [0]
   var milestones: List<Milestone> = [Milestone { reading: chain[0].reading, traveled_mm }]
   for i, arcs in between {
     to_mm = arrival_mm(chain[i + 1], places[i + 1], network)
-    for step in steps_along(network, arcs, places[i], to_mm) {
+    for at, step in steps_along(network, arcs, places[i], to_mm) {
+      if at > 0 { steps_before.push(steps.size) }
       add_step(edit steps, step)
       traveled_mm += step.length_mm()
     }
 
+    if chain[i + 1].has_turned { steps_before.push(steps.size) }
     milestones.push(Milestone { reading: chain[i + 1].reading, traveled_mm })
   }
 
+  steps_before.push(steps.size)
   if steps.is_empty() {
     steps.push(step_on(network, chain[0].arc, places[0], places[0]))
   }
 
-  Route.along(network, steps, milestones)
+  Draft { route: Route.along(network, steps, milestones), steps_before }
 }
 
 // The arcs from one state's to the next one's, with both of those. The lattice doesn't store paths,

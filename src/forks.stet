@@ -4,12 +4,11 @@
 // this goes back along the route, prices arriving at each junction by another link, and follows a
 // cheap rival back to where it left. That also finds a choice that falls between two readings.
 
-import ./assembly { arcs_between }
+import ./assembly { Draft, arcs_between }
 import ./geometry { Point }
 import ./lattice { Lattice, State }
 import ./model { Leg, Model }
 import ./network { Arc, Network }
-import ./route { Route }
 import ./search { Paths, shortest_paths }
 
 // Route number `route` used the links in `taken`, and might have used `alternative` instead.
@@ -55,19 +54,18 @@ data Rival { source: Int, onward: List<Arc>, rejoins: Int, extra_cost: F64 }
 fn Rival.odds(self) -> F64 { max(@extra_cost, 0.0).exp() }
 
 // One route, while it's searched for forks.
-data Survey { index: Int, chain: [Int], course: Course, links: Set<Int>, max_extra_cost: F64 }
+data Survey { index: Int, chain: [Int], course: Course, draft: read Draft, max_extra_cost: F64 }
 
 // The forks of a route, in order. They don't overlap: one that's within another is left out.
 internal fn forks_of(
-  route: Route,
+  draft: Draft,
   index: Int,
   chain: [Int],
   lattice: Lattice,
   model: Model,
 ) -> List<Fork> {
   course = Course.new(chain, lattice, model)
-  links = Set.of(route.links())
-  survey = Survey { index, chain, course, links, max_extra_cost: model.options.doubt_odds.ln() }
+  survey = Survey { index, chain, course, draft, max_extra_cost: model.options.doubt_odds.ln() }
 
   // The course's arcs from `unsettled` on are in, or after, a fork that has been found.
   var forks = List<Fork>(), unsettled = survey.course.arcs.size
@@ -234,14 +232,16 @@ fn Survey.fork_with(self, rival: Rival, lattice: Lattice, model: Model) -> (Fork
   first_arc = common + own_from
   first_state = max(@course.entered[first_arc] - 1, 0)
   last_state = @course.entered.get(rival.rejoins) else @chain.size - 1
+
+  // The course may only touch the tip of a link, so it's the route that says what was taken.
+  steps = @draft.route.steps[@draft.steps_before[first_arc]..@draft.steps_before[rival.rejoins]]
   fork = Fork {
     route: @index,
     first_reading: lattice.states[@chain[first_state]].reading,
     last_reading: lattice.states[@chain[last_state]].reading,
     parts_at: if own_from > 0 { network.start_of(own[own_from]) } else { none },
     rejoins_at: @course.arcs.get(rival.rejoins).map(arc => network.start_of(arc)),
-    // The course may begin or end at the very tip of a link that the route doesn't go along.
-    taken: own[own_from..].map(arc => arc.link).filter(link => @links.has(link)),
+    taken: steps.map(step => step.link),
     alternative: other[other_from..].map(arc => arc.link),
     odds: rival.odds(),
   }

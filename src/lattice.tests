@@ -1,4 +1,4 @@
-import ./assembly { route_through }
+import ./assembly { draft_through }
 import ./geometry { Point }
 import ./network { Link }
 import ./trace { Options, Reading }
@@ -16,8 +16,8 @@ fn places(is_one_way: Bool, xs: [F64]) -> List<List<(Int, F64)>> {
   model = Model.new(network, readings, Options { speed_limit: 10.0, noise: 2.0 })
   lattice = Lattice.new(model)
   lattice.best_chains().map(chain => {
-    route = route_through(chain.map(at => lattice.states[at]), model)
-    route.snaps.map(snap => (snap.reading, F64(snap.offset_mm) / 1000.0))
+    draft = draft_through(chain.map(at => lattice.states[at]), model)
+    draft.route.snaps.map(snap => (snap.reading, F64(snap.offset_mm) / 1000.0))
   })
 }
 

@@ -1,6 +1,6 @@
 // Puts the stages of matching together.
 
-import ./assembly { route_through }
+import ./assembly { draft_through }
 import ./diagnosis { diagnose }
 import ./forks { Fork, forks_of }
 import ./gaps { blames_nobody_off_the_map, blames_only_speeders, gaps_around, scraps_among }
@@ -67,14 +67,14 @@ fn explain(network: Network, readings: [Reading], options: Options) -> Matching 
 fn routes_and_forks(model: Model) -> (List<Route>, List<Fork>) {
   lattice = Lattice.new(model)
   chains = lattice.best_chains()
-  drafts = chains.map(chain => route_through(chain.map(at => lattice.states[at]), model))
-  scraps = scraps_among(drafts, model.readings, model.options)
+  drafts = chains.map(chain => draft_through(chain.map(at => lattice.states[at]), model))
+  scraps = scraps_among(drafts.map(draft => draft.route), model.readings, model.options)
 
   var routes = List<Route>(), forks = List<Fork>()
-  for i, route in take drafts {
+  for i, draft in take drafts {
     if scraps.has(i) { continue }
-    forks.append(forks_of(route, routes.size, chains[i], lattice, model))
-    routes.push(route)
+    forks.append(forks_of(draft, routes.size, chains[i], lattice, model))
+    routes.push(take draft.route)
   }
 
   (routes, forks)

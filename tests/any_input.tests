@@ -98,11 +98,23 @@ fn expect_accounted_for(found: Matching, count: Int, options: Options) {
   }
 }
 
+fn find_run(links: [Int], run: [Int]) -> Int? {
+  for at in 0..links.size {
+    if links[at..].first_items(run.size) == run { return at }
+  }
+
+  none
+}
+
 // Each way of a fork is a legal walk between the nodes that it names.
 fn expect_real_forks(found: Matching, network: Network, options: Options) {
   for fork in found.forks {
-    route = found.routes[fork.route]
-    expect fork.taken.all(link => route.links().has(link))
+    links = found.routes[fork.route].links()
+    (first, last) = (found.snap(fork.first_reading), found.snap(fork.last_reading))
+    expect first is some(from)
+      and last is some(to)
+      and find_run(links[from.step..to.step + 1], fork.taken) is not none
+
     expect not fork.taken.is_empty() and not fork.alternative.is_empty()
     expect 1.0 <= fork.odds < options.doubt_odds and fork.first_reading <= fork.last_reading
     for reading in [fork.first_reading, fork.last_reading] {

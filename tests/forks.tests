@@ -79,3 +79,18 @@ test "a longer way between two readings is at best a toss-up" {
   forks = match_trace(network, trace_of([(11, -1), (43, 35)], 5s), courier).forks
   expect forks.map(fork => (fork.taken, fork.alternative, fork.odds)) == [([1], [1, 2, 3], 1.0)]
 }
+
+test "a link that's only touched at the end of a fork isn't part of the way taken" {
+  // The route stops at node 3, which is the tip of link 2. It went along that link earlier.
+  network = map_of([(0, 30), (40, 40), (20, 40), (10, 10)], "0-1 1-2 2-3 3-1")
+  found = match_trace(network, trace_of([(5, 21), (16, 17), (12, 40), (24, -1)], 10s), courier)
+  expect found.routes[0].links() == [2, 1, 3]
+  expect found.forks.map(fork => fork.taken) == [[2, 1, 3]]
+}
+
+test "a link that's only touched at the start of a fork isn't part of the way taken" {
+  network = map_of([(0, 0), (10, 20), (20, 10), (10, 10)], "0-1 1-2 2-3 3-1")
+  found = match_trace(network, trace_of([(38, 42), (30, 29), (33, 1), (29, 21)], 9s), courier)
+  expect found.routes[0].links() == [2, 3, 1]
+  expect found.forks.map(fork => fork.taken) == [[2, 3, 1]]
+}
