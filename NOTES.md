@@ -43,7 +43,8 @@
   of the route before it and the middle of the route after it. "More speed" is 4 times the limit,
   with one-way links open in both directions.
 - A missing path either joins two routes, or goes further than 8 times the noise.
-- Forks don't overlap. Doubt about a U-turn isn't a fork, and nor is doubt about the first or last
-  few meters of a route (4 times the noise).
+- Forks don't overlap along the route, though they may share readings. Doubt about a U-turn or the
+  direction along one link isn't a fork, and nor is doubt about the first or last few meters of a
+  route (4 times the noise). A fork's two ways may share links, as round a block in each direction.
 - A fork's odds are at least 1, so a `doubt_odds` of 1 reports none. Another way that scores better
   than the route, but isn't a shortest way or can't keep up with later readings, is a toss-up.

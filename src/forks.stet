@@ -246,7 +246,9 @@ fn Survey.fork_with(self, rival: Rival, lattice: Lattice, model: Model) -> (Fork
     odds: rival.odds(),
   }
 
-  if fork.taken.is_empty() or fork.is_within_noise(model) { return none }
+  // The same links can come up on both ways, with the rival going the other direction.
+  if fork.taken.is_empty() or fork.taken == fork.alternative { return none }
+  if fork.is_within_noise(model) { return none }
   (fork, first_arc)
 }
 

@@ -116,6 +116,7 @@ fn expect_real_forks(found: Matching, network: Network, options: Options) {
       and find_run(links[from.step..to.step + 1], fork.taken) is not none
 
     expect not fork.taken.is_empty() and not fork.alternative.is_empty()
+    expect fork.taken != fork.alternative
     expect 1.0 <= fork.odds < options.doubt_odds and fork.first_reading <= fork.last_reading
     for reading in [fork.first_reading, fork.last_reading] {
       expect found.fates[reading] is :matched(r, _) and r == fork.route

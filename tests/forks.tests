@@ -94,3 +94,10 @@ test "a link that's only touched at the start of a fork isn't part of the way ta
   expect found.routes[0].links() == [2, 3, 1]
   expect found.forks.map(fork => fork.taken) == [[2, 3, 1]]
 }
+
+test "doubt about the direction along one link isn't a fork" {
+  network = map_of([(0, 20), (0, 40), (10, 30), (30, 10)], "0-1 1-2 2-3 3-0")
+  found = match_trace(network, trace_of([(0, 4), (31, 29), (41, 8)], 2s), courier)
+  expect found.routes[0].links() == [3]
+  expect found.forks.all(fork => fork.alternative != [3])
+}
