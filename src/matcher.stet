@@ -2,6 +2,7 @@
 
 import ./assembly { draft_through }
 import ./diagnosis { diagnose }
+import ./fork_rules
 import ./forks { Fork, forks_of }
 import ./gaps { blames_nobody_off_the_map, blames_only_speeders, gaps_around, scraps_among }
 import ./lattice { Lattice }
@@ -34,6 +35,7 @@ pub fn match_trace(network: Network, readings: [Reading], options: Options) -> M
   )
     and matching_rules.check_fates(found, readings.size)
     and matching_rules.check_splits(found)
+    and found.forks.all(fork => fork_rules.check_fork(fork, found, network, options.doubt_odds))
 
   if not is_sound { panic("the matching broke one of its own rules") }
   found
@@ -47,6 +49,9 @@ pub spec fn keeps_the_rules(
 ) -> Bool {
   matching_rules.accounts_for_every_reading(found, readings.size)
     and matching_rules.reports_every_split(found)
+    and (every fork in found.forks {
+      fork_rules.is_a_choice(fork, found, network, options.doubt_odds)
+    })
     and every route in found.routes {
       route_rules.is_connected(route.steps, network)
         and route_rules.obeys_one_way_links(route.steps, network)

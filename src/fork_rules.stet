@@ -1,0 +1,113 @@
+// The rules that every fork keeps, and the check that each one passes before a caller sees it.
+
+import ./forks { Fork }
+import ./matching { Matching }
+import ./network { Network }
+import ./route { Step }
+
+// A fork is a choice between two different, lawful ways. Its route took one of them between the
+// fork's readings, and that one is given as the likelier, by less than `doubt_odds`.
+pub spec fn is_a_choice(fork: Fork, found: Matching, network: Network, doubt_odds: F64) -> Bool {
+  fork.taken != fork.alternative
+    and 1.0 <= fork.odds < doubt_odds
+    and is_a_way(fork.taken, fork, network)
+    and is_a_way(fork.alternative, fork, network)
+    and was_taken(fork, found)
+}
+
+// The links lead from where the fork's ways part to where they meet.
+spec fn is_a_way(links: [Int], fork: Fork, network: Network) -> Bool {
+  id = links.first() else return false
+  first = network.links.get(id) else return false
+  leads_across(first.from, links, fork, network) or leads_across(first.to, links, fork, network)
+}
+
+spec fn leads_across(start: Int, links: [Int], fork: Fork, network: Network) -> Bool {
+  end = end_of_walk(start, links, network) else return false
+  (fork.parts_at is none or fork.parts_at == start)
+    and (fork.rejoins_at is none or fork.rejoins_at == end)
+}
+
+// The node that links lead to, or none if they don't join up, or one is taken the wrong way.
+spec fn end_of_walk(start: Int, links: [Int], network: Network) -> Int? {
+  last = links.last() else return start
+  node = try end_of_walk(start, links[..links.size - 1], network)
+  link = try network.links.get(last)
+  if link.from == node { return link.to }
+  if link.to == node and not link.is_one_way { link.from } else { none }
+}
+
+spec fn was_taken(fork: Fork, found: Matching) -> Bool {
+  route = found.routes.get(fork.route) else return false
+  some(:matched(first_route, first)) = found.fates.get(fork.first_reading) else return false
+  some(:matched(last_route, last)) = found.fates.get(fork.last_reading) else return false
+  from = route.snaps.get(first) else return false
+  to = route.snaps.get(last) else return false
+  first_route == fork.route == last_route
+    and fork.first_reading < fork.last_reading
+    and any at in from.step..=to.step + 1 - fork.taken.size { follows(route.steps, at, fork.taken) }
+}
+
+// The steps from number `at` go along these links, in order.
+spec fn follows(steps: [Step], at: Int, links: [Int]) -> Bool {
+  0 <= at <= steps.size - links.size and every i, link in links { steps[at + i].link == link }
+}
+
+internal fn check_fork(fork: Fork, found: Matching, network: Network, doubt_odds: F64) -> Bool {
+  claim if result { is_a_choice(fork, found, network, doubt_odds) }
+
+  fork.taken != fork.alternative
+    and 1.0 <= fork.odds < doubt_odds
+    and check_way(fork.taken, fork, network)
+    and check_way(fork.alternative, fork, network)
+    and check_taken(fork, found)
+}
+
+fn check_way(links: [Int], fork: Fork, network: Network) -> Bool {
+  claim if result { is_a_way(links, fork, network) }
+
+  if links.is_empty() { return false }
+  first = network.links[links[0]]
+  check_walk(first.from, links, fork, network) or check_walk(first.to, links, fork, network)
+}
+
+fn check_walk(start: Int, links: [Int], fork: Fork, network: Network) -> Bool {
+  claim if result { leads_across(start, links, fork, network) }
+
+  var node = start
+  for i, id in links {
+    invariant end_of_walk(start, links[..i], network) == node
+
+    link = network.links[id]
+    if link.from != node and (link.to != node or link.is_one_way) { return false }
+    node = if link.from == node { link.to } else { link.from }
+  }
+
+  (fork.parts_at else start) == start and (fork.rejoins_at else node) == node
+}
+
+fn check_taken(fork: Fork, found: Matching) -> Bool {
+  claim if result { was_taken(fork, found) }
+
+  :matched(first_route, first) = found.fates[fork.first_reading] else return false
+  :matched(last_route, last) = found.fates[fork.last_reading] else return false
+  if first_route != fork.route or last_route != fork.route { return false }
+  if fork.last_reading <= fork.first_reading { return false }
+
+  route = found.routes[fork.route]
+  for at in route.snaps[first].step..=route.snaps[last].step + 1 - fork.taken.size {
+    if check_run(route.steps, at, fork.taken) { return true }
+  }
+
+  false
+}
+
+fn check_run(steps: [Step], at: Int, links: [Int]) -> Bool {
+  claim if result { follows(steps, at, links) }
+
+  for i, step in steps[at..at + links.size] {
+    if step.link != links[i] { return false }
+  }
+
+  true
+}
