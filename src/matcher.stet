@@ -57,6 +57,7 @@ pub spec fn keeps_the_rules(
         and route_rules.obeys_one_way_links(route.steps, network)
         and route_rules.holds_its_snaps(route)
         and route_rules.obeys_speed_limit(route.snaps, readings, options.speed_limit_mm())
+        and route_rules.connects_plausibly(route.snaps, readings, options)
         and matching_rules.snaps_nearby(route, network, readings, 4.0 * options.noise)
     }
 }

@@ -4,7 +4,7 @@
 import ./matching { Matching }
 import ./network { Network }
 import ./route { Route, Snap }
-import ./route_rules { check_snaps, check_speed, check_steps }
+import ./route_rules { check_connections, check_snaps, check_speed, check_steps }
 import ./trace { Options, Reading }
 
 // Each reading has a fate, and a route or a gap has a reading exactly when its fate says so. So no
@@ -67,6 +67,7 @@ internal fn check_route(
   check_steps(route.steps, network)
     and check_snaps(route)
     and check_speed(route.snaps, readings, options.speed_limit_mm())
+    and check_connections(route.snaps, readings, options)
     and check_points(route, network, readings, options.search_radius())
 }
 

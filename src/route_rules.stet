@@ -2,7 +2,7 @@
 
 import ./network { Network }
 import ./route { Route, Snap, Step }
-import ./trace { Reading }
+import ./trace { Options, Reading }
 
 // Each step lies on a link of the network, and begins where the one before it ended.
 pub spec fn is_connected(steps: [Step], network: Network) -> Bool {
@@ -68,6 +68,22 @@ spec fn can_follow(earlier: Snap, later: Snap, readings: [Reading], mm_per_secon
     and earlier.traveled_mm <= later.traveled_mm
     and (later.traveled_mm - earlier.traveled_mm) * 1_000_000
       <= mm_per_second * (readings[later.reading].time - readings[earlier.reading].time).micros()
+}
+
+// From each snap to the next, a route passes over at most `max_outliers` readings, and goes at most
+// `max_detour` times the straight distance between the two, plus 24 times the noise.
+pub spec fn connects_plausibly(snaps: [Snap], readings: [Reading], options: Options) -> Bool {
+  every i in 1..snaps.size { is_plausible(snaps[i - 1], snaps[i], readings, options) }
+}
+
+// The extra billionth is for rounding.
+spec fn is_plausible(earlier: Snap, later: Snap, readings: [Reading], options: Options) -> Bool {
+  from = readings.get(earlier.reading) else return false
+  to = readings.get(later.reading) else return false
+  allowed = options.max_detour * from.position.distance_to(to.position) + 24.0 * options.noise
+  later.reading - earlier.reading - 1 <= options.max_outliers
+    and 0 <= earlier.traveled_mm <= later.traveled_mm
+    and F64(later.traveled_mm - earlier.traveled_mm) / 1000.0 <= allowed * 1.000000001
 }
 
 internal fn check_steps(steps: [Step], network: Network) -> Bool {
@@ -147,4 +163,22 @@ internal fn check_speed(snaps: [Snap], readings: [Reading], mm_per_second: Int) 
 proof fn limits_add_up(a: Snap, b: Snap, c: Snap, readings: [Reading], mm_per_second: Int) {
   require can_follow(a, b, readings, mm_per_second), can_follow(b, c, readings, mm_per_second)
   claim can_follow(a, c, readings, mm_per_second)
+}
+
+// This works the limit out afresh, so that a slip in the model's can't get past it.
+internal fn check_connections(snaps: [Snap], readings: [Reading], options: Options) -> Bool {
+  claim if result { connects_plausibly(snaps, readings, options) }
+
+  for i in 1..snaps.size {
+    (earlier, later) = (snaps[i - 1], snaps[i])
+    if later.reading > earlier.reading + 1 + options.max_outliers { return false }
+    if not 0 <= earlier.traveled_mm <= later.traveled_mm { return false }
+
+    straight = readings[earlier.reading].position.distance_to(readings[later.reading].position)
+    allowed = options.max_detour * straight + 24.0 * options.noise
+    gone = F64(later.traveled_mm - earlier.traveled_mm) / 1000.0
+    if not gone <= allowed * 1.000000001 { return false }
+  }
+
+  true
 }

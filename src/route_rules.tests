@@ -52,3 +52,18 @@ test "the limit may be reached, and not passed" {
   expect not check_speed([first, snap(1, 0, 0, -1)], readings, 1500)
   expect not check_speed([first, first], readings, 1500)
 }
+
+test "a connection may not be a long detour, or pass over too many readings" {
+  readings = List.filled_by(5, i => Reading {
+    time: Moment.from_seconds(i),
+    position: Point { x: 6.0 * F64(i), y: 8.0 * F64(i) },
+  })
+
+  options = Options { speed_limit: 1000.0, noise: 0.5, max_detour: 2.0, max_outliers: 2 }
+  first = snap(0, 0, 0, 0)
+  expect check_connections([first, snap(1, 0, 0, 32_000)], readings, options)
+  expect not check_connections([first, snap(1, 0, 0, 32_001)], readings, options)
+  expect not check_connections([first, snap(1, 0, 0, -1)], readings, options)
+  expect check_connections([first, snap(3, 0, 0, 72_000)], readings, options)
+  expect not check_connections([first, snap(4, 0, 0, 1)], readings, options)
+}

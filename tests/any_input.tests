@@ -72,6 +72,12 @@ fn expect_drivable(
   for i, snap in route.snaps {
     expect is_between(snap.point, line[snap.step], line[snap.step + 1], slack)
     expect distance(snap.point, readings[snap.reading].position) <= 4.0 * options.noise + 0.001
+    if i > 0 {
+      straight =
+        distance(readings[route.snaps[i - 1].reading].position, readings[snap.reading].position)
+      expect gone[i] - gone[i - 1] <= options.max_detour * straight + 24.0 * options.noise + slack
+    }
+
     for j in 0..i {
       seconds =
         (readings[snap.reading].time - readings[route.snaps[j].reading].time).float_seconds()

@@ -65,6 +65,15 @@ test "a long detour isn't plausible, even with time to spare" {
   expect picture(match_trace(network, readings, Options { ..bike, max_detour: 50.0 })) == "00000000"
 }
 
+test "a detour is implausible beyond 3 times the straight distance, plus 24 times the noise" {
+  // The middle two readings are 1000 m apart, so the way round may be 3048 m.
+  (top, routes) = each((1083, 1), (1085, 2))
+  network = map_of([(0, 0), (0, top), (1000, top), (1000, 0)], "0-1 1-2 2-3")
+  places = [(0, 0), (0, 20), (0, 40), (0, 60), (1000, 60), (1000, 40), (1000, 20), (1000, 0)]
+  options = Options { ..bike, max_outliers: 0 }
+  expect match_trace(network, trace_of(places, 1h), options).routes.size == routes
+}
+
 test "wild readings are rejected, at the ends of a trace too" {
   places = [(5, 70), (10, 0), (15, 0), (600, 0), (25, 0), (30, 90), (35, -90), (40, 0), (9, 9)]
   found = match_trace(road(), trace_of(places, 1s), bike)
