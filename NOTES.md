@@ -31,7 +31,8 @@
 - Between two readings, the vehicle is taken to have gone a shortest way. It may make a U-turn on a
   two-way link, but only at a reading. A long silence doesn't split a route by itself.
 - Up to `max_outliers` unmatched readings at either end of a trace are outliers, and more are a gap.
-  If nothing is matched, the whole trace is one gap.
+  If nothing is matched, the whole trace is one gap. A first or last reading that's within the noise
+  of a link is never in a gap.
 - A gap has no readings if the trail goes straight from one route to the next.
 - A route with a gap on each side is dropped into the gap if it's shorter than 8 times the noise,
   unless the vehicle stayed there for 20 times as long as that distance takes at the limit.

@@ -30,14 +30,10 @@ pub fn match_trace(network: Network, readings: [Reading], options: Options) -> M
   found = explain(network, readings, options)
 
   // The search isn't proved. If it had a bug, stopping would be better than a false route.
-  is_sound = found.routes.all(
-    route => matching_rules.check_route(route, network, readings, options)
-  )
-    and matching_rules.check_fates(found, readings.size)
-    and matching_rules.check_splits(found)
-    and found.forks.all(fork => fork_rules.check_fork(fork, found, network, options.doubt_odds))
+  if not check_matching(found, network, readings, options) {
+    panic("the matching broke one of its own rules")
+  }
 
-  if not is_sound { panic("the matching broke one of its own rules") }
   found
 }
 
@@ -47,8 +43,15 @@ pub spec fn keeps_the_rules(
   readings: [Reading],
   options: Options,
 ) -> Bool {
+  opaque
+
   matching_rules.accounts_for_every_reading(found, readings.size)
     and matching_rules.reports_every_split(found)
+    and (every gap in found.gaps {
+      matching_rules.lies_between_routes(gap, found, options.max_outliers)
+    })
+    and matching_rules.rejects_few_readings(found, options.max_outliers)
+    and matching_rules.has_no_needless_end_gap(found, network, readings, options.noise)
     and (every fork in found.forks {
       fork_rules.is_a_choice(fork, found, network, options.doubt_odds)
     })
@@ -60,6 +63,23 @@ pub spec fn keeps_the_rules(
         and route_rules.connects_plausibly(route.snaps, readings, options)
         and matching_rules.snaps_nearby(route, network, readings, 4.0 * options.noise)
     }
+}
+
+fn check_matching(
+  found: Matching,
+  network: Network,
+  readings: [Reading],
+  options: Options,
+) -> Bool {
+  claim if result { keeps_the_rules(found, network, readings, options) }
+
+  found.routes.all(route => matching_rules.check_route(route, network, readings, options))
+    and matching_rules.check_fates(found, readings.size)
+    and matching_rules.check_splits(found)
+    and found.gaps.all(gap => matching_rules.check_gap(gap, found, options.max_outliers))
+    and matching_rules.check_outliers(found, options.max_outliers)
+    and matching_rules.check_ends(found, network, readings, options.noise)
+    and found.forks.all(fork => fork_rules.check_fork(fork, found, network, options.doubt_odds))
 }
 
 fn explain(network: Network, readings: [Reading], options: Options) -> Matching {

@@ -1,6 +1,7 @@
 // The rules that a whole matching keeps, and the check that each one passes before a caller sees
 // it.
 
+import ./gaps { Gap }
 import ./matching { Matching }
 import ./network { Network }
 import ./route { Route, Snap }
@@ -44,6 +45,59 @@ spec fn separates(found: Matching, g: Int, r: Int) -> Bool {
   gap.route_before == r - 1
     and gap.route_after == r
     and last.reading + 1 == gap.first <= gap.end == next.reading
+}
+
+// A gap has all of the readings from the route before it to the route after it, or to the end of
+// the trace, so it's never inside a route. With a route on just one side, it has too many to be
+// outliers.
+pub spec fn lies_between_routes(gap: Gap, found: Matching, max_outliers: Int) -> Bool {
+  next = if gap.route_before is some(r) { r + 1 } else { 0 }
+  is_at_one_end = (gap.route_before is none) != (gap.route_after is none)
+  0 <= gap.first <= gap.end <= found.fates.size
+    and (if gap.route_before is some(r) {
+      found.routes.get(r)?.snaps.last() is some(last) and gap.first == last.reading + 1
+    } else {
+      gap.first == 0 < gap.end
+    })
+    and (if gap.route_after is some(r) {
+      r == next and found.routes.get(r)?.snaps.first()?.reading == gap.end
+    } else {
+      next == found.routes.size and gap.end == found.fates.size
+    })
+    and (not is_at_one_end or gap.end - gap.first > max_outliers)
+}
+
+// No more than `max_outliers` readings in a row are outliers, and none is if there's no route.
+pub spec fn rejects_few_readings(found: Matching, max_outliers: Int) -> Bool {
+  (every end in 0..=found.fates.size {
+    every first in 0..end {
+      if are_outliers(found, first, end) { end - first <= max_outliers }
+    }
+  })
+    and if found.routes.is_empty() {
+      every fate in found.fates { fate is not :outlier }
+    }
+}
+
+spec fn are_outliers(found: Matching, first: Int, end: Int) -> Bool {
+  every at, fate in found.fates {
+    if first <= at < end { fate is :outlier }
+  }
+}
+
+// A trace's first or last reading isn't in a gap if it's within `noise` meters of a link. So such a
+// trace has a route.
+pub spec fn has_no_needless_end_gap(
+  found: Matching,
+  network: Network,
+  readings: [Reading],
+  noise: F64,
+) -> Bool {
+  every at, reading in readings {
+    if (at == 0 or at == readings.size - 1) and found.fates.get(at) is some(:in_gap(_)) {
+      not network.passes_near(reading.position, noise)
+    }
+  }
 }
 
 // Each snap's point is the one that its offset names, and is within `radius` meters of its reading.
@@ -122,6 +176,60 @@ internal fn check_splits(found: Matching) -> Bool {
     if gap.route_before != r - 1 or gap.route_after != r or gap.end < gap.first { return false }
     if gap.first != found.routes[r - 1].last_snap().reading + 1 { return false }
     if gap.end != found.routes[r].snaps[0].reading { return false }
+  }
+
+  true
+}
+
+internal fn check_gap(gap: Gap, found: Matching, max_outliers: Size) -> Bool {
+  claim if result { lies_between_routes(gap, found, max_outliers) }
+
+  var first = 0, end = found.fates.size, next = 0
+  if gap.route_before is some(r) {
+    (first, next) = (found.routes[r].last_snap().reading + 1, r + 1)
+  }
+
+  if next < found.routes.size { end = found.routes[next].snaps[0].reading }
+  if gap.route_after != (if next < found.routes.size { some(next) } else { none }) { return false }
+  if gap.first != first or gap.end != end or not 0 <= first <= end <= found.fates.size {
+    return false
+  }
+
+  match (gap.route_before, gap.route_after) {
+    (some(_), some(_)) => true
+    (none, none) => end > first
+    else => end - first > max_outliers
+  }
+}
+
+internal fn check_outliers(found: Matching, max_outliers: Size) -> Bool {
+  claim if result { rejects_few_readings(found, max_outliers) }
+
+  var run_start = 0
+  for at, fate in found.fates {
+    invariant 0 <= run_start <= at
+      and (run_start == 0 or found.fates[run_start - 1] is not :outlier)
+
+    if fate is not :outlier {
+      run_start = at + 1
+    } else if at - run_start >= max_outliers or found.routes.is_empty() {
+      return false
+    }
+  }
+
+  true
+}
+
+// A route can begin at the first reading, or end at the last, with no more splits than a gap there
+// needs. So the search always prefers to match one that's this near.
+internal fn check_ends(found: Matching, network: Network, readings: [Reading], noise: F64) -> Bool {
+  claim if result { has_no_needless_end_gap(found, network, readings, noise) }
+
+  if readings.is_empty() { return true }
+  for at in [0, readings.size - 1] {
+    if found.fates[at] is :in_gap(_) and network.passes_near(readings[at].position, noise) {
+      return false
+    }
   }
 
   true
