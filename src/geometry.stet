@@ -9,9 +9,20 @@ pub data Point { x: F64, y: F64 }
 
 // The straight distance, in meters.
 pub fn Point.distance_to(self, other: Point) -> F64 {
+  // Other claims measure with this, so it's held to Pythagoras's theorem, apart from rounding.
+  claim if @is_in_range() and other.is_in_range() {
+    0.0 <= result <= 3e9
+      and (result * result - squared_distance(self, other)).abs()
+        <= 1e-14 * squared_distance(self, other) + 1e-30
+  }
+
   dx = other.x - @x
   dy = other.y - @y
   (dx * dx + dy * dy).sqrt()
+}
+
+spec fn squared_distance(a: Point, b: Point) -> F64 {
+  (b.x - a.x) * (b.x - a.x) + (b.y - a.y) * (b.y - a.y)
 }
 
 // This is false if a coordinate is NaN.

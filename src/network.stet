@@ -37,9 +37,28 @@ pub type Network {
 }
   claim @lengths_mm.size == @links.size
   claim every length in @lengths_mm { length >= 1 }
+  claim is_valid_map(@nodes, @links)
+  claim every id, link in @links {
+    is_rounded_up(@lengths_mm[id], @nodes[link.from], @nodes[link.to])
+  }
+
+spec fn is_valid_map(nodes: [Point], links: [Link]) -> Bool {
+  (every node in nodes { node.x.abs() <= 1e9 and node.y.abs() <= 1e9 })
+    and every link in links { 0 <= link.from < nodes.size and 0 <= link.to < nodes.size }
+}
+
+// The length is never short of the straight distance, and at most a millimeter over. The extra
+// hundredth is for rounding.
+spec fn is_rounded_up(length_mm: Int, from: Point, to: Point) -> Bool {
+  opaque
+
+  exact_mm = from.distance_to(to) * 1000.0
+  1 <= length_mm <= 4_000_000_000_000 and exact_mm <= F64(length_mm) <= exact_mm + 1.01
+}
 
 // Copies and indexes a map. Build it once, and match any number of traces to it.
 pub fn Network.new(nodes: [Point], links: [Link]) -> Network fails NetworkProblem {
+  claim succeeds == is_valid_map(nodes, links)
   claim if succeeds { identical(result.nodes, nodes) and result.links == links }
 
   if nodes.find_where(node => not node.is_in_range()) is some(node) {
@@ -63,15 +82,45 @@ pub fn Network.new(nodes: [Point], links: [Link]) -> Network fails NetworkProble
 
 // A link between two nodes in the same place counts as 1 mm, so that it still has two ends.
 fn length_mm(from: Point, to: Point) -> Int {
-  max(whole((from.distance_to(to) * 1000.0).ceil()), 1)
+  require from.is_in_range(), to.is_in_range()
+  claim is_rounded_up(result, from, to)
+
+  exact_mm = from.distance_to(to) * 1000.0
+  prove 0.0 <= exact_mm <= 3e12
+  prove exact_mm.ceil() <= exact_mm + 1.01
+  prove exact_mm - 0.01 <= exact_mm.ceil()
+  rounded_mm = whole(exact_mm.ceil())
+  prove F64(rounded_mm) <= exact_mm.ceil()
+  prove F64(rounded_mm) == exact_mm.ceil()
+  prove exact_mm <= exact_mm.ceil()
+  max(rounded_mm, 1)
 }
 
 // The point on a link that's `offset_mm` from its `from` node.
 pub fn Network.point_at(self, link: Int, offset_mm: Int) -> Point {
   require 0 <= link < @links.size, 0 <= offset_mm <= @lengths_mm[link]
+  claim divides(
+    result,
+    @nodes[@links[link].from],
+    @nodes[@links[link].to],
+    offset_mm,
+    @lengths_mm[link],
+  )
 
   fraction = F64(offset_mm) / F64(@lengths_mm[link])
+  prove 0.0 <= fraction <= 1.0
+  prove @nodes[@links[link].from].is_in_range() and @nodes[@links[link].to].is_in_range()
   @nodes[@links[link].from].toward(@nodes[@links[link].to], fraction)
+}
+
+// The point is `part` out of `total` of the way from one end to the other, to within a hundredth of
+// a millimeter along each axis.
+spec fn divides(point: Point, from: Point, to: Point, part: Size, total: Size) -> Bool {
+  opaque
+
+  share = F64(part) / F64(total)
+  (point.x - (from.x * (1.0 - share) + to.x * share)).abs() <= 1e-5
+    and (point.y - (from.y * (1.0 - share) + to.y * share)).abs() <= 1e-5
 }
 
 // The node that's `offset_mm` along a link, or none if that's between its ends.

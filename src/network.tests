@@ -1,3 +1,5 @@
+import random
+
 const corner: List<Point> = [
   Point { x: 0.0, y: 0.0 },
   Point { x: 30.0, y: 40.0 },
@@ -51,4 +53,32 @@ test "a link of no length can be found" {
   network = Network.new(corner, [Link { from: 1, to: 1 }])
   expect network.links_near(Point { x: 33.0, y: 44.0 }, 5.0).size == 1
   expect network.links_near(Point { x: 34.0, y: 44.0 }, 5.0).is_empty()
+}
+
+fn plain_distance(point: Point, from: Point, to: Point) -> F64 {
+  (dx, dy) = (to.x - from.x, to.y - from.y)
+  along = (point.x - from.x) * dx + (point.y - from.y) * dy
+  part = if from == to { 0.0 } else { (along / (dx * dx + dy * dy)).clamp(0.0, 1.0) }
+  (from.x + dx * part - point.x).hypot(from.y + dy * part - point.y)
+}
+
+test "the links near a point are those that a look at each one finds" (seed: u32) {
+  var rng = random.new(seed)
+  origin = [0.0, -1e9, 1e9 - 100.0][rng.below(3)]
+  places = List.filled_by(13, _ => Point {
+    x: origin + rng.float() * 100.0,
+    y: origin + rng.float() * 100.0,
+  })
+
+  links = List.filled_by(rng.below(20), _ => Link { from: rng.below(12), to: rng.below(12) })
+  network = Network.new(places, links)
+  (point, radius) = (places[12], 1.0 + rng.float() * 30.0)
+  distances = links.map(link => plain_distance(point, places[link.from], places[link.to]))
+
+  // Places on a link are whole millimeters, so one that's nearer than that to the edge may go
+  // either way.
+  if distances.any(distance => (distance - radius).abs() < 0.001) { return }
+  expected = List.filled_by(links.size, id => id).filter(id => distances[id] < radius)
+  expect network.links_near(point, radius).map(near => near.link) == expected
+  expect network.passes_near(point, radius) == (expected.size > 0)
 }
