@@ -49,5 +49,7 @@ pub fn match_trace(network: Network, readings: [Reading], options: Options) -> M
     gaps.blames_nobody_off_the_map(result.gaps, network, readings, 4.0 * options.noise)
   }
 
+  claim if succeeds { matcher.gives_due_causes(result, network, readings, options) }
+
   matcher.match_trace(network, readings, options)
 }

@@ -3,7 +3,8 @@
 // found that way becomes part of a route.
 
 import ./assembly { level_travel_mm }
-import ./gaps { Gap, blames_nobody_off_the_map, blames_only_speeders, gaps_around, keeps_to }
+import ./cause_rules { has_paths_only_where_unmapped, outruns, reports_speeding, reports_wrong_way }
+import ./gaps { Cause, Gap, blames_nobody_off_the_map, blames_only_speeders, gaps_around, keeps_to }
 import ./lattice { Lattice, State }
 import ./missing_paths { MissingPath, is_in_reach, missing_path, stretches_of }
 import ./model { Model }
@@ -27,52 +28,93 @@ const rounding = 1e-6
 internal fn diagnose(edit gaps: [Gap], routes: [Route], model: Model) -> List<MissingPath> {
   claim blames_only_speeders(gaps, model.readings, model.options.speed_limit)
   claim blames_nobody_off_the_map(gaps, model.network, model.readings, 4.0 * model.options.noise)
+  claim has_paths_only_where_unmapped(gaps, result)
+  claim every gap in gaps { reports_broken_rules(gap, routes, model) }
 
   if gaps.is_empty() { return [] }
 
-  two_way = Model { ..model, ignores_one_way: true }
-  faster = Model { ..two_way, speed_limit_mm: model.speed_limit_mm * speeding }
-  two_way_gaps = rematch(two_way).gaps
-  at_speed = rematch(faster)
-
-  readings = model.readings
-  options = model.options
+  two_way = rematch(model.relaxed(1))
+  at_speed = rematch(model.relaxed(speeding))
   var paths = List<MissingPath>()
   for g in 0..gaps.size {
-    gap = gaps[g]
-    around = surroundings(gap, routes)
-    may_have_sped = outruns_limit(around, readings, options, rounding)
-    if has_closed(around, two_way_gaps) and not is_off_the_map(gap, model) {
-      gaps[g].cause = :wrong_way
-    } else if may_have_sped
-        and has_closed(around, at_speed.gaps)
-        and not may_be_shortcut(gap, at_speed.states, faster) {
-      gaps[g].cause = :too_fast
-    } else {
-      stretches = stretches_of(gap, readings, options)
-      found = stretches.filter_map(stretch => {
-        missing_path(gaps, g, stretch, routes, readings, options)
-      })
-
-      (first, last) = gap.span()
-      jumps = stretches.size > 1 or not is_in_reach(readings[first], readings[last], options)
-      gaps[g].cause = if may_have_sped and jumps and found.is_empty() {
-        :too_fast
-      } else {
-        :unmapped
-      }
-
-      paths.append(found)
-    }
+    (cause, found) = diagnose_gap(gaps[g], g, routes, model, two_way, at_speed)
+    gaps[g].cause = cause
+    paths.append(found)
   }
 
   paths
 }
 
-// A matching under relaxed rules. It has a state for each reading that it matched, in order.
-data Rematch { states: List<State>, gaps: List<Gap> }
+// The gap has the cause that it must, going by what the two relaxed matchings find.
+pub spec fn reports_broken_rules(gap: Gap, routes: [Route], model: Model) -> Bool {
+  two_way = rematch(model.relaxed(1)).gaps
+  at_speed = rematch(model.relaxed(4)).gaps
+  reports_wrong_way(gap, routes, two_way, model.network, model.readings, model.options)
+    and reports_speeding(gap, routes, at_speed, model.readings, model.options)
+}
 
-fn rematch(model: Model) -> Rematch {
+// The cause of gap number `index`, and its missing paths.
+fn diagnose_gap(
+  gap: Gap,
+  index: Int,
+  routes: [Route],
+  model: Model,
+  two_way: Rematch,
+  at_speed: Rematch,
+) -> (Cause, List<MissingPath>) {
+  require model.options.noise >= 0.001
+  spec judged = Gap { ..gap, cause: result.0 }
+
+  claim blames_only_speeders([judged], model.readings, model.options.speed_limit)
+  claim blames_nobody_off_the_map(
+    [judged],
+    model.network,
+    model.readings,
+    4.0 * model.options.noise,
+  )
+  claim every path in result.1 { path.gap == index and result.0 is :unmapped }
+  claim reports_wrong_way(
+    judged, routes, two_way.gaps, model.network, model.readings, model.options,
+  )
+  claim reports_speeding(judged, routes, at_speed.gaps, model.readings, model.options)
+
+  readings = model.readings
+  options = model.options
+  around = surroundings(gap, routes)
+  if has_closed(around, two_way.gaps) and not is_off_the_map(gap, model) { return (:wrong_way, []) }
+
+  may_have_sped = outruns_limit(around, readings, options, rounding)
+  prove every at in 1..readings.size {
+    if outruns(readings[at - 1], readings[at], options.speed_limit, 4.0 * options.noise) {
+      outruns(readings[at - 1], readings[at], options.speed_limit, rounding)
+    }
+  } by {
+    less_is_outrun_too(readings[at - 1], readings[at], options.speed_limit, 4.0 * options.noise)
+  }
+
+  if may_have_sped
+      and has_closed(around, at_speed.gaps)
+      and not may_be_shortcut(gap, at_speed, model) {
+    return (:too_fast, [])
+  }
+
+  stretches = stretches_of(gap, readings, options)
+  found =
+    stretches.filter_map(stretch => missing_path(gap, index, stretch, routes, readings, options))
+  (first, last) = gap.span()
+  jumps = stretches.size > 1 or not is_in_reach(readings[first], readings[last], options)
+  (if may_have_sped and jumps and found.is_empty() { :too_fast } else { :unmapped }, found)
+}
+
+proof fn less_is_outrun_too(from: Reading, to: Reading, speed_limit: F64, allowance: F64) {
+  require allowance >= 0.004, outruns(from, to, speed_limit, allowance)
+  claim outruns(from, to, speed_limit, rounding)
+}
+
+// A matching under relaxed rules. It has a state for each reading that it matched, in order.
+data Rematch { model: Model, states: List<State>, gaps: List<Gap> }
+
+fn rematch(take model: Model) -> Rematch {
   lattice = Lattice.new(model)
   chains = lattice.best_chains()
   spans = chains.map(chain => {
@@ -82,6 +124,7 @@ fn rematch(model: Model) -> Rematch {
   Rematch {
     states: chains.flat_map(chain => chain.map(at => lattice.states[at])),
     gaps: gaps_around(spans, model.readings.size, model.options.max_outliers),
+    model,
   }
 }
 
@@ -97,6 +140,8 @@ fn middle_reading(route: Route) -> Int { route.snaps[route.snaps.size / 2].readi
 
 // Whether another matching has no gap in a span of readings.
 fn has_closed(span: (Int, Int), others: [Gap]) -> Bool {
+  claim if every other in others { other.end <= span.0 or other.first > span.1 } { result }
+
   (from, to) = span
   next = others.get(others.partition_point(other => other.end <= from)) else return true
   next.first > to
@@ -117,6 +162,12 @@ fn is_off_the_map(gap: Gap, model: Model) -> Bool {
 // than `allowance` meters. Snaps can't show this, since they may be far from where the vehicle was.
 fn outruns_limit(span: (Int, Int), readings: [Reading], options: Options, allowance: F64) -> Bool {
   claim if allowance >= 0.0 and keeps_to(options.speed_limit, readings) { not result }
+  claim every at in 1..readings.size {
+    if span.0 < at <= span.1
+        and outruns(readings[at - 1], readings[at], options.speed_limit, allowance) {
+      result
+    }
+  }
 
   (first, last) = span
   for at in first..last {
@@ -133,19 +184,24 @@ fn outruns_limit(span: (Int, Int), readings: [Reading], options: Options, allowa
 // and breaks the limit by no more than noise could. The readings' speed can't settle it alone,
 // since a vehicle that's a little over the limit gains less at each reading than noise does.
 //
-// `states` are from the faster matching, which has to cross the gap on one route.
-fn may_be_shortcut(gap: Gap, states: [State], faster: Model) -> Bool {
-  readings = faster.readings
-  options = faster.options
+// The faster matching has to cross the gap on one route.
+fn may_be_shortcut(gap: Gap, at_speed: Rematch, model: Model) -> Bool {
+  claim if outruns_limit(gap.span(), model.readings, model.options, 4.0 * model.options.noise) {
+    not result
+  }
+
+  readings = model.readings
+  options = model.options
   if outruns_limit(gap.span(), readings, options, noisy_excess * options.noise) { return false }
 
+  states = at_speed.states
   (first, last) = gap.span()
   for i in max(states.partition_point(state => state.reading <= first), 1)..states.size {
     (from, to) = (states[i - 1], states[i])
     if from.reading >= last { break }
 
     straight = readings[from.reading].position.distance_to(readings[to.reading].position)
-    saving = F64(level_travel_mm(from, to, faster)) / 1000.0 - straight
+    saving = F64(level_travel_mm(from, to, at_speed.model)) / 1000.0 - straight
     if saving > least_saving * options.noise { return true }
   }
 

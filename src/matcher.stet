@@ -1,7 +1,8 @@
 // Puts the stages of matching together.
 
 import ./assembly { draft_through }
-import ./diagnosis { diagnose }
+import ./cause_rules { has_paths_only_where_unmapped }
+import ./diagnosis { diagnose, reports_broken_rules }
 import ./fork_rules
 import ./forks { Fork, forks_of }
 import ./gaps { blames_nobody_off_the_map, blames_only_speeders, gaps_around, scraps_among }
@@ -25,6 +26,8 @@ pub fn match_trace(network: Network, readings: [Reading], options: Options) -> M
   claim if succeeds {
     blames_nobody_off_the_map(result.gaps, network, readings, 4.0 * options.noise)
   }
+
+  claim if succeeds { gives_due_causes(result, network, readings, options) }
 
   check_input(readings, options)
   found = explain(network, readings, options)
@@ -63,6 +66,18 @@ pub spec fn keeps_the_rules(
         and route_rules.connects_plausibly(route.snaps, readings, options)
         and matching_rules.snaps_nearby(route, network, readings, 4.0 * options.noise)
     }
+}
+
+// A gap that has to be the wrong way or too fast is, and has no missing path.
+pub spec fn gives_due_causes(
+  found: Matching,
+  network: Network,
+  readings: [Reading],
+  options: Options,
+) -> Bool {
+  model = Model.new(network, readings, options)
+  has_paths_only_where_unmapped(found.gaps, found.missing_paths)
+    and every gap in found.gaps { reports_broken_rules(gap, found.routes, model) }
 }
 
 fn check_matching(

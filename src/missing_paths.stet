@@ -41,25 +41,27 @@ internal fn is_in_reach(from: Reading, to: Reading, options: Options) -> Bool {
 
 // A stretch suggests a path if it joins two routes, or goes further than noise could explain.
 internal fn missing_path(
-  gaps: [Gap],
-  gap: Int,
+  gap: Gap,
+  index: Int,
   stretch: [Int],
   routes: [Route],
   readings: [Reading],
   options: Options,
 ) -> MissingPath? {
+  claim if result is some(path) { path.gap == index }
+
   (first_reading, last_reading) = (stretch[0], stretch[stretch.size - 1])
   if not is_in_reach(readings[first_reading], readings[last_reading], options) { return none }
 
   var points = stretch.map(at => readings[at].position)
   var leaves_link: Int? = none, rejoins_link: Int? = none
-  if first_reading < gaps[gap].first and gaps[gap].route_before is some(r) {
+  if first_reading < gap.first and gap.route_before is some(r) {
     snap = routes[r].last_snap()
     points[0] = snap.point
     leaves_link = routes[r].steps[snap.step].link
   }
 
-  if last_reading >= gaps[gap].end and gaps[gap].route_after is some(r) {
+  if last_reading >= gap.end and gap.route_after is some(r) {
     snap = routes[r].snaps[0]
     points[points.size - 1] = snap.point
     rejoins_link = routes[r].steps[snap.step].link
@@ -68,5 +70,5 @@ internal fn missing_path(
   joins_routes = leaves_link is not none and rejoins_link is not none
   goes_far = points.any(point => point.distance_to(points[0]) > 2.0 * options.search_radius())
   if not (joins_routes or goes_far) { return none }
-  MissingPath { gap, first_reading, last_reading, points, leaves_link, rejoins_link }
+  MissingPath { gap: index, first_reading, last_reading, points, leaves_link, rejoins_link }
 }

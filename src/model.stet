@@ -49,6 +49,13 @@ internal fn Model.new(network: Network, readings: [Reading], options: Options) -
   }
 }
 
+// The same trace, with one-way links open in both directions, and `times` the speed limit.
+internal fn Model.relaxed(self, times: Int) -> Model {
+  claim result.ignores_one_way and result.speed_limit_mm == @speed_limit_mm * times
+
+  Model { ..self, ignores_one_way: true, speed_limit_mm: @speed_limit_mm * times }
+}
+
 internal fn Model.noise_mm(self) -> F64 { @options.noise * 1000.0 }
 
 // The cost of a reading that's this far from the vehicle, along its link and to the side of it.

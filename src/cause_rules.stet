@@ -1,0 +1,76 @@
+// When a gap has to be given each cause. gaps.stet says when it can't be.
+//
+// `relaxed` is the gaps that are left when the trace is matched again with a rule relaxed.
+
+import ./gaps { Gap }
+import ./missing_paths { MissingPath }
+import ./network { Network }
+import ./route { Route }
+import ./trace { Options, Reading }
+
+pub spec fn has_paths_only_where_unmapped(gaps: [Gap], paths: [MissingPath]) -> Bool {
+  every path in paths {
+    0 <= path.gap < gaps.size and gaps[path.gap].cause is :unmapped
+  }
+}
+
+// A gap is the wrong way if it closes with one-way links open, and it has no readings, or has one
+// that's within 4 times the noise of a link.
+pub spec fn reports_wrong_way(
+  gap: Gap,
+  routes: [Route],
+  relaxed: [Gap],
+  network: Network,
+  readings: [Reading],
+  options: Options,
+) -> Bool {
+  is_on_the_map = gap.first == gap.end or any at, reading in readings {
+    gap.first <= at < gap.end and network.passes_near(reading.position, 4.0 * options.noise)
+  }
+
+  if is_on_the_map and closes(gap, routes, relaxed) { gap.cause is :wrong_way }
+}
+
+// A gap is no fault of the map if it closes with more speed, and a reading across it outruns the
+// limit by more than 4 times the noise.
+pub spec fn reports_speeding(
+  gap: Gap,
+  routes: [Route],
+  relaxed: [Gap],
+  readings: [Reading],
+  options: Options,
+) -> Bool {
+  has_sped = any at in 1..readings.size {
+    gap.first <= at <= gap.end
+      and looked_from(gap, routes) < at <= looked_to(gap, routes)
+      and outruns(readings[at - 1], readings[at], options.speed_limit, 4.0 * options.noise)
+  }
+
+  if has_sped and closes(gap, routes, relaxed) { gap.cause is not :unmapped }
+}
+
+pub spec fn outruns(from: Reading, to: Reading, speed_limit: F64, allowance: F64) -> Bool {
+  from.position.distance_to(to.position)
+    > speed_limit * (to.time - from.time).float_seconds() + allowance
+}
+
+// No gap is left from the middle of the route before this one to the middle of the route after it.
+spec fn closes(gap: Gap, routes: [Route], relaxed: [Gap]) -> Bool {
+  every other in relaxed {
+    other.end <= looked_from(gap, routes) or other.first > looked_to(gap, routes)
+  }
+}
+
+spec fn looked_from(gap: Gap, routes: [Route]) -> Int {
+  middle_of(gap.route_before, routes) else gap.first
+}
+
+spec fn looked_to(gap: Gap, routes: [Route]) -> Int {
+  middle_of(gap.route_after, routes) else (gap.end - 1)
+}
+
+spec fn middle_of(r: Int?, routes: [Route]) -> Int? {
+  at = try r
+  route = try routes.get(at)
+  route.snaps.get(route.snaps.size / 2)?.reading
+}
