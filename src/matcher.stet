@@ -11,6 +11,7 @@ import ./matching { Matching, fates_of }
 import ./matching_rules
 import ./model { Model }
 import ./network { Network }
+import ./path_rules
 import ./route { Route }
 import ./route_rules
 import ./trace { Options, Reading, TraceProblem, check_input, is_valid_input }
@@ -58,6 +59,10 @@ pub spec fn keeps_the_rules(
     and (every fork in found.forks {
       fork_rules.is_a_choice(fork, found, network, options.doubt_odds)
     })
+    and (every path in found.missing_paths {
+      path_rules.follows_the_trail(path, found, readings, options)
+    })
+    and path_rules.suggests_every_path(found, readings, options)
     and every route in found.routes {
       route_rules.is_connected(route.steps, network)
         and route_rules.obeys_one_way_links(route.steps, network)
@@ -95,6 +100,8 @@ fn check_matching(
     and matching_rules.check_outliers(found, options.max_outliers)
     and matching_rules.check_ends(found, network, readings, options.noise)
     and found.forks.all(fork => fork_rules.check_fork(fork, found, network, options.doubt_odds))
+    and found.missing_paths.all(path => path_rules.check_path(path, found, readings, options))
+    and path_rules.check_coverage(found, readings, options)
 }
 
 fn explain(network: Network, readings: [Reading], options: Options) -> Matching {
