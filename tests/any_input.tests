@@ -139,6 +139,21 @@ fn expect_real_forks(found: Matching, network: Network, options: Options) {
   }
 }
 
+// Each route has room for all of its forks' ways, one after another.
+fn expect_forks_apart(found: Matching) {
+  expect found.forks.map(fork => (fork.route, fork.first_reading)).is_sorted()
+  for r, route in found.routes {
+    links = route.links()
+    var used = 0
+    for fork in found.forks.filter(fork => fork.route == r) {
+      from = max(used, found.snap(fork.first_reading)?.step else panic("it's matched"))
+      to = found.snap(fork.last_reading)?.step else panic("it's matched")
+      at = find_run(links[from..to + 1], fork.taken) else panic("two forks overlap")
+      used = from + at + fork.taken.size
+    }
+  }
+}
+
 test "any trail on any map keeps the rules" (seed: u32) {
   var rng = random.new(seed)
   scale = [0.001, 1.0, 1.0, 1.0, 1e6][rng.below(5)]
@@ -155,6 +170,8 @@ test "any trail on any map keeps the rules" (seed: u32) {
   found = match_trace(network, readings, options)
   expect_accounted_for(found, readings.size, options)
   expect_real_forks(found, network, options)
+  expect_forks_apart(found)
+  expect found.missing_paths.flat_map(path => [path.first_reading, path.last_reading]).is_sorted()
   for route in found.routes {
     expect_drivable(route, network, readings, options, 1e-9 * scale)
   }
@@ -179,6 +196,64 @@ test "a trail that keeps to the limit is never too fast, on any map" (seed: u32)
   }
 
   expect match_trace(network, readings, options).gaps.all(gap => gap.cause is not :too_fast)
+}
+
+test "on a map with no one-way links, no gap is the wrong way" (seed: u32) {
+  var rng = random.new(seed)
+  tangled = tangle(edit rng, 1.0)
+  network =
+    Network.new(tangled.nodes, tangled.links.map(link => Link { ..link, is_one_way: false }))
+  options = Options { speed_limit: 12.0, noise: 2.0, max_outliers: rng.below(4) }
+  found = match_trace(network, erratic_trail(edit rng, network, 1.0), options)
+  expect found.gaps.all(gap => gap.cause is not :wrong_way)
+}
+
+// Exact readings of a lawful walk that never turns back, at 5 m/s. It's read at each node, and up
+// to three times along each link.
+fn lawful_walk(edit rng: Rng, network: Network) -> List<Reading> {
+  var readings = List<Reading>(), time = Moment.epoch()
+  var node = rng.below(network.nodes.size), last = -1
+  for _ in 0..10 {
+    var exits = List<(Int, Int)>()
+    for id, link in network.links {
+      if link.from == node { exits.push((id, link.to)) }
+      if link.to == node and not link.is_one_way { exits.push((id, link.from)) }
+    }
+
+    exits.retain(exit => exit.0 != last)
+    if exits.is_empty() { break }
+
+    (id, next) = exits[rng.below(exits.size)]
+    (from, to, count) = (network.nodes[node], network.nodes[next], 1 + rng.below(4))
+    for i in 1..=count {
+      part = F64(i) / F64(count)
+      position = Point { x: from.x + (to.x - from.x) * part, y: from.y + (to.y - from.y) * part }
+      time += 200us * (network.lengths_mm[id] / count + 1)
+      readings.push(Reading { time, position })
+    }
+
+    (node, last) = (next, id)
+  }
+
+  readings
+}
+
+test "exact readings of a lawful ride are all on one route, on any map" (seed: u32) {
+  var rng = random.new(seed)
+  network = tangle(edit rng, 1.0)
+  readings = lawful_walk(edit rng, network)
+  options = Options {
+    speed_limit: [5.5, 12.0, 1000.0][rng.below(3)],
+    noise: [0.1, 1.0, 5.0][rng.below(3)],
+    max_detour: [1.0, 3.0, 1000.0][rng.below(3)],
+    max_outliers: rng.below(4),
+  }
+
+  found = match_trace(network, readings, options)
+  expect found.gaps.is_empty() and found.fates.all(fate => fate is :matched(0, _))
+  for at, reading in readings {
+    expect found.snap(at) is some(snap) and distance(snap.point, reading.position) <= options.noise
+  }
 }
 
 test "the extremes of every range can be matched" {

@@ -1,5 +1,6 @@
-import tracematch { Network, Options, match_trace }
-import ./helpers { bike, courier, map_of, ride, shaken, trace_of }
+import random
+import tracematch { Network, Options, Point, match_trace }
+import ./helpers { at, bike, courier, map_of, ride, shaken, timed, trace_of }
 
 // A road that divides at node 1 into two lanes, 4 m apart, which meet again at node 6.
 fn island() -> Network {
@@ -32,6 +33,31 @@ test "the caller chooses how much doubt is reported" {
   forks = match_trace(island(), readings, bike).forks
   expect forks.size == 1 and forks[0].taken == [1, 2, 3] and forks[0].odds.is_near(7.39, 0.01)
   expect match_trace(island(), readings, Options { ..bike, doubt_odds: 7.0 }).forks.is_empty()
+}
+
+test "the lane that's taken is the likelier, by the odds that the noise gives" (seed: u32) {
+  var rng = random.new(seed)
+  noise = 2.0 + rng.float() * 2.0
+  between = List.filled_by(1 + rng.below(3), i => Point {
+    x: 70.0 + 30.0 * F64(i),
+    y: rng.float() * 3.0 - 1.5,
+  })
+
+  // The lanes are as long as each other, so only the readings' distances from them count.
+  var evidence = 0.0
+  for point in between {
+    evidence += ((point.y + 2.0).powi(2) - (point.y - 2.0).powi(2)) / (2.0 * noise * noise)
+  }
+
+  readings = timed([at(20, 0)][..] + between + [at(180, 0)], 20s)
+  found = match_trace(island(), readings, Options { ..bike, noise })
+  (likelier, other) = if evidence > 0.0 { ([1, 2, 3], [4, 5, 6]) } else { ([4, 5, 6], [1, 2, 3]) }
+  odds = evidence.abs().exp()
+  expect found.routes[0].links()[1..4] == likelier
+  expect found.forks.size == Int(odds < 10.0)
+  for fork in found.forks {
+    expect fork.taken == likelier and fork.alternative == other and fork.odds.is_near(odds, 1e-6)
+  }
 }
 
 test "a choice between two readings is a fork, unless one way is barred" {
