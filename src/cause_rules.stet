@@ -1,4 +1,5 @@
-// When a gap has to be given each cause. gaps.stet says when it can't be.
+// What a gap's cause has to be, going by the routes around it. gaps.stet has the rules that depend
+// on the readings and the map alone.
 //
 // `relaxed` is the gaps that are left when the trace is matched again with a rule relaxed.
 
@@ -47,6 +48,21 @@ pub spec fn reports_speeding(
   }
 
   if has_sped and closes(gap, routes, relaxed) { gap.cause is not :unmapped }
+}
+
+// A gap is too fast only if a reading near it outruns the limit, by over a micrometer.
+pub spec fn blames_speeding_nearby(
+  gap: Gap,
+  routes: [Route],
+  readings: [Reading],
+  speed_limit: F64,
+) -> Bool {
+  if gap.cause is :too_fast {
+    any at in 1..readings.size {
+      looked_from(gap, routes) < at <= looked_to(gap, routes)
+        and outruns(readings[at - 1], readings[at], speed_limit, 1e-6)
+    }
+  }
 }
 
 pub spec fn outruns(from: Reading, to: Reading, speed_limit: F64, allowance: F64) -> Bool {

@@ -3,7 +3,10 @@
 // found that way becomes part of a route.
 
 import ./assembly { level_travel_mm }
-import ./cause_rules { has_paths_only_where_unmapped, outruns, reports_speeding, reports_wrong_way }
+import ./cause_rules {
+  blames_speeding_nearby, has_paths_only_where_unmapped, outruns, reports_speeding,
+  reports_wrong_way,
+}
 import ./gaps { Cause, Gap, blames_nobody_off_the_map, blames_only_speeders, gaps_around, keeps_to }
 import ./lattice { Lattice, State }
 import ./missing_paths { MissingPath, is_in_reach, missing_path, stretches_of }
@@ -51,6 +54,7 @@ pub spec fn reports_broken_rules(gap: Gap, routes: [Route], model: Model) -> Boo
   at_speed = rematch(model.relaxed(4)).gaps
   reports_wrong_way(gap, routes, two_way, model.network, model.readings, model.options)
     and reports_speeding(gap, routes, at_speed, model.readings, model.options)
+    and blames_speeding_nearby(gap, routes, model.readings, model.options.speed_limit)
 }
 
 // The cause of gap number `index`, and its missing paths.
@@ -77,6 +81,7 @@ fn diagnose_gap(
     judged, routes, two_way.gaps, model.network, model.readings, model.options,
   )
   claim reports_speeding(judged, routes, at_speed.gaps, model.readings, model.options)
+  claim blames_speeding_nearby(judged, routes, model.readings, model.options.speed_limit)
 
   readings = model.readings
   options = model.options
@@ -162,11 +167,9 @@ fn is_off_the_map(gap: Gap, model: Model) -> Bool {
 // than `allowance` meters. Snaps can't show this, since they may be far from where the vehicle was.
 fn outruns_limit(span: (Int, Int), readings: [Reading], options: Options, allowance: F64) -> Bool {
   claim if allowance >= 0.0 and keeps_to(options.speed_limit, readings) { not result }
-  claim every at in 1..readings.size {
-    if span.0 < at <= span.1
-        and outruns(readings[at - 1], readings[at], options.speed_limit, allowance) {
-      result
-    }
+  claim result == any at in 1..readings.size {
+    span.0 < at <= span.1
+      and outruns(readings[at - 1], readings[at], options.speed_limit, allowance)
   }
 
   (first, last) = span

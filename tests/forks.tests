@@ -127,3 +127,33 @@ test "doubt about the direction along one link isn't a fork" {
   expect found.routes[0].links() == [3]
   expect found.forks.all(fork => fork.alternative != [3])
 }
+
+test "doubt about a U-turn isn't a fork" {
+  // The first ride turns back, and might have gone on round the block. The second is the opposite.
+  (places, links) = each(
+    ([(10, 0), (100, 30), (200, 0)], [0, 2, 2, 1]),
+    ([(50, 0), (100, 50), (200, 0)], [0, 2, 3, 4]),
+  )
+
+  network = map_of([(0, 0), (100, 0), (200, 0), (100, 50), (200, 50)], "0-1 1-2 1-3 3-4 2-4")
+  found = match_trace(network, trace_of(places, 30s), bike)
+  expect found.routes[0].links() == links and found.forks.is_empty()
+}
+
+test "a way that there was no time for isn't a fork" {
+  // The two ways are 160 m and about 180 m.
+  places = [(-50, 0), (0, 0), (50, 0), (0, 67), (50, 50), (100, 50)]
+  (interval, count) = each((20s, 1), (15s, 0))
+  readings = trace_of([(-30, 0), (80, 50)], interval)
+  found = match_trace(map_of(places, "0-1 1-2 2-4 1-3 3-4 4-5"), readings, bike)
+  expect found.routes[0].links() == [0, 1, 2, 5] and found.forks.size == count
+}
+
+test "readings that are taken in one place count for as much as six" {
+  // Alone, each would make the upper lane e^0.25 times likelier.
+  count = each(1, 6, 7, 60)
+  waiting = List.filled(count, Point { x: 101.0, y: 0.25 })
+  readings = timed([at(20, 0)][..] + waiting + [at(180, 0)], 20s)
+  forks = match_trace(island(), readings, bike).forks
+  expect forks.size == 1 and forks[0].odds.ln().is_near(0.25 * F64(min(count, 6)), 0.01)
+}

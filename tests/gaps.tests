@@ -1,4 +1,4 @@
-import tracematch { Network, match_trace }
+import tracematch { Cause, Network, Options, match_trace }
 import ./helpers { at, bike, causes, links_of, map_of, points_along, ride, shaken, timed, trace_of }
 
 // Three parallel roads that don't meet.
@@ -19,6 +19,15 @@ test "a road where the vehicle stopped is a route" {
   expect links_of(match_trace(terraces(), readings, bike)) == [[0], [1], [2]]
 }
 
+test "a route between two gaps needs 8 times the noise in length, or a long enough stay" {
+  // 8 times the noise is 16 m, and 20 times as long as that takes at the limit is 32 s.
+  (length, stay, is_kept) = each((16, 10s, true), (15, 10s, false), (0, 33s, true), (0, 31s, false))
+  on_road = List.filled_by(11, i => (50 + length * i / 10, 50))
+  off_road = List.filled(6, (50, 75))
+  found = match_trace(terraces(), trace_of(off_road + on_road + off_road, stay / 10), bike)
+  expect found.routes.size == Int(is_kept)
+}
+
 test "a shortcut between two roads suggests a missing path" {
   readings = shaken(ride([(0, 0), (100, 0), (100, 50), (200, 50)], each(1.5, 5.0)), each(0..5))
   found = match_trace(terraces(), readings, bike)
@@ -35,6 +44,15 @@ test "a wild reading is left out of a missing path" {
   readings[25].position = at(900, 25)
   paths = match_trace(terraces(), readings, bike).missing_paths
   expect paths.size == 1 and paths[0].points.all(point => point.x == 100.0)
+}
+
+test "a missing path is cut by more wild readings in a row than can be outliers" {
+  wild = each(2, 3)
+  spans: List<(Int, Int)> = if wild == 2 { [(0, 30)] } else { [(0, 13), (17, 30)] }
+  var readings = ride([(0, 25), (150, 25)], 5.0)
+  for i in 14..14 + wild { readings[i].position.y = 900.0 }
+  paths = match_trace(terraces(), readings, bike).missing_paths
+  expect paths.map(path => (path.first_reading, path.last_reading)) == spans
 }
 
 test "a junction that the map lacks suggests a missing path" {
@@ -81,4 +99,23 @@ test "a jump to another road is no fault of the map" {
   places = [(0, 0), (5, 0), (10, 0), (15, 0), (150, 100), (155, 100), (160, 100), (165, 100)]
   found = match_trace(terraces(), trace_of(places, 1s), bike)
   expect causes(found) == [:too_fast] and found.missing_paths.is_empty()
+}
+
+test "a step to another road is a jump if it's past the limit by over 6 times the noise" {
+  (width, cause, paths) = each((22, Cause.unmapped, 1), (23, Cause.too_fast, 0))
+  network = map_of([(0, 0), (200, 0), (0, width), (200, width)], "0-1 2-3")
+  places = List.filled_by(12, i => if i < 6 { (5 * i, 0) } else { (5 * i - 5, width) })
+  found = match_trace(network, trace_of(places, 1s), bike)
+  expect causes(found) == [cause] and found.missing_paths.size == paths
+}
+
+test "a trail that speeds off the map is too fast, though no one reading is a jump" {
+  found = match_trace(terraces(), ride([(0, 25), (195, 25)], 15.0), bike)
+  expect causes(found) == [:too_fast] and found.missing_paths.is_empty()
+}
+
+test "a vehicle that's parked off the map isn't too fast, though noise outruns its limit" {
+  readings = trace_of(List.filled_by(20, i => (50 + 3 * (i % 2), 25)), 1s)
+  found = match_trace(terraces(), readings, Options { ..bike, speed_limit: 1.0 })
+  expect causes(found) == [:unmapped] and found.missing_paths.is_empty()
 }

@@ -74,6 +74,15 @@ test "a detour is implausible beyond 3 times the straight distance, plus 24 time
   expect match_trace(network, trace_of(places, 1h), options).routes.size == routes
 }
 
+test "a long wait at each end doesn't make a detour plausible" {
+  // Readings in one place weigh little, and so does the way between them. These are 12 m apart, so
+  // that way may be 84 m.
+  (end, routes) = each((86, 1), (96, 2))
+  network = map_of([(0, 0), (end, 0), (end, 12), (0, 12)], "0>1 1>2 2>3")
+  places = List.filled(30, (50, 0)) + List.filled(30, (50, 12))
+  expect match_trace(network, trace_of(places, 1m), bike).routes.size == routes
+}
+
 test "wild readings are rejected, at the ends of a trace too" {
   places = [(5, 70), (10, 0), (15, 0), (600, 0), (25, 0), (30, 90), (35, -90), (40, 0), (9, 9)]
   found = match_trace(road(), trace_of(places, 1s), bike)

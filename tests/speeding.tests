@@ -1,7 +1,7 @@
 // Telling a rider who speeds from one who takes a way that the map lacks.
 
 import random { Rng }
-import tracematch { Cause, Matching, Network, Point, match_trace }
+import tracematch { Cause, Matching, Network, Options, Point, match_trace }
 import ../bench/town { Habits }
 import ./helpers {
   at, causes, courier, gap_ranges, joins, map_of, points_along, ride, shaken, timed, trace_of,
@@ -113,4 +113,15 @@ test "speeding elsewhere on the ride doesn't hide a passage" {
   (speeding, last) = (found.gaps[..found.gaps.size - 1], found.gaps[found.gaps.size - 1])
   expect speeding.size > 0 and speeding.all(gap => gap.cause is :too_fast)
   expect last.cause is :unmapped and joins(found) == [(some(0), some(2))]
+}
+
+test "a shortcut has to save more than 5 times the noise" {
+  // The middle readings are 60 m apart, with time for 41 m. The way round is 84 m or 86 m. The
+  // rest are nearly at the limit, so the route can't make up the time there.
+  (depth, cause) = each((12, Cause.too_fast), (13, Cause.unmapped))
+  corners = [(-200, 0), (0, 0), (0, depth), (60, depth), (60, 0), (260, 0)]
+  places = [-120, -80, -40, 0, 60, 100, 140, 180].map(x => (x, 0))
+  options = Options { speed_limit: 10.0, noise: 5.0, max_outliers: 0 }
+  found = match_trace(map_of(corners, "0-1 1-2 2-3 3-4 4-5"), trace_of(places, 4100ms), options)
+  expect gap_ranges(found) == [(4, 4)] and causes(found) == [cause]
 }
