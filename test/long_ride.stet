@@ -1,0 +1,29 @@
+// Matches a day of readings to a large town, with every kind of trouble in it. Each answer has to
+// get past the package's own checks at that size.
+
+import random
+import tracematch { Link, Network, Options, match_trace }
+import ../bench/town { Habits, ride, town }
+
+fn main() -> u8 {
+  var rng = random.new(1)
+  city = town(edit rng, 300)
+
+  // The rider ignores one-way streets, and some streets are left off the map.
+  two_way = Network.new(city.nodes, city.links.map(link => Link { ..link, is_one_way: false }))
+  network = Network.new(city.nodes, city.links.filter(link => (link.from + link.to) % 97 != 0))
+
+  habits = Habits { speed: 5.0, interval: 1s, noise: 5.0, stop_chance: 0.002, wild_chance: 0.001 }
+  day = ride(edit rng, two_way, habits, 86_400).readings
+  sparse = ride(edit rng, city, Habits { ..habits, interval: 30s }, 2880).readings
+  phone = Options { speed_limit: 10.0, noise: 5.0 }
+
+  found = match_trace(network, day, phone)
+  matched = found.fates.count(fate => fate is :matched(_, _))
+  forks = match_trace(network, sparse, phone).forks.size
+  (wrong_way, paths) = (found.gaps.count(gap => gap.cause is :wrong_way), found.missing_paths.size)
+  Console.print("{matched} matched, {wrong_way} wrong way, {paths} missing paths, {forks} forks")
+
+  // About one street in six is ridden the wrong way, and one in a hundred is unmapped.
+  if matched > day.size * 3 / 4 and wrong_way > 100 and paths > 10 and forks > 10 { 0 } else { 1 }
+}
