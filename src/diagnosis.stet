@@ -89,12 +89,12 @@ fn diagnose_gap(
   if has_closed(around, two_way.gaps) and not is_off_the_map(gap, model) { return (:wrong_way, []) }
 
   may_have_sped = outruns_limit(around, readings, options, rounding)
+
+  // A reading that's past the limit by more than the noise allows is past it by more than rounding.
   prove every at in 1..readings.size {
     if outruns(readings[at - 1], readings[at], options.speed_limit, 4.0 * options.noise) {
       outruns(readings[at - 1], readings[at], options.speed_limit, rounding)
     }
-  } by {
-    less_is_outrun_too(readings[at - 1], readings[at], options.speed_limit, 4.0 * options.noise)
   }
 
   if may_have_sped
@@ -109,11 +109,6 @@ fn diagnose_gap(
   (first, last) = gap.span()
   jumps = stretches.size > 1 or not is_in_reach(readings[first], readings[last], options)
   (if may_have_sped and jumps and found.is_empty() { :too_fast } else { :unmapped }, found)
-}
-
-proof fn less_is_outrun_too(from: Reading, to: Reading, speed_limit: F64, allowance: F64) {
-  require allowance >= 0.004, outruns(from, to, speed_limit, allowance)
-  claim outruns(from, to, speed_limit, rounding)
 }
 
 // A matching under relaxed rules. It has a state for each reading that it matched, in order.

@@ -85,15 +85,7 @@ fn length_mm(from: Point, to: Point) -> Int {
   require from.is_in_range(), to.is_in_range()
   claim is_rounded_up(result, from, to)
 
-  exact_mm = from.distance_to(to) * 1000.0
-  prove 0.0 <= exact_mm <= 3e12
-  prove exact_mm.ceil() <= exact_mm + 1.01
-  prove exact_mm - 0.01 <= exact_mm.ceil()
-  rounded_mm = whole(exact_mm.ceil())
-  prove F64(rounded_mm) <= exact_mm.ceil()
-  prove F64(rounded_mm) == exact_mm.ceil()
-  prove exact_mm <= exact_mm.ceil()
-  max(rounded_mm, 1)
+  max(whole((from.distance_to(to) * 1000.0).ceil()), 1)
 }
 
 // The point on a link that's `offset_mm` from its `from` node.
