@@ -18,6 +18,9 @@
 9. A gap whose readings, one or more, are all far from my links (more than 4 times the noise) is never
    reported as wrong way.
 10. Where a ride along my links is split for going against a one-way link, that gap is wrong way.
+11. A fork gives me two different, lawful ways. My route took the one that it says, and that one is
+    never given as the less likely.
+12. A missing path follows my own readings, and only an unmapped gap has one.
 
 ## Other rules
 - Links may cross without joining, as at a bridge.
@@ -38,8 +41,7 @@
   unless the vehicle stayed there for 20 times as long as that distance takes at the limit.
 - Readings that are taken in one place count for as much as six, however many there are.
 - A gap has one cause. If it's partly the wrong way, and partly off the map for more readings than can
-  be outliers, it's `:unmapped`, and its missing path covers both parts. Only an `:unmapped` gap has
-  missing paths.
+  be outliers, it's `:unmapped`, and its missing path covers both parts.
 - A gap is `:too_fast` only if a reading outruns the limit, by over a micrometer, between the middle
   of the route before it and the middle of the route after it. "More speed" is 4 times the limit,
   with one-way links open in both directions.
