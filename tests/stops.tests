@@ -1,0 +1,18 @@
+// A vehicle that waits in one place, while its readings scatter around it.
+
+import tracematch { Point, Reading, match_trace }
+import ./helpers { at, courier, map_of, points_along, shaken, timed }
+
+// Exact readings, one a second, of a ride from (0, 0) to (200, 0) that waits halfway.
+fn ride_with_a_wait(place: Point, count: Int) -> List<Reading> {
+  arriving = points_along([at(0, 0), at(95, 0)], 5.0)
+  leaving = points_along([at(105, 0), at(200, 0)], 5.0)
+  timed(arriving + List.filled(count, place) + leaving, 1s)
+}
+
+test "a long wait at the side of a road isn't a missing path" {
+  (aside, count) = each((7, 3600), (10, 600))
+  readings = shaken(ride_with_a_wait(at(100, aside), count), 1, courier)
+  found = match_trace(map_of([(0, 0), (200, 0)], "0-1"), readings, courier)
+  expect found.gaps.is_empty() and found.missing_paths.is_empty()
+}
