@@ -1,6 +1,7 @@
 // A vehicle that waits in one place, while its readings scatter around it.
 
-import tracematch { Point, Reading, match_trace }
+import random
+import tracematch { Options, Point, Reading, match_trace }
 import ./helpers { at, courier, map_of, points_along, shaken, timed }
 
 // Exact readings, one a second, of a ride from (0, 0) to (200, 0) that waits halfway.
@@ -15,4 +16,15 @@ test "a long wait at the side of a road isn't a missing path" {
   readings = shaken(ride_with_a_wait(at(100, aside), count), 1, courier)
   found = match_trace(map_of([(0, 0), (200, 0)], "0-1"), readings, courier)
   expect found.gaps.is_empty() and found.missing_paths.is_empty()
+}
+
+test "no wait within twice the noise of a road splits the route, however long" (seed: u32) {
+  var rng = random.new(seed)
+  place = Point { x: 100.0, y: rng.float() * 20.0 - 10.0 }
+  readings = shaken(ride_with_a_wait(place, 1 << rng.below(13)), seed, courier)
+
+  // Up to 1 reading in 40 is out of reach of the road, so a few in a row have to be allowed.
+  options = Options { ..courier, max_outliers: 5 }
+  found = match_trace(map_of([(0, 0), (200, 0)], "0-1"), readings, options)
+  expect found.routes.size == 1 and found.gaps.is_empty()
 }
