@@ -16,7 +16,7 @@ internal const split_cost = 16.0
 const unmatched_cost = 5.0
 
 // Starting a run of outliers. With this, a lone outlier costs as much as a match at the edge of the
-// search radius.
+// search radius, whatever its weight.
 const rejection_cost = 3.0
 
 // The detour that's plausible however close two readings are, as a multiple of the noise.
@@ -71,7 +71,7 @@ internal fn Model.gap_cost(self, first: Int, end: Int) -> F64 {
 
 // The cost of rejecting the readings `first..end`.
 internal fn Model.outliers_cost(self, first: Int, end: Int) -> F64 {
-  if first == end { 0.0 } else { rejection_cost + @gap_cost(first, end) }
+  if first == end { 0.0 } else { rejection_cost * @weights[first] + @gap_cost(first, end) }
 }
 
 // Turning back at a reading. Where readings are close together, a high cost keeps the route from
