@@ -28,3 +28,10 @@ test "no wait within twice the noise of a road splits the route, however long" (
   found = match_trace(map_of([(0, 0), (200, 0)], "0-1"), readings, options)
   expect found.routes.size == 1 and found.gaps.is_empty()
 }
+
+test "a bike that's parked at a small roundabout doesn't ride round it" {
+  places = [(0, 0), (94, 0), (100, 6), (106, 0), (100, -6), (200, 0)]
+  network = map_of(places, "0-1 1>2 2>3 3>4 4>1 3-5")
+  found = match_trace(network, shaken(ride_with_a_wait(at(100, 0), 3600), 1, courier), courier)
+  expect found.routes.size == 1 and found.routes[0].length() < 250.0
+}
