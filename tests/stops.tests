@@ -1,7 +1,7 @@
 // A vehicle that waits in one place, while its readings scatter around it.
 
-import random
-import tracematch { Options, Point, Reading, match_trace }
+import random { Rng }
+import tracematch { Link, Network, Options, Point, Reading, match_trace }
 import ./helpers { at, courier, map_of, points_along, shaken, timed }
 
 // Exact readings, one a second, of a ride from (0, 0) to (200, 0) that waits halfway.
@@ -34,4 +34,32 @@ test "a bike that's parked at a small roundabout doesn't ride round it" {
   network = map_of(places, "0-1 1>2 2>3 3>4 4>1 3-5")
   found = match_trace(network, shaken(ride_with_a_wait(at(100, 0), 3600), 1, courier), courier)
   expect found.routes.size == 1 and found.routes[0].length() < 250.0
+}
+
+// A road from (0, 0) to (200, 0), with a knot of short links at its middle.
+fn knotted_road(edit rng: Rng) -> Network {
+  var nodes: List<Point> = [at(0, 0), at(200, 0), at(95, 0), at(105, 0)]
+  for _ in 0..rng.below(4) { nodes.push(at(90 + rng.below(21), rng.below(21) - 10)) }
+
+  knot = List.filled_by(1 + rng.below(8), _ => Link {
+    from: 2 + rng.below(nodes.size - 2),
+    to: 2 + rng.below(nodes.size - 2),
+    is_one_way: rng.chance(0.5),
+  })
+
+  Network.new(
+    nodes,
+    knot + [Link { from: 0, to: 2 }, Link { from: 2, to: 3 }, Link { from: 3, to: 1 }],
+  )
+}
+
+test "a long wait doesn't become a ride, whatever links are around it" (seed: u32) {
+  var rng = random.new(seed)
+  network = knotted_road(edit rng)
+  var readings = shaken(ride_with_a_wait(at(100, 0), 600), seed, courier)
+  for _ in 0..rng.below(10) { readings[30 + rng.below(580)].position = at(100, 500) }
+
+  // The wait's own readings zigzag for 5 km. The first few may be taken for part of the arrival.
+  found = match_trace(network, readings, Options { ..courier, max_outliers: 5 })
+  expect found.routes.size == 1 and found.routes[0].length() < 600.0
 }
