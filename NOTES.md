@@ -40,6 +40,10 @@
 - A route with a gap on each side is dropped into the gap if it's shorter than 8 times the noise,
   unless the vehicle stayed there for 20 times as long as that distance takes at the limit.
 - Readings that are taken in one place count for as much as six, however many there are.
+- More than six readings in one place are a stop, if their root mean square distance from their mean
+  is at most 1.75 times the noise. The route stays put there unless the readings clearly leave it, so
+  real moves that small, such as laps of a square 3 times the noise across, may be lost. Readings
+  that aren't seen to be a stop may still take a route a few times round a loop of that size.
 - A gap has one cause. If it's partly the wrong way, and partly off the map for more readings than can
   be outliers, it's `:unmapped`, and its missing path covers both parts.
 - A gap is `:too_fast` only if a reading outruns the limit, by over a micrometer, between the middle

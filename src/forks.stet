@@ -157,7 +157,7 @@ fn Survey.rivals_before(self, i: Int, lattice: Lattice, model: Model) -> List<Ri
   for column in lattice.sources_of(goal.reading) {
     leg = model.leg(column.reading, goal.reading)
     var sources = List.filled_by(column.end - column.first, at => column.first + at)
-    sources.retain(source => lattice.states[source].cost + leg.base_cost < ceiling)
+    sources.retain(source => lattice.states[source].cost + leg.least_cost < ceiling)
     for group in sources.chunks_by(source => lattice.states[source].arc) {
       arc = lattice.states[group[0]].arc
       paths = shortest_paths(network, model.query_after(arc, goal.reading, leg.limit_mm), entries)

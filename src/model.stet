@@ -3,11 +3,11 @@
 // A cost is a negative log of likelihood, so costs add up, and the cheapest explanation of a trace
 // is the likeliest.
 
+import ./clusters { Share, shares_of }
 import ./geometry { whole }
 import ./network { Arc, Network }
 import ./search { Query }
-import ./trace { Options, Reading }
-import ./weights { weights_of }
+import ./trace { Options, Reading, radius_in_noise }
 
 // Ending a route. No connection that costs more than this is worth making.
 internal const split_cost = 16.0
@@ -19,6 +19,9 @@ const unmatched_cost = 5.0
 // search radius, whatever its weight.
 const rejection_cost = 3.0
 
+// Going as far as the noise during a stop, if its readings counted in full.
+const stirring_cost = 1.0
+
 // The detour that's plausible however close two readings are, as a multiple of the noise.
 const detour_allowance = 24.0
 
@@ -27,8 +30,9 @@ internal data Model {
   network: read Network,
   readings: [Reading],
   options: Options,
-  // Each reading's weight, and the total weight before each reading and after the last.
-  weights: List<F64>,
+  // Each reading's share of its cluster, and the total weight before each reading and after the
+  // last.
+  shares: List<Share>,
   weight_before: List<F64>,
   speed_limit_mm: Int,
   // This is only set to find out why a route had to be split.
@@ -36,14 +40,14 @@ internal data Model {
 }
 
 internal fn Model.new(network: Network, readings: [Reading], options: Options) -> Model {
-  weights = weights_of(readings, options)
+  shares = shares_of(readings, options)
   var weight_before: List<F64> = [0.0]
-  for at, weight in weights { weight_before.push(weight_before[at] + weight) }
+  for at, share in shares { weight_before.push(weight_before[at] + share.weight) }
   Model {
     network,
     readings,
     options,
-    weights,
+    shares,
     weight_before,
     speed_limit_mm: options.speed_limit_mm(),
   }
@@ -58,10 +62,12 @@ internal fn Model.relaxed(self, times: Int) -> Model {
 
 internal fn Model.noise_mm(self) -> F64 { @options.noise * 1000.0 }
 
+fn Model.weight(self, reading: Int) -> F64 { @shares[reading].weight }
+
 // The cost of a reading that's this far from the vehicle, along its link and to the side of it.
 internal fn Model.error_cost(self, reading: Int, along_mm: Int, aside_mm: F64) -> F64 {
   squared = F64(along_mm) * F64(along_mm) + aside_mm * aside_mm
-  @weights[reading] * squared / (2.0 * @noise_mm() * @noise_mm())
+  @weight(reading) * squared / (2.0 * @noise_mm() * @noise_mm())
 }
 
 // The cost of leaving the readings `first..end` in a gap.
@@ -71,7 +77,7 @@ internal fn Model.gap_cost(self, first: Int, end: Int) -> F64 {
 
 // The cost of rejecting the readings `first..end`.
 internal fn Model.outliers_cost(self, first: Int, end: Int) -> F64 {
-  if first == end { 0.0 } else { rejection_cost * @weights[first] + @gap_cost(first, end) }
+  if first == end { 0.0 } else { rejection_cost * @weight(first) + @gap_cost(first, end) }
 }
 
 // Turning back at a reading. Where readings are close together, a high cost keeps the route from
@@ -92,8 +98,12 @@ internal data Leg {
   // The furthest that both the speed limit and the limit on detours allow.
   limit_mm: Int,
   cost_per_mm: F64,
+  // What each millimeter forward costs as well, if both readings are in one stop.
+  stirring_per_mm: F64,
   // The cost of rejecting the readings between the two.
   base_cost: F64,
+  // No path costs less than this.
+  least_cost: F64,
 }
 
 internal fn Model.leg(self, from: Int, to: Int) -> Leg {
@@ -101,13 +111,25 @@ internal fn Model.leg(self, from: Int, to: Int) -> Leg {
   detour_mm = (@options.max_detour - 1.0) * straight_mm + detour_allowance * @noise_mm()
   micros = (@readings[to].time - @readings[from].time).micros()
   in_time_mm = i128(@speed_limit_mm) * i128(micros) / 1_000_000
-  weight = if @are_far_apart(from, to) { 1.0 } else { max(@weights[from], @weights[to]) }
+  weight = if @are_far_apart(from, to) { 1.0 } else { max(@weight(from), @weight(to)) }
+  stirring_per_mm = @stirring_per_mm(from, to)
+  base_cost = @outliers_cost(from + 1, to)
   Leg {
     straight_mm,
     limit_mm: Int(min(in_time_mm, i128(whole(straight_mm + detour_mm)))),
     cost_per_mm: weight * split_cost / detour_mm,
-    base_cost: @outliers_cost(from + 1, to),
+    stirring_per_mm,
+    base_cost,
+    least_cost: base_cost - stirring_per_mm * 2.0 * radius_in_noise * @noise_mm(),
   }
+}
+
+// A loop that's no bigger than the noise lets a route follow every reading of a parked vehicle,
+// with no U-turn to pay for, so travel during a stop has a cost of its own. What a route can gain
+// from the noise falls with the square root of the readings' weight, and so does this.
+fn Model.stirring_per_mm(self, from: Int, to: Int) -> F64 {
+  if @shares[from].stop is none or @shares[from].stop != @shares[to].stop { return 0.0 }
+  stirring_cost * @weight(from).sqrt() / @noise_mm()
 }
 
 // The search for the paths that lead on from an arc toward a reading.
@@ -122,7 +144,10 @@ internal fn Model.query_after(self, arc: Arc, reading: Int, limit_mm: Int) -> Qu
 }
 
 // Compares travel along the network with the straight distance between the readings. `travel_mm` is
-// between the places level with each reading, so noise can make it negative.
+// between the places level with each reading, so noise can make it negative. Over a stop, that
+// cancels out, and leaves the distance that the route really goes.
 internal fn Leg.cost(self, travel_mm: Int) -> F64 {
-  @base_cost + (F64(travel_mm.abs()) - @straight_mm).abs() * @cost_per_mm
+  @base_cost
+    + (F64(travel_mm.abs()) - @straight_mm).abs() * @cost_per_mm
+    + F64(travel_mm) * @stirring_per_mm
 }

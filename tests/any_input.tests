@@ -238,6 +238,28 @@ fn lawful_walk(edit rng: Rng, network: Network) -> List<Reading> {
   readings
 }
 
+// Some 7 or more readings in a row could be those of a parked vehicle.
+fn may_have_a_stop(readings: [Reading], noise: F64) -> Bool {
+  for first in 0..readings.size {
+    for end in first + 7..=readings.size {
+      if spread(readings[first..end]) <= 1.75 * noise { return true }
+    }
+  }
+
+  false
+}
+
+// The root mean square of the readings' distances from their mean, which their distances from each
+// other also give.
+fn spread(readings: [Reading]) -> F64 {
+  var total = 0.0
+  for a in readings {
+    for b in readings { total += distance(a.position, b.position).powi(2) }
+  }
+
+  (total / 2.0).sqrt() / F64(readings.size)
+}
+
 test "exact readings of a lawful ride are all on one route, on any map" (seed: u32) {
   var rng = random.new(seed)
   network = tangle(edit rng, 1.0)
@@ -250,7 +272,11 @@ test "exact readings of a lawful ride are all on one route, on any map" (seed: u
   }
 
   found = match_trace(network, readings, options)
-  expect found.gaps.is_empty() and found.fates.all(fate => fate is :matched(0, _))
+  expect found.gaps.is_empty() and found.routes.size <= 1
+
+  // A ride that shuffles about within the noise may be taken to have stood still.
+  if may_have_a_stop(readings, options.noise) { return }
+  expect found.fates.all(fate => fate is :matched(0, _))
   for at, reading in readings {
     expect found.snap(at) is some(snap) and distance(snap.point, reading.position) <= options.noise
   }

@@ -2,7 +2,7 @@
 
 import random { Rng }
 import tracematch { Link, Network, Options, Point, Reading, match_trace }
-import ./helpers { at, courier, map_of, points_along, shaken, timed }
+import ./helpers { at, courier, map_of, points_along, ride, shaken, timed, trace_of }
 
 // Exact readings, one a second, of a ride from (0, 0) to (200, 0) that waits halfway.
 fn ride_with_a_wait(place: Point, count: Int) -> List<Reading> {
@@ -62,4 +62,20 @@ test "a long wait doesn't become a ride, whatever links are around it" (seed: u3
   // The wait's own readings zigzag for 5 km. The first few may be taken for part of the arrival.
   found = match_trace(network, readings, Options { ..courier, max_outliers: 5 })
   expect found.routes.size == 1 and found.routes[0].length() < 600.0
+}
+
+test "laps of a small block are kept, unless noise could explain them" {
+  // Along the sides of a square, the root mean square distance from its center is 0.58 of a side.
+  (side, is_kept) = each((15, false), (16, true))
+  corners: List<(Int, Int)> = [(0, 0), (side, 0), (side, side), (0, side)]
+  laps = ride(List.filled(50, corners).flat_map(lap => lap), 3.0)
+  found = match_trace(map_of(corners, "0>1 1>2 2>3 3>0"), laps, courier)
+  expect found.gaps.is_empty()
+  expect found.routes[0].length().is_near(if is_kept { 199.0 * F64(side) } else { 0.0 }, 20.0)
+}
+
+test "a trip that has one reading isn't lost in the long wait around it" {
+  places = List.filled(100, (0, 0)) + [(100, 0)] + List.filled(100, (0, 0))
+  found = match_trace(map_of([(0, 0), (200, 0)], "0-1"), trace_of(places, 1m), courier)
+  expect found.routes.map(route => route.length()) == [200.0]
 }
