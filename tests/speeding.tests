@@ -125,3 +125,10 @@ test "a shortcut has to save more than 5 times the noise" {
   found = match_trace(map_of(corners, "0-1 1-2 2-3 3-4 4-5"), trace_of(places, 4100ms), options)
   expect gap_ranges(found) == [(4, 4)] and causes(found) == [cause]
 }
+
+test "a cart that's driven round a block at 5 times its limit is too fast" {
+  corners: List<(Int, Int)> = [(0, 0), (200, 0), (200, 200), (0, 200), (0, 0)]
+  network = map_of(corners[..4], "0-1 1-2 2-3 3-0")
+  found = match_trace(network, ride(corners, 7.5), Options { speed_limit: 1.5, noise: 2.0 })
+  expect causes(found) == [:too_fast] and found.missing_paths.is_empty()
+}
