@@ -90,6 +90,16 @@ test "speeding along a town's streets is never a missing path" (seed: u32) {
   expect found.missing_paths.is_empty() and not causes(found).has(:unmapped)
 }
 
+test "speeding far past the limit is never a missing path, wherever the ride ends" (seed: u32) {
+  var rng = random.new(seed)
+  times = [4, 5, 6, 10, 50][rng.below(5)]
+  speed = courier.speed_limit * F64(times)
+  interval = [250ms, 500ms, 1s][rng.below(3)] * 2 / times
+  habits = Habits { speed, interval, noise: [0.0, courier.noise][rng.below(2)] }
+  found = match_town_ride(seed, habits, true)
+  expect found.missing_paths.is_empty() and not causes(found).has(:unmapped)
+}
+
 test "noise seldom makes speeding in a town a missing path" {
   habits = Habits { speed: each(10.5, 16.0), interval: each(1s, 2s, 3s), noise: courier.noise }
   var gaps = List<Cause>()
