@@ -48,7 +48,8 @@
   be outliers, it's `:unmapped`, and its missing path covers both parts.
 - A gap is `:too_fast` only if a reading outruns the limit, by over a micrometer, between the middle
   of the route before it and the middle of the route after it. "More speed" is 4 times the limit,
-  with one-way links open in both directions.
+  with one-way links open in both directions. It's any speed if the trail across the gap jumps, or
+  gets ahead of the limit by over 8 times the noise in 1, 2, 4 or another power of two readings.
 - A missing path either joins two routes, or goes further than 8 times the noise.
 - Forks don't overlap along the route, though they may share readings. Doubt about a U-turn or the
   direction along one link isn't a fork, and nor is doubt about the first or last few meters of a

@@ -14,8 +14,12 @@ import ./model { Model }
 import ./route { Route }
 import ./trace { Options, Reading }
 
-// How many times the speed limit is tried. Anything faster is plain from the readings alone.
+// How many times the speed limit is tried, for any gap and for one where the trail plainly races.
 const speeding = 4
+const racing = 1_000_000
+
+// How far past the limit a trail has to get for that to be plain, as a multiple of the noise.
+const plain_excess = 8.0
 
 // How far past the limit noise may carry a reading, as a multiple of the noise.
 const noisy_excess = 4.0
@@ -99,11 +103,17 @@ fn diagnose_gap(
 
   if may_have_sped
       and has_closed(around, at_speed.gaps)
-      and not may_be_shortcut(gap, at_speed, model) {
+      and not may_be_shortcut(gap.span(), at_speed, model) {
     return (:too_fast, [])
   }
 
   stretches = stretches_of(gap, readings, options)
+  if may_have_sped
+      and races(stretches, readings, options)
+      and is_explained_by_racing(gap, around, model) {
+    return (:too_fast, [])
+  }
+
   found =
     stretches.filter_map(stretch => missing_path(gap, index, stretch, routes, readings, options))
   (first, last) = gap.span()
@@ -177,23 +187,53 @@ fn outruns_limit(span: (Int, Int), readings: [Reading], options: Options, allowa
   false
 }
 
+// Whether the trail across a gap jumps, or gets far ahead of the limit. A ride may come back to
+// where it began, so this compares readings that are 1, 2, 4 and so on apart.
+fn races(stretches: [List<Int>], readings: [Reading], options: Options) -> Bool {
+  [stretch] = stretches else return true
+  var apart = 1
+  while apart < stretch.size {
+    for i in apart..stretch.size {
+      (from, to) = (readings[stretch[i - apart]], readings[stretch[i]])
+      in_time = options.speed_limit * (to.time - from.time).float_seconds()
+      if from.position.distance_to(to.position) > in_time + plain_excess * options.noise {
+        return true
+      }
+    }
+
+    apart *= 2
+  }
+
+  false
+}
+
+// Whether a gap closes at any speed, with no sign of a shortcut. Few gaps get this far, so only the
+// readings around it are matched again.
+fn is_explained_by_racing(gap: Gap, around: (Int, Int), model: Model) -> Bool {
+  (from, to) = around
+  (first, last) = gap.span()
+  part = Model.new(model.network, model.readings[from..to + 1], model.options)
+  at_speed = rematch(part.relaxed(racing))
+  at_speed.gaps.is_empty() and not may_be_shortcut((first - from, last - from), at_speed, part)
+}
+
 // More speed closes a gap if the vehicle sped, but also if it took a shortcut and the links go the
 // long way round. That's the likelier if the trail saves more distance than noise could explain,
 // and breaks the limit by no more than noise could. The readings' speed can't settle it alone,
 // since a vehicle that's a little over the limit gains less at each reading than noise does.
 //
-// The faster matching has to cross the gap on one route.
-fn may_be_shortcut(gap: Gap, at_speed: Rematch, model: Model) -> Bool {
-  claim if outruns_limit(gap.span(), model.readings, model.options, 4.0 * model.options.noise) {
+// The faster matching has to cross the gap's span on one route.
+fn may_be_shortcut(span: (Int, Int), at_speed: Rematch, model: Model) -> Bool {
+  claim if outruns_limit(span, model.readings, model.options, 4.0 * model.options.noise) {
     not result
   }
 
   readings = model.readings
   options = model.options
-  if outruns_limit(gap.span(), readings, options, noisy_excess * options.noise) { return false }
+  if outruns_limit(span, readings, options, noisy_excess * options.noise) { return false }
 
   states = at_speed.states
-  (first, last) = gap.span()
+  (first, last) = span
   for i in max(states.partition_point(state => state.reading <= first), 1)..states.size {
     (from, to) = (states[i - 1], states[i])
     if from.reading >= last { break }

@@ -125,6 +125,13 @@ test "speeding elsewhere on the ride doesn't hide a passage" {
   expect last.cause is :unmapped and joins(found) == [(some(0), some(2))]
 }
 
+test "speeding a little all the way through a passage doesn't hide it" {
+  network = map_of([(-600, 0), (140, 0), (140, 40), (-600, 40)], "0-1 1-2 2-3")
+  corners = [at(-600, 0), at(100, 0), at(100, 40), at(-600, 40)]
+  found = match_trace(network, timed(points_along(corners, 52.0), 4s), courier)
+  expect causes(found) == [:unmapped] and joins(found) == [(some(0), some(2))]
+}
+
 test "a shortcut has to save more than 5 times the noise" {
   // The middle readings are 60 m apart, with time for 41 m. The way round is 84 m or 86 m. The
   // rest are nearly at the limit, so the route can't make up the time there.
