@@ -159,3 +159,18 @@ test "a gap whose only reading is wild isn't the wrong way, though the ride was"
   expect gap_ranges(found) == [(4, 5)] and causes(found) == [cause]
   expect found.missing_paths.size == paths
 }
+
+// The causes of the gaps in 200 seconds of noisy riding that obeys a town's one-way streets.
+fn causes_in_town(seed: Int, speed: F64, interval: Duration) -> List<Cause> {
+  var rng = random.new(seed)
+  network = town.town(edit rng, 8)
+  habits = Habits { speed, interval, noise: courier.noise }
+  trip = town.ride(edit rng, network, habits, 200_000 / interval.ms())
+  causes(match_trace(network, trip.readings, courier))
+}
+
+test "a rider who's a little over the limit isn't the wrong way" {
+  (seed, speed) = each((12, 9.3), (215, 11.0))
+  found = causes_in_town(seed, speed, 1s)
+  expect found.size > 0 and found.all(cause => cause is :too_fast)
+}
