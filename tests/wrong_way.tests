@@ -174,3 +174,12 @@ test "a rider who's a little over the limit isn't the wrong way" {
   found = causes_in_town(seed, speed, 1s)
   expect found.size > 0 and found.all(cause => cause is :too_fast)
 }
+
+test "steady speeding that obeys one-way streets is hardly ever the wrong way" {
+  var gaps = List<Cause>()
+  for seed in 0..40 {
+    gaps.append(causes_in_town(seed, [9.3, 9.6, 10.0, 11.0][seed % 4], 200ms))
+  }
+
+  expect gaps.size >= 400 and gaps.count(cause => cause is :wrong_way) == 0
+}
