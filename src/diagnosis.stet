@@ -2,7 +2,7 @@
 // map. It matches the trace again with a rule relaxed, and sees which gaps close. Nothing that's
 // found that way becomes part of a route.
 
-import ./assembly { level_travel_mm }
+import ./assembly { arcs_between, level_travel_mm }
 import ./cause_rules {
   blames_speeding_nearby, has_paths_only_where_unmapped, outruns, reports_speeding,
   reports_wrong_way,
@@ -54,9 +54,12 @@ internal fn diagnose(edit gaps: [Gap], routes: [Route], model: Model) -> List<Mi
 
 // The gap has the cause that it must, going by what the two relaxed matchings find.
 pub spec fn reports_broken_rules(gap: Gap, routes: [Route], model: Model) -> Bool {
-  two_way = rematch(model.relaxed(1)).gaps
+  two_way = rematch(model.relaxed(1))
+  goes_against = two_way.goes_against_a_link(surroundings(gap, routes))
   at_speed = rematch(model.relaxed(4)).gaps
-  reports_wrong_way(gap, routes, two_way, model.network, model.readings, model.options)
+  reports_wrong_way(
+    gap, routes, two_way.gaps, goes_against, model.network, model.readings, model.options,
+  )
     and reports_speeding(gap, routes, at_speed, model.readings, model.options)
     and blames_speeding_nearby(gap, routes, model.readings, model.options.speed_limit)
 }
@@ -82,7 +85,13 @@ fn diagnose_gap(
   )
   claim every path in result.1 { path.gap == index and result.0 is :unmapped }
   claim reports_wrong_way(
-    judged, routes, two_way.gaps, model.network, model.readings, model.options,
+    judged,
+    routes,
+    two_way.gaps,
+    two_way.goes_against_a_link(surroundings(gap, routes)),
+    model.network,
+    model.readings,
+    model.options,
   )
   claim reports_speeding(judged, routes, at_speed.gaps, model.readings, model.options)
   claim blames_speeding_nearby(judged, routes, model.readings, model.options.speed_limit)
@@ -90,7 +99,11 @@ fn diagnose_gap(
   readings = model.readings
   options = model.options
   around = surroundings(gap, routes)
-  if has_closed(around, two_way.gaps) and not is_off_the_map(gap, model) { return (:wrong_way, []) }
+  if has_closed(around, two_way.gaps)
+      and not is_off_the_map(gap, model)
+      and two_way.goes_against_a_link(around) {
+    return (:wrong_way, [])
+  }
 
   may_have_sped = outruns_limit(around, readings, options, rounding)
 
@@ -136,6 +149,30 @@ fn rematch(take model: Model) -> Rematch {
     gaps: gaps_around(spans, model.readings.size, model.options.max_outliers),
     model,
   }
+}
+
+// The states that cover a span of readings, from the last that's not after its first.
+fn Rematch.states_across(self, span: (Int, Int)) -> [State] {
+  first = max(@states.partition_point(state => state.reading <= span.0) - 1, 0)
+  end = min(@states.partition_point(state => state.reading < span.1) + 1, @states.size)
+  @states[first..max(first, end)]
+}
+
+// Whether it uses a one-way link in the wrong direction, in a span that it crosses on one route. A
+// gap may also close because it has only moved, since steady speeding can be split almost anywhere.
+fn Rematch.goes_against_a_link(self, span: (Int, Int)) -> Bool {
+  network = @model.network
+  states = @states_across(span)
+  for i, state in states {
+    if not network.allows(state.arc) { return true }
+    if i > 0
+        and arcs_between(states[i - 1], state.on_arrival(network), @model)
+          .any(arc => not network.allows(arc)) {
+      return true
+    }
+  }
+
+  false
 }
 
 // A gap may lie a few readings before or after whatever caused it, so this goes as far as the
@@ -232,12 +269,9 @@ fn may_be_shortcut(span: (Int, Int), at_speed: Rematch, model: Model) -> Bool {
   options = model.options
   if outruns_limit(span, readings, options, noisy_excess * options.noise) { return false }
 
-  states = at_speed.states
-  (first, last) = span
-  for i in max(states.partition_point(state => state.reading <= first), 1)..states.size {
+  states = at_speed.states_across(span)
+  for i in 1..states.size {
     (from, to) = (states[i - 1], states[i])
-    if from.reading >= last { break }
-
     straight = readings[from.reading].position.distance_to(readings[to.reading].position)
     saving = F64(level_travel_mm(from, to, at_speed.model)) / 1000.0 - straight
     if saving > least_saving * options.noise { return true }
