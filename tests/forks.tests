@@ -157,3 +157,37 @@ test "readings that are taken in one place count for as much as six" {
   forks = match_trace(island(), readings, bike).forks
   expect forks.size == 1 and forks[0].odds.ln().is_near(0.25 * F64(min(count, 6)), 0.01)
 }
+
+test "a lane that the route couldn't have got onto isn't a fork" {
+  // The lane begins 4 m from the road, and joins it at node 9. There's a real fork at node 1.
+  places = [
+    (0, 0),
+    (50, 0),
+    (55, 2),
+    (145, 2),
+    (55, -2),
+    (145, -2),
+    (150, 0),
+    (1000, 0),
+    (1000, 1000),
+    (1300, 1000),
+    (1400, 1000),
+    (1100, 1004),
+    (1295, 1004),
+  ]
+
+  network = map_of(places, "0-1 1-2 2-3 3-6 1-4 4-5 5-6 6-7 7-8 8-9 9-10 11-12 12-9")
+  corners = [
+    (0, 0),
+    (1000, 0),
+    (1000, 1000),
+    (1235, 1000),
+    (1240, 1004),
+    (1295, 1004),
+    (1300, 1000),
+    (1400, 1000),
+  ]
+  found = match_trace(network, ride(corners, 8.0), bike)
+  expect found.routes.size == 1
+  expect found.forks.map(fork => (fork.parts_at, fork.rejoins_at)) == [(some(1), some(6))]
+}
