@@ -1,9 +1,11 @@
 // The rules that every fork keeps, and the check that each one passes before a caller sees it.
 
 import ./forks { Fork }
+import ./geometry { Point }
 import ./matching { Matching }
 import ./network { Network }
 import ./route { Step }
+import ./trace { Options, Reading }
 
 // A fork is a choice between two different, lawful ways. Its route took one of them between the
 // fork's readings, and that one is given as the likelier, by less than `doubt_odds`.
@@ -51,6 +53,31 @@ spec fn was_taken(fork: Fork, found: Matching) -> Bool {
 // The steps from number `at` go along these links, in order.
 spec fn follows(steps: [Step], at: Int, links: [Int]) -> Bool {
   0 <= at <= steps.size - links.size and every i, link in links { steps[at + i].link == link }
+}
+
+// Where a fork's other way doesn't begin or end on the route, it does so by the readings. It may
+// reject the first few, or match a few more.
+pub spec fn covers_its_readings(
+  fork: Fork,
+  network: Network,
+  readings: [Reading],
+  options: Options,
+) -> Bool {
+  first = fork.alternative.first() else return false
+  last = fork.alternative.last() else return false
+  end = readings.get(fork.last_reading) else return false
+  (fork.rejoins_at is not none or is_beside(end.position, last, network, options.noise))
+    and (fork.parts_at is not none or any at, reading in readings {
+      (at - fork.first_reading).abs() <= options.max_outliers
+        and is_beside(reading.position, first, network, options.noise)
+    })
+}
+
+// The extra millimeter is for rounding.
+spec fn is_beside(point: Point, link: Int, network: Network, noise: F64) -> Bool {
+  0 <= link < network.links.size and any offset_mm in 0..=network.lengths_mm[link] {
+    point.distance_to(network.point_at(link, offset_mm)) <= 4.0 * noise + 0.001
+  }
 }
 
 internal fn check_fork(fork: Fork, found: Matching, network: Network, doubt_odds: F64) -> Bool {
@@ -110,4 +137,36 @@ fn check_run(steps: [Step], at: Int, links: [Int]) -> Bool {
   }
 
   true
+}
+
+internal fn check_cover(
+  fork: Fork,
+  network: Network,
+  readings: [Reading],
+  options: Options,
+) -> Bool {
+  claim if result { covers_its_readings(fork, network, readings, options) }
+
+  (first, last) = (fork.alternative[0], fork.alternative[fork.alternative.size - 1])
+  end = readings[fork.last_reading].position
+  if fork.rejoins_at is none and not check_beside(end, last, network, options.noise) {
+    return false
+  }
+
+  if fork.parts_at is not none { return true }
+
+  earliest = max(fork.first_reading - options.max_outliers, 0)
+  for at in earliest..min(fork.first_reading + options.max_outliers + 1, readings.size) {
+    if check_beside(readings[at].position, first, network, options.noise) { return true }
+  }
+
+  false
+}
+
+fn check_beside(point: Point, link: Int, network: Network, noise: F64) -> Bool {
+  claim if result { is_beside(point, link, network, noise) }
+
+  near = network.nearby(link, point, 4.0 * noise) else return false
+  nearest = network.point_at(link, near.foot_mm.clamp(near.low_mm, near.high_mm))
+  point.distance_to(nearest) <= 4.0 * noise + 0.001
 }

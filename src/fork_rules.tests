@@ -12,15 +12,17 @@ fn block() -> Network {
   Network.new(places.map(((x, y)) => Point { x, y }), links)
 }
 
-fn round_the_block() -> Matching {
+const bike = Options { speed_limit: 10.0, noise: 2.0 }
+
+fn trail() -> List<Reading> {
   places = [(-30.0, 0.0), (80.0, 50.0), (90.0, 50.0)]
-  readings = List.filled_by(3, i => Reading {
+  List.filled_by(3, i => Reading {
     time: Moment.from_seconds(30 * i),
     position: Point { x: places[i].0, y: places[i].1 },
   })
-
-  match_trace(block(), readings, Options { speed_limit: 10.0, noise: 2.0 })
 }
+
+fn round_the_block() -> Matching { match_trace(block(), trail(), bike) }
 
 test "a fork's ways have to differ, be lawful and join its nodes" {
   found = round_the_block()
@@ -58,4 +60,16 @@ test "a fork's odds have to favor the way taken, and leave doubt" {
   (odds, is_right) =
     each((1.0, true), (9.9, true), (0.99, false), (10.0, false), (F64.nan(), false))
   expect check_fork(Fork { ..found.forks[0], odds }, found, block(), 10.0) == is_right
+}
+
+test "a way that doesn't begin or end on the route has to do so by the readings" {
+  fork = round_the_block().forks[0]
+  (changed, is_right) = each(
+    (Fork { ..fork, parts_at: none, alternative: [0, 3, 4] }, true),
+    (Fork { ..fork, parts_at: none }, false),
+    (Fork { ..fork, rejoins_at: none, alternative: [3, 4, 5] }, true),
+    (Fork { ..fork, rejoins_at: none }, false),
+  )
+
+  expect check_cover(changed, block(), trail(), bike) == is_right
 }

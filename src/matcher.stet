@@ -58,6 +58,7 @@ pub spec fn keeps_the_rules(
     and matching_rules.has_no_needless_end_gap(found, network, readings, options.noise)
     and (every fork in found.forks {
       fork_rules.is_a_choice(fork, found, network, options.doubt_odds)
+        and fork_rules.covers_its_readings(fork, network, readings, options)
     })
     and (every path in found.missing_paths {
       path_rules.follows_the_trail(path, found, readings, options)
@@ -100,6 +101,7 @@ fn check_matching(
     and matching_rules.check_outliers(found, options.max_outliers)
     and matching_rules.check_ends(found, network, readings, options.noise)
     and found.forks.all(fork => fork_rules.check_fork(fork, found, network, options.doubt_odds))
+    and found.forks.all(fork => fork_rules.check_cover(fork, network, readings, options))
     and found.missing_paths.all(path => path_rules.check_path(path, found, readings, options))
     and path_rules.check_coverage(found, readings, options)
 }

@@ -151,7 +151,8 @@ internal fn Network.passes_near(self, point: Point, radius: F64) -> Bool {
   })
 }
 
-fn Network.nearby(self, link: Int, point: Point, radius: F64) -> Nearby? {
+// Where a point is in relation to one link, or none if that's further than `radius` meters.
+internal fn Network.nearby(self, link: Int, point: Point, radius: F64) -> Nearby? {
   from = @nodes[@links[link].from]
   to = @nodes[@links[link].to]
   length = from.distance_to(to)
