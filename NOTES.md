@@ -19,7 +19,7 @@
    reported as wrong way.
 10. Where a ride along my links is split for going against a one-way link, that gap is wrong way.
 11. A fork gives me two different, lawful ways. My route took the one that it says, and that one is
-    never given as the less likely.
+    never given as the less likely. The other covers the same readings.
 12. A missing path follows my own readings, and only an unmapped gap has one.
 
 ## Other rules

@@ -190,8 +190,15 @@ fn cost_to(goal: State, source: State, leg: Leg, shift_mm: Int) -> F64? {
 }
 
 // Follows a rival back until it meets the route, or the route begins. Returns its states from
-// there, and the position of the course's arc at that point.
-fn Survey.history_of(self, rival: Rival, lattice: Lattice) -> (List<Int>, Int) {
+// there, and the position of the course's arc at that point. It's none if the rival only starts
+// partway along the route, since that's a different split and not another way.
+fn Survey.history_of(
+  self,
+  rival: Rival,
+  lattice: Lattice,
+  max_outliers: Size,
+) -> (List<Int>, Int)? {
+  start = lattice.states[@chain[0]].reading
   var history = List<Int>(), at = rival.source
   loop {
     history.push(at)
@@ -199,10 +206,13 @@ fn Survey.history_of(self, rival: Rival, lattice: Lattice) -> (List<Int>, Int) {
     // A later reading's states are later in the lattice, so the chain is sorted.
     i = @chain.partition_point(own => own < at)
     if @chain.get(i) == at { return (history.reversed(), @course.reached[i]) }
-    if lattice.states[at].reading <= lattice.states[@chain[0]].reading { break }
+    if lattice.states[at].reading <= start { break }
     at = lattice.states[at].previous() else break
   }
 
+  first = lattice.states[at]
+  if first.reading > start + max_outliers { return none }
+  if first.origin is :after_split(last) and lattice.states[last].reading >= start { return none }
   (history.reversed(), 0)
 }
 
@@ -210,7 +220,7 @@ fn Survey.history_of(self, rival: Rival, lattice: Lattice) -> (List<Int>, Int) {
 // none if there's too little doubt, or the two differ only by a U-turn or by less than the noise.
 fn Survey.fork_with(self, rival: Rival, lattice: Lattice, model: Model) -> (Fork, Int)? {
   network = model.network
-  (history, common) = @history_of(rival, lattice)
+  (history, common) = try @history_of(rival, lattice, model.options.max_outliers)
   if common >= rival.rejoins or rival.odds() >= model.options.doubt_odds { return none }
 
   // The two ways part after the last arc that they share.

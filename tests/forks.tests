@@ -187,7 +187,7 @@ test "a lane that the route couldn't have got onto isn't a fork" {
     (1300, 1000),
     (1400, 1000),
   ]
-  found = match_trace(network, ride(corners, 8.0), bike)
+  found = match_trace(network, ride(corners, 8.0), Options { ..bike, max_outliers: each(2, 1000) })
   expect found.routes.size == 1
   expect found.forks.map(fork => (fork.parts_at, fork.rejoins_at)) == [(some(1), some(6))]
 }
