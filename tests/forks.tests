@@ -191,3 +191,11 @@ test "a lane that the route couldn't have got onto isn't a fork" {
   expect found.routes.size == 1
   expect found.forks.map(fork => (fork.parts_at, fork.rejoins_at)) == [(some(1), some(6))]
 }
+
+test "a fork isn't lost because its other way ends with a short link" {
+  // The two ways are 100 m and 111 m. Node 6 is on the straight line from node 3 to node 4.
+  places = [(-50, 0), (0, 0), (50, 0), (0, 60), (50, 50), (100, 50), (45, 51)]
+  network = map_of(places, "0-1 1-2 2-4 1-3 3-6 6-4 4-5")
+  forks = match_trace(network, trace_of([(-30, 0), (80, 50)], 30s), bike).forks
+  expect forks.map(fork => (fork.taken, fork.alternative)) == [([1, 2], [3, 4, 5])]
+}
