@@ -1,5 +1,5 @@
-import random
-import tracematch { Network, Options, Point, match_trace }
+import random { Rng }
+import tracematch { Link, Network, Options, Point, match_trace }
 import ./helpers { at, bike, courier, map_of, ride, shaken, timed, trace_of }
 
 // A road that divides at node 1 into two lanes, 4 m apart, which meet again at node 6.
@@ -198,4 +198,48 @@ test "a fork isn't lost because its other way ends with a short link" {
   network = map_of(places, "0-1 1-2 2-4 1-3 3-6 6-4 4-5")
   forks = match_trace(network, trace_of([(-30, 0), (80, 50)], 30s), bike).forks
   expect forks.map(fork => (fork.taken, fork.alternative)) == [([1, 2], [3, 4, 5])]
+}
+
+// The same ways, with more nodes along them. Some of those have a driveway.
+fn in_more_detail(network: Network, edit rng: Rng) -> Network {
+  var nodes = copy network.nodes, links = copy network.links
+  for _ in 0..rng.below(20) {
+    id = rng.below(links.size)
+    link = links[id]
+    (from, to, part) = (nodes[link.from], nodes[link.to], rng.float())
+    place = Point { x: from.x + (to.x - from.x) * part, y: from.y + (to.y - from.y) * part }
+    links[id].to = nodes.size
+    links.push(Link { ..link, from: nodes.size })
+    nodes.push(place)
+    if rng.chance(0.3) {
+      links.push(Link { from: nodes.size - 1, to: nodes.size })
+      nodes.push(Point { x: place.x + 1.0, y: place.y + 1.0 })
+    }
+  }
+
+  Network.new(nodes, links)
+}
+
+test "a choice between two readings doesn't depend on how finely its ways are drawn" (seed: u32) {
+  var rng = random.new(seed)
+  places = [
+    (0, 0),
+    (rng.below(100), 1 + rng.below(90)),
+    (rng.below(100), -1 - rng.below(90)),
+    (100, 0),
+  ]
+  ways = map_of(places, ["0-1 1-3 0-2 2-3", "0>1 1>3 0-2 2-3", "1-0 3-1 2-0 2>3"][rng.below(3)])
+  forks = [ways, in_more_detail(ways, edit rng)].map(middle => {
+    roads = [Link { from: middle.nodes.size, to: 0 }, Link { from: 3, to: middle.nodes.size + 1 }]
+    network = Network.new(middle.nodes + [at(-80, 0), at(180, 0)], middle.links + roads)
+    match_trace(network, trace_of([(-60, 0), (160, 0)], 1m), Options {
+      ..bike,
+      doubt_odds: 1000.0,
+    }).forks
+  })
+
+  expect forks.all(
+    found => found.map(fork => (fork.parts_at, fork.rejoins_at)) == [(some(0), some(3))]
+  )
+  expect forks[1][0].odds.ln().is_near(forks[0][0].odds.ln(), 0.001)
 }
