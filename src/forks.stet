@@ -9,7 +9,7 @@ import ./geometry { Point }
 import ./lattice { Lattice, State }
 import ./model { Leg, Model }
 import ./network { Arc, Network }
-import ./search { Paths, shortest_paths }
+import ./search { Paths, Way }
 
 // Route number `route` used the links in `taken`, and might have used `alternative` instead.
 pub data Fork {
@@ -107,17 +107,13 @@ fn Survey.rivals_at_end(self, lattice: Lattice) -> List<Rival> {
 // goes from there to the start of the arc that the next reading is on.
 data Approach { arc: Arc, rejoins: Int, rest_mm: Int }
 
-// How far it is by this approach from the start of an arc to the start of the next reading's.
-// `paths` lead on from that arc.
-fn Approach.shift_from(self, arc: Arc, paths: Paths, network: Network) -> Int? {
-  last_part_mm = network.lengths_mm[@arc.link] + @rest_mm
-  if arc == @arc { return last_part_mm }
-  network.lengths_mm[arc.link] + (try paths.distance_onto(network, @arc)) + last_part_mm
-}
+// The way from the end of an arc to the junction, by this approach. `paths` lead on from that arc.
+fn Approach.way_after(self, arc: Arc, edit paths: Paths, network: Network) -> Way? {
+  if arc == @arc {
+    return Way { via: network.end_of(arc), rest: [], length_mm: 0 }
+  }
 
-// The arcs from the end of an arc to the junction.
-fn Approach.arcs_after(self, arc: Arc, paths: Paths, network: Network) -> List<Arc> {
-  if arc == @arc { [] } else { paths.arcs_to(network, network.start_of(@arc)) + [@arc] }
+  paths.way_by(network, @arc)
 }
 
 // The other ways into the junctions that the route passes on its way to the chain's state `i`, and
@@ -152,22 +148,23 @@ fn Survey.rivals_before(self, i: Int, lattice: Lattice, model: Model) -> List<Ri
     else panic("the route itself is within reach")
 
   ceiling = own_cost + @max_extra_cost
-  entries = Set.of(approaches.map(approach => network.start_of(approach.arc)))
   var rivals = List<Rival>()
   for column in lattice.sources_of(goal.reading) {
     leg = model.leg(column.reading, goal.reading)
     var sources = List.filled_by(column.end - column.first, at => column.first + at)
     sources.retain(source => lattice.states[source].cost + leg.least_cost < ceiling)
+    limit_mm = leg.furthest_mm(ceiling - lattice.states[column.best].cost, model.options)
     for group in sources.chunks_by(source => lattice.states[source].arc) {
       arc = lattice.states[group[0]].arc
-      paths = shortest_paths(network, model.query_after(arc, goal.reading, leg.limit_mm), entries)
+      var paths = Paths.new(network, model.query_after(arc, goal.reading, limit_mm))
       for approach in approaches {
-        shift_mm = approach.shift_from(arc, paths, network) else continue
+        way = approach.way_after(arc, edit paths, network) else continue
+        shift_mm = network.lengths_mm[arc.link] + way.length_mm + approach.rest_mm
         for source in group {
           cost = cost_to(goal, lattice.states[source], leg, shift_mm) else continue
           if cost >= ceiling { continue }
 
-          onward = approach.arcs_after(arc, paths, network)
+          onward = paths.arcs_to(network, way.via) + way.rest
           rivals.push(Rival {
             source,
             onward,

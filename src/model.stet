@@ -151,3 +151,11 @@ internal fn Leg.cost(self, travel_mm: Int) -> F64 {
     + (F64(travel_mm.abs()) - @straight_mm).abs() * @cost_per_mm
     + F64(travel_mm) * @stirring_per_mm
 }
+
+// No path that costs less than `budget` is longer than this. The place that's level with each
+// reading may be as far as the search radius from where the path ends.
+internal fn Leg.furthest_mm(self, budget: F64, options: Options) -> Int {
+  detour_mm = max(budget - @least_cost, 0.0) / @cost_per_mm
+  furthest_mm = @straight_mm + detour_mm + 2000.0 * options.search_radius()
+  furthest_mm.ceil().to_int_clamped(0, @limit_mm)
+}

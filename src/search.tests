@@ -72,3 +72,36 @@ test "turning back at the end of a link isn't a path" {
   expect paths.distance_onto(network, first.reversed()) is none
   expect paths.distance_onto(network, second.reversed()) is none
 }
+
+test "a way by an arc is the shortest that hasn't passed its end" (
+  seed: u32,
+  ignores_one_way: Bool,
+) {
+  var rng = random.new(seed)
+  network = random_network(edit rng)
+  after = Arc { link: 0, is_forward: true }
+  goal = Point { x: 20.0, y: 20.0 }
+  var paths =
+    Paths.new(network, Query { after, goal, radius: 5.0, limit_mm: 1_000_000, ignores_one_way })
+  for id in 1..network.links.size {
+    // The plain version has a map in which each link that touches the end is a loop there.
+    Link { from, to, .. } = network.links[id]
+    var links = copy network.links
+    for edit link in links[1..] {
+      if link.from == to or link.to == to { link = Link { from: to, to } }
+    }
+
+    before_mm = plain_distances(Network.new(network.nodes, links), ignores_one_way)[from]
+    expected = if from == to { none } else { before_mm.map(mm => mm + network.lengths_mm[id]) }
+    found = paths.way_by(network, Arc { link: id, is_forward: true })
+    expect found?.length_mm == expected
+
+    way = found else continue
+    arcs = [after] + paths.arcs_to(network, way.via) + way.rest
+    expect arcs[1..].sum(arc => network.lengths_mm[arc.link]) == way.length_mm
+    for i in 1..arcs.size {
+      expect network.start_of(arcs[i]) == network.end_of(arcs[i - 1])
+      expect (arcs[i].link == id) == (i == arcs.size - 1)
+    }
+  }
+}
