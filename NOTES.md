@@ -4,6 +4,14 @@
 - **Which of rules 9 and 10 wins if a wrong-way ride's gap has only wild readings?** They can be the
   very readings of a lawful ride off the map. Rule 9 wins, so that gap is `:unmapped` and has a missing
   path, or is `:too_fast` if the trail jumps.
+- **May a route pass the limit by under a millimeter between two snaps?** Snaps are whole millimeters,
+  so rule 3 costs up to 1 mm at each reading. A lawful cart at 0.25 m/s with a limit of 0.29, read 100
+  times a second, can't keep up, and gets false missing paths. Rule 3 wins, and README.md says how much
+  to add to the limit. The alternatives are that millimeter of slack, or a finer unit in the API.
+- **Should a sparse trail be split sooner?** A reading or two on an unmapped street may be rejected,
+  and the route sent round the block, with only those outliers to show it. With 80 m blocks and a
+  reading every 15 seconds, three in four such streets or more give no gap. Splitting sooner would
+  turn wild readings into missing paths, so it's left to `max_outliers`.
 
 ## Rules that must always hold
 1. My route is connected, and runs only along links that I supplied. No link is invented.
@@ -45,7 +53,8 @@
   real moves that small, such as laps of a square 3 times the noise across, may be lost. Readings
   that aren't seen to be a stop may still take a route a few times round a loop of that size.
 - A gap has one cause. If it's partly the wrong way, and partly off the map for more readings than can
-  be outliers, it's `:unmapped`, and its missing path covers both parts.
+  be outliers, it's `:unmapped`, and its missing path covers both parts. Going the wrong way at more
+  than the limit is usually `:too_fast`.
 - A gap is `:too_fast` only if a reading outruns the limit, by over a micrometer, between the middle
   of the route before it and the middle of the route after it. "More speed" is 4 times the limit,
   with one-way links open in both directions. It's any speed if the trail across the gap jumps, or
