@@ -4,10 +4,6 @@
 - **Which of rules 9 and 10 wins if a wrong-way ride's gap has only wild readings?** They can be the
   very readings of a lawful ride off the map. Rule 9 wins, so that gap is `:unmapped` and has a missing
   path, or is `:too_fast` if the trail jumps.
-- **May a route pass the limit by under a millimeter between two snaps?** Snaps are whole millimeters,
-  so rule 3 costs up to 1 mm at each reading. A lawful cart at 0.25 m/s with a limit of 0.29, read 100
-  times a second, can't keep up, and gets false missing paths. Rule 3 wins, and README.md says how much
-  to add to the limit. The alternatives are that millimeter of slack, or a finer unit in the API.
 - **Should a sparse trail be split sooner?** A reading or two on an unmapped street may be rejected,
   and the route sent round the block, with only those outliers to show it. With 80 m blocks and a
   reading every 15 seconds, three in four such streets or more give no gap. Splitting sooner would
@@ -16,7 +12,7 @@
 ## Rules that must always hold
 1. My route is connected, and runs only along links that I supplied. No link is invented.
 2. My route never goes the wrong way along a one-way link.
-3. My route never needs more speed than the limit that I gave.
+3. Between any two of its readings, my route never gets a whole millimeter ahead of my limit.
 4. Each of my readings is matched, rejected as an outlier or placed in a gap, and only one of those.
 5. A matched reading is snapped to a place that's on its route, and near where it was read.
 6. Where no plausible connection exists, the route is split, and I'm told of the gap.
@@ -29,6 +25,7 @@
 11. A fork gives me two different, lawful ways. My route took the one that it says, and that one is
     never given as the less likely. The other covers the same readings.
 12. A missing path follows my own readings, and only an unmapped gap has one.
+13. A vehicle that keeps to my links and my limit gets no gap just for being read often.
 
 ## Other rules
 - Links may cross without joining, as at a bridge.

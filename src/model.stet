@@ -109,8 +109,7 @@ internal data Leg {
 internal fn Model.leg(self, from: Int, to: Int) -> Leg {
   straight_mm = @readings[from].position.distance_to(@readings[to].position) * 1000.0
   detour_mm = (@options.max_detour - 1.0) * straight_mm + detour_allowance * @noise_mm()
-  micros = (@readings[to].time - @readings[from].time).micros()
-  in_time_mm = i128(@speed_limit_mm) * i128(micros) / 1_000_000
+  in_time_mm = @pace_mm(to) - @pace_mm(from)
   weight = if @are_far_apart(from, to) { 1.0 } else { max(@weight(from), @weight(to)) }
   stirring_per_mm = @stirring_per_mm(from, to)
   base_cost = @outliers_cost(from + 1, to)
@@ -122,6 +121,14 @@ internal fn Model.leg(self, from: Int, to: Int) -> Leg {
     base_cost,
     least_cost: base_cost - stirring_per_mm * 2.0 * radius_in_noise * @noise_mm(),
   }
+}
+
+// How far a vehicle at the speed limit has gone by a reading, since the trace began. A leg may go
+// as far as that vehicle does, so what rounding takes from one leg is given back in a later one,
+// and any run of legs is off by less than a millimeter in all.
+fn Model.pace_mm(self, reading: Int) -> i128 {
+  micros = (@readings[reading].time - @readings[0].time).micros()
+  i128(@speed_limit_mm) * i128(micros) / 1_000_000
 }
 
 // A loop that's no bigger than the noise lets a route follow every reading of a parked vehicle,

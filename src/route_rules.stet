@@ -54,7 +54,8 @@ spec fn is_on_route(snap: Snap, steps: [Step]) -> Bool {
     and snap.traveled_mm == distance_mm(steps[..snap.step]) + (snap.offset_mm - step.from_mm).abs()
 }
 
-// Between any two snaps, and not only neighbors, the vehicle goes forward and keeps to the limit.
+// Between any two snaps, and not only neighbors, the vehicle goes forward and keeps to the limit,
+// apart from less than a millimeter for rounding.
 pub spec fn obeys_speed_limit(snaps: [Snap], readings: [Reading], mm_per_second: Int) -> Bool {
   every later in 0..snaps.size {
     every earlier in 0..later {
@@ -66,8 +67,8 @@ pub spec fn obeys_speed_limit(snaps: [Snap], readings: [Reading], mm_per_second:
 spec fn can_follow(earlier: Snap, later: Snap, readings: [Reading], mm_per_second: Int) -> Bool {
   0 <= earlier.reading < later.reading < readings.size
     and earlier.traveled_mm <= later.traveled_mm
-    and (later.traveled_mm - earlier.traveled_mm) * 1_000_000
-      <= mm_per_second * (readings[later.reading].time - readings[earlier.reading].time).micros()
+    and (later.traveled_mm - earlier.traveled_mm - 1) * 1_000_000
+      < mm_per_second * (readings[later.reading].time - readings[earlier.reading].time).micros()
 }
 
 // From each snap to the next, a route passes over at most `max_outliers` readings, and goes at most
@@ -139,30 +140,60 @@ internal fn check_snaps(route: Route) -> Bool {
 internal fn check_speed(snaps: [Snap], readings: [Reading], mm_per_second: Int) -> Bool {
   claim result == obeys_speed_limit(snaps, readings, mm_per_second)
 
+  // The snap that's furthest behind a vehicle at the limit. A later one gains the most on it.
+  var hindmost = 0
   for i in 1..snaps.size {
-    // Only neighbors are compared, and that is enough for every pair so far.
     invariant obeys_speed_limit(snaps.first_items(i), readings, mm_per_second)
+    invariant 0 <= hindmost < i
+    invariant every j in 0..i {
+      j == hindmost or is_no_further_ahead(snaps[hindmost], snaps[j], readings, mm_per_second)
+    }
 
-    earlier = snaps[i - 1]
-    later = snaps[i]
+    (earlier, later) = (snaps[i - 1], snaps[i])
     if not 0 <= earlier.reading < later.reading < readings.size { return false }
-    micros = (readings[later.reading].time - readings[earlier.reading].time).micros()
-    gone_mm = i128(later.traveled_mm) - i128(earlier.traveled_mm)
-    if gone_mm < 0 or gone_mm * 1_000_000 > i128(mm_per_second) * i128(micros) { return false }
+    if later.traveled_mm < earlier.traveled_mm { return false }
+
+    from = snaps[hindmost]
+    micros = (readings[later.reading].time - readings[from.reading].time).micros()
+    gone_mm = i128(later.traveled_mm) - i128(from.traveled_mm)
+    excess_nm = gone_mm * 1_000_000 - i128(mm_per_second) * i128(micros)
+    if excess_nm >= 1_000_000 { return false }
 
     prove every j in 0..i { can_follow(snaps[j], later, readings, mm_per_second) } by {
-      if j < i - 1 {
-        limits_add_up(snaps[j], earlier, later, readings, mm_per_second)
+      if j != hindmost {
+        gains_no_more(from, snaps[j], later, readings, mm_per_second)
       }
     }
+
+    if excess_nm < 0 { hindmost = i }
   }
 
   true
 }
 
-proof fn limits_add_up(a: Snap, b: Snap, c: Snap, readings: [Reading], mm_per_second: Int) {
-  require can_follow(a, b, readings, mm_per_second), can_follow(b, c, readings, mm_per_second)
-  claim can_follow(a, c, readings, mm_per_second)
+spec fn is_no_further_ahead(
+  snap: Snap,
+  other: Snap,
+  readings: [Reading],
+  mm_per_second: Int,
+) -> Bool {
+  0 <= snap.reading < readings.size
+    and 0 <= other.reading < readings.size
+    and (snap.traveled_mm - other.traveled_mm) * 1_000_000
+      <= mm_per_second * (readings[snap.reading].time - readings[other.reading].time).micros()
+}
+
+proof fn gains_no_more(
+  hindmost: Snap,
+  other: Snap,
+  later: Snap,
+  readings: [Reading],
+  mm_per_second: Int,
+) {
+  require is_no_further_ahead(hindmost, other, readings, mm_per_second)
+  require can_follow(hindmost, later, readings, mm_per_second)
+  require other.reading < later.reading, other.traveled_mm <= later.traveled_mm
+  claim can_follow(other, later, readings, mm_per_second)
 }
 
 // This works the limit out afresh, so that a slip in the model's can't get past it.

@@ -53,6 +53,25 @@ test "the limit may be reached, and not passed" {
   expect not check_speed([first, first], readings, 1500)
 }
 
+test "rounding may pass the limit by under a millimeter, and may not add up" {
+  // The limit allows half a millimeter from each time to the next.
+  readings = [0, 1, 2, 3, 3].map(ms => Reading {
+    time: Moment.from_ms(ms),
+    position: Point { x: 0.0, y: 0.0 },
+  })
+
+  (traveled_mm, is_lawful) = each(
+    ([0, 1, 1, 2, 2], true),
+    ([0, 0, 1, 1, 1], true),
+    ([0, 1, 2, 2, 2], false),
+    ([0, 0, 1, 2, 2], false),
+    ([0, 0, 0, 0, 1], false),
+  )
+
+  snaps = List.filled_by(5, i => snap(i, 0, 0, traveled_mm[i]))
+  expect check_speed(snaps, readings, 500) == is_lawful
+}
+
 test "a connection may not be a long detour, or pass over too many readings" {
   readings = List.filled_by(5, i => Reading {
     time: Moment.from_seconds(i),

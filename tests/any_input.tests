@@ -79,9 +79,10 @@ fn expect_drivable(
     }
 
     for j in 0..i {
-      seconds =
-        (readings[snap.reading].time - readings[route.snaps[j].reading].time).float_seconds()
-      expect -slack <= gone[i] - gone[j] <= options.speed_limit * seconds + slack
+      // Only a limit that isn't a whole number of millimeters may be passed, up to the next one.
+      micros = (readings[snap.reading].time - readings[route.snaps[j].reading].time).micros()
+      allowed_mm = (options.speed_limit * 1000.0 * F64(micros) / 1e6).ceil()
+      expect -slack <= gone[i] - gone[j] <= allowed_mm / 1000.0 + slack
     }
   }
 }
