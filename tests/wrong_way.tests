@@ -4,7 +4,7 @@ import random { Rng }
 import tracematch { Cause, Gap, Link, Matching, Network, Point, Reading, match_trace }
 import ../bench/town { Habits }
 import ./helpers {
-  at, causes, courier, gap_ranges, joins, map_of, points_along, ride, shaken, timed,
+  at, causes, courier, gap_ranges, joins, map_of, points_along, ride, shaken, timed, trace_of,
 }
 
 // Two roads, with a one-way street from the upper to the lower.
@@ -182,4 +182,36 @@ test "steady speeding that obeys one-way streets is hardly ever the wrong way" {
   }
 
   expect gaps.size >= 400 and gaps.count(cause => cause is :wrong_way) == 0
+}
+
+// Two roads that meet round the end of a block, with a one-way street across it.
+fn block_with_a_way_round() -> Network {
+  map_of([(0, 0), (200, 0), (245, 0), (245, 45), (200, 45), (0, 45)], "0-1 1-2 2-3 3-4 4-5 4>1")
+}
+
+const along_the_lower_road: List<(Int, Int)> = [(20, 0), (60, 0), (100, 0), (140, 0), (180, 0)]
+
+test "a speeder who's seen going round a block isn't the wrong way" {
+  onward: List<(Int, Int)> = [
+    (240, 0),
+    (235, 45),
+    (175, 45),
+    (135, 45),
+    (95, 45),
+    (55, 45),
+    (15, 45),
+  ]
+  found =
+    match_trace(block_with_a_way_round(), trace_of(along_the_lower_road + onward, 5s), courier)
+  expect found.routes.size == 2 and gap_ranges(found) == [(6, 6)]
+  expect causes(found) == [:too_fast] and found.missing_paths.is_empty()
+}
+
+test "a rider who's seen going across that block is the wrong way, even with a wild reading" {
+  (y, end) = each((45, 6), (145, 7))
+  onward: List<(Int, Int)> = [(200, 20), (185, y), (145, 45), (105, 45), (65, 45), (25, 45)]
+  found =
+    match_trace(block_with_a_way_round(), trace_of(along_the_lower_road + onward, 5s), courier)
+  expect found.routes.size == 2
+  expect_wrong_way(found, 11, (5, end))
 }
