@@ -1,7 +1,7 @@
 // Telling a rider who goes the wrong way from one who takes a street that the map lacks.
 
 import random { Rng }
-import tracematch { Cause, Gap, Link, Matching, Network, Point, Reading, match_trace }
+import tracematch { Cause, Gap, Link, Matching, Network, Options, Point, Reading, match_trace }
 import ../bench/town { Habits }
 import ./helpers {
   at, causes, courier, gap_ranges, joins, map_of, points_along, ride, shaken, timed, trace_of,
@@ -109,13 +109,15 @@ test "a lawful rider who's seen only off a town's map has found a missing path" 
   expect seen >= 10
 }
 
+fn all_two_way(network: Network) -> Network {
+  Network.new(network.nodes, network.links.map(link => Link { ..link, is_one_way: false }))
+}
+
 // A town, and a ride along its streets that takes no notice of which are one-way.
 fn heedless_ride(seed: Int, habits: Habits) -> (Network, List<Reading>) {
   var rng = random.new(seed)
   network = new_town(edit rng)
-  two_way =
-    Network.new(network.nodes, network.links.map(link => Link { ..link, is_one_way: false }))
-  (network, town.ride(edit rng, two_way, habits, 60).readings)
+  (network, town.ride(edit rng, all_two_way(network), habits, 60).readings)
 }
 
 test "a ride that's split for ignoring a town's one-way streets is the wrong way" (seed: u32) {
@@ -214,4 +216,72 @@ test "a rider who's seen going across that block is the wrong way, even with a w
     match_trace(block_with_a_way_round(), trace_of(along_the_lower_road + onward, 5s), courier)
   expect found.routes.size == 2
   expect_wrong_way(found, 11, (5, end))
+}
+
+// The same streets, with each that's two-way drawn as a one-way link in each direction.
+fn in_lanes(network: Network) -> Network {
+  backward = network.links
+    .filter(link => not link.is_one_way)
+    .map(link => Link { from: link.to, to: link.from })
+  Network.new(network.nodes, (network.links + backward).map(link => Link {
+    ..link,
+    is_one_way: true,
+  }))
+}
+
+// A gap's own readings, and the matched one on each side.
+fn span_of(gap: Gap, readings: [Reading]) -> List<Int> {
+  first = max(gap.first - 1, 0)
+  List.filled_by(min(gap.end + 1, readings.size) - first, i => first + i)
+}
+
+fn outruns_the_limit(span: [Int], readings: [Reading]) -> Bool {
+  span[1..].any(i => {
+    (from, to) = (readings[i - 1], readings[i])
+    from.position.distance_to(to.position)
+      > courier.speed_limit * (to.time - from.time).float_seconds()
+  })
+}
+
+fn is_on_one_route(span: [Int], found: Matching) -> Bool {
+  found.fates[span[0]] is :matched(route, _)
+    and span.all(i => found.fates[i] is :matched(other, _) and other == route)
+}
+
+test "a gap that one-way links cause is the wrong way, unless it shows a speeder's way round" {
+  var excused = 0, blamed = 0
+  for seed in 0..1200 {
+    var rng = random.new(seed)
+    streets = town.town(edit rng, 6)
+    network = if rng.chance(0.5) { in_lanes(streets) } else { streets }
+    habits = Habits {
+      speed: [8.0, 12.0, 16.0][rng.below(3)],
+      interval: [5s, 8s, 15s][rng.below(3)],
+      noise: [0.0, 5.0][rng.below(2)],
+      wild_chance: [0.0, 0.05][rng.below(2)],
+    }
+
+    ridden = if rng.chance(0.5) { all_two_way(streets) } else { streets }
+    readings = town.ride(edit rng, ridden, habits, 12).readings
+    two_way = match_trace(all_two_way(network), readings, courier)
+    if two_way.gaps.size > 0 { continue }
+
+    at_speed =
+      match_trace(network, readings, Options { ..courier, speed_limit: 4.0 * courier.speed_limit })
+    found = match_trace(network, readings, courier)
+    for gap in found.gaps {
+      span = span_of(gap, readings)
+      if outruns_the_limit(span, readings)
+          and is_on_one_route(span, at_speed)
+          and span.any(i => two_way.fates[i] is :outlier) {
+        expect gap.cause is not :wrong_way
+        excused += 1
+      } else if found.gaps.size == 1 and not is_all_off_the_map(gap, network, readings) {
+        expect gap.cause is :wrong_way
+        blamed += 1
+      }
+    }
+  }
+
+  expect excused >= 20 and blamed >= 20
 }
