@@ -1,9 +1,6 @@
 # Notes
 
 ## Open questions about the spec
-- **Which of rules 9 and 10 wins if a wrong-way ride's gap has only wild readings?** They can be the
-  very readings of a lawful ride off the map. Rule 9 wins, so that gap is `:unmapped` and has a missing
-  path, or is `:too_fast` if the trail jumps.
 - **Should a sparse trail be split sooner?** A reading or two on an unmapped street may be rejected,
   and the route sent round the block, with only those outliers to show it. With 80 m blocks and a
   reading every 15 seconds, three in four such streets or more give no gap. Splitting sooner would
@@ -21,11 +18,14 @@
    from a lawful shortcut. Then the rider gets the benefit of the doubt.
 9. A gap whose readings, one or more, are all far from my links (more than 4 times the noise) is never
    reported as wrong way.
-10. Where a ride along my links is split for going against a one-way link, that gap is wrong way.
+10. Where a ride along my links is split for going against a one-way link, that gap is wrong way,
+    unless rule 9 or rule 14 says that it isn't.
 11. A fork gives me two different, lawful ways. My route took the one that it says, and that one is
     never given as the less likely. The other covers the same readings.
 12. A missing path follows my own readings, and only an unmapped gap has one.
 13. A vehicle that keeps to my links and my limit gets no gap just for being read often.
+14. A speeder whose readings show the lawful way round isn't reported as wrong way by throwing those
+    readings out. README.md has the three conditions.
 
 ## Other rules
 - Links may cross without joining, as at a bridge.
@@ -52,6 +52,9 @@
 - A gap has one cause. If it's partly the wrong way, and partly off the map for more readings than can
   be outliers, it's `:unmapped`, and its missing path covers both parts. Going the wrong way at more
   than the limit is usually `:too_fast`.
+- Rule 14's route at 4 times the limit comes from matching the whole trace with one-way links obeyed.
+  It counts even if going against one would fit the readings better. A reading outruns the limit
+  there only by over a micrometer.
 - A gap is `:too_fast` only if a reading outruns the limit, by over a micrometer, between the middle
   of the route before it and the middle of the route after it. "More speed" is 4 times the limit,
   with one-way links open in both directions. It's any speed if the trail across the gap jumps, or

@@ -15,14 +15,15 @@ pub spec fn has_paths_only_where_unmapped(gaps: [Gap], paths: [MissingPath]) -> 
   }
 }
 
-// A gap is the wrong way only if the matching with one-way links open `goes_against` one near it.
-// It has to be if it also closes, and it has no readings, or has one that's within 4 times the
-// noise of a link.
+// A gap is the wrong way only if the matching with one-way links open `goes_against` one near it,
+// and never if it `is_excused` as a speeder's way round. Otherwise it has to be if it also closes,
+// and it has no readings, or has one that's within 4 times the noise of a link.
 pub spec fn reports_wrong_way(
   gap: Gap,
   routes: [Route],
   relaxed: [Gap],
   goes_against: Bool,
+  is_excused: Bool,
   network: Network,
   readings: [Reading],
   options: Options,
@@ -31,8 +32,9 @@ pub spec fn reports_wrong_way(
     gap.first <= at < gap.end and network.passes_near(reading.position, 4.0 * options.noise)
   }
 
-  if gap.cause is :wrong_way { return goes_against }
-  not (goes_against and is_on_the_map and closes(gap, routes, relaxed))
+  is_to_blame = goes_against and not is_excused
+  if gap.cause is :wrong_way { return is_to_blame }
+  not (is_to_blame and is_on_the_map and closes(gap, routes, relaxed))
 }
 
 // A gap is no fault of the map if it closes with more speed, and a reading across it outruns the

@@ -42,29 +42,40 @@ internal fn diagnose(edit gaps: [Gap], routes: [Route], model: Model) -> List<Mi
 
   two_way = rematch(model.relaxed(1))
   at_speed = rematch(model.relaxed(speeding))
+  excused = which_sped_round(gaps, two_way, model)
   var paths = List<MissingPath>()
   for g in 0..gaps.size {
-    (cause, found) = diagnose_gap(gaps[g], g, routes, model, two_way, at_speed)
+    invariant every done in 0..g { reports_broken_rules(gaps[done], routes, model) }
+    invariant every left in g..gaps.size { gaps[left] == (old gaps)[left] }
+
+    prove excused[g] == has_sped_round((old gaps)[g].span(), two_way, model)
+    (cause, found) = diagnose_gap(gaps[g], g, routes, model, two_way, at_speed, excused[g])
     gaps[g].cause = cause
+    prove gaps[g].span() == (old gaps)[g].span()
+    prove excused[g] == has_sped_round(gaps[g].span(), two_way, model)
+    prove reports_broken_rules(gaps[g], routes, model)
     paths.append(found)
   }
 
   paths
 }
 
-// The gap has the cause that it must, going by what the two relaxed matchings find.
+// The gap has the cause that it must, going by what the relaxed matchings find.
 pub spec fn reports_broken_rules(gap: Gap, routes: [Route], model: Model) -> Bool {
   two_way = rematch(model.relaxed(1))
   goes_against = two_way.goes_against_a_link(surroundings(gap, routes))
+  is_excused = has_sped_round(gap.span(), two_way, model)
   at_speed = rematch(model.relaxed(4)).gaps
   reports_wrong_way(
-    gap, routes, two_way.gaps, goes_against, model.network, model.readings, model.options,
+    gap, routes, two_way.gaps, goes_against, is_excused, model.network, model.readings,
+    model.options,
   )
     and reports_speeding(gap, routes, at_speed, model.readings, model.options)
     and blames_speeding_nearby(gap, routes, model.readings, model.options.speed_limit)
 }
 
-// The cause of gap number `index`, and its missing paths.
+// The cause of gap number `index`, and its missing paths. It isn't the wrong way if it
+// `is_excused`.
 fn diagnose_gap(
   gap: Gap,
   index: Int,
@@ -72,6 +83,7 @@ fn diagnose_gap(
   model: Model,
   two_way: Rematch,
   at_speed: Rematch,
+  is_excused: Bool,
 ) -> (Cause, List<MissingPath>) {
   require model.options.noise >= 0.001
   spec judged = Gap { ..gap, cause: result.0 }
@@ -89,6 +101,7 @@ fn diagnose_gap(
     routes,
     two_way.gaps,
     two_way.goes_against_a_link(surroundings(gap, routes)),
+    is_excused,
     model.network,
     model.readings,
     model.options,
@@ -99,7 +112,8 @@ fn diagnose_gap(
   readings = model.readings
   options = model.options
   around = surroundings(gap, routes)
-  if has_closed(around, two_way.gaps)
+  if not is_excused
+      and has_closed(around, two_way.gaps)
       and not is_off_the_map(gap, model)
       and two_way.goes_against_a_link(around) {
     return (:wrong_way, [])
@@ -158,6 +172,13 @@ fn Rematch.states_across(self, span: (Int, Int)) -> [State] {
   @states[first..max(first, end)]
 }
 
+// Whether it has every reading of a span on one route.
+fn Rematch.follows(self, span: (Int, Int)) -> Bool {
+  first = @states.partition_point(state => state.reading < span.0)
+  end = @states.partition_point(state => state.reading <= span.1)
+  has_closed(span, @gaps) and end - first == span.1 - span.0 + 1
+}
+
 // Whether it uses a one-way link in the wrong direction, in a span that it crosses on one route. A
 // gap may also close because it has only moved, since steady speeding can be split almost anywhere.
 fn Rematch.goes_against_a_link(self, span: (Int, Int)) -> Bool {
@@ -203,6 +224,35 @@ fn is_off_the_map(gap: Gap, model: Model) -> Bool {
     and not model.readings[gap.first..gap.end].any(
       reading => model.network.passes_near(reading.position, radius)
     )
+}
+
+// For each gap, whether its readings show a lawful way round that only needs more speed. Few traces
+// have to be matched again for this. One-way links stay closed, or the matching might go against
+// one that merely lies beside a lawful link.
+fn which_sped_round(gaps: [Gap], two_way: Rematch, model: Model) -> List<Bool> {
+  claim result.size == gaps.size
+  claim every g, gap in gaps { result[g] == has_sped_round(gap.span(), two_way, model) }
+
+  doubtful = gaps.map(gap => may_hide_speeding(gap.span(), two_way, model))
+  if not doubtful.has(true) { return doubtful }
+
+  lawful = rematch(model.faster(speeding))
+  List.filled_by(gaps.size, g => doubtful[g] and lawful.follows(gaps[g].span()))
+}
+
+// Only claims call this. As a `spec fn`, the prover can't work out what it returns in `diagnose`.
+fn has_sped_round(span: (Int, Int), two_way: Rematch, model: Model) -> Bool {
+  may_hide_speeding(span, two_way, model) and rematch(model.faster(4)).follows(span)
+}
+
+// Whether the trail outruns the limit in a span, and opening one-way links closes that span by
+// rejecting a reading. That reading may show a speeder's lawful way round.
+fn may_hide_speeding(span: (Int, Int), two_way: Rematch, model: Model) -> Bool {
+  claim if result { outruns_limit(span, model.readings, model.options, 1e-6) }
+
+  outruns_limit(span, model.readings, model.options, rounding)
+    and has_closed(span, two_way.gaps)
+    and not two_way.follows(span)
 }
 
 // Whether some reading in a span is further from the one before it than the limit allows, by more

@@ -53,11 +53,16 @@ internal fn Model.new(network: Network, readings: [Reading], options: Options) -
   }
 }
 
+// The same trace, with `times` the speed limit.
+internal fn Model.faster(self, times: Int) -> Model {
+  Model { ..self, speed_limit_mm: @speed_limit_mm * times }
+}
+
 // The same trace, with one-way links open in both directions, and `times` the speed limit.
 internal fn Model.relaxed(self, times: Int) -> Model {
   claim result.ignores_one_way and result.speed_limit_mm == @speed_limit_mm * times
 
-  Model { ..self, ignores_one_way: true, speed_limit_mm: @speed_limit_mm * times }
+  Model { ..@faster(times), ignores_one_way: true }
 }
 
 internal fn Model.noise_mm(self) -> F64 { @options.noise * 1000.0 }

@@ -218,6 +218,20 @@ test "a rider who's seen going across that block is the wrong way, even with a w
   expect_wrong_way(found, 11, (5, end))
 }
 
+test "a wild reading on the way round excuses going across that block" {
+  onward: List<(Int, Int)> = [(245, 20), (185, 45), (145, 45), (105, 45), (65, 45), (25, 45)]
+  found =
+    match_trace(block_with_a_way_round(), trace_of(along_the_lower_road + onward, 5s), courier)
+  expect causes(found) == [:too_fast]
+}
+
+test "a speeder is still the wrong way if no reading shows the way round" {
+  onward: List<(Int, Int)> = [(245, 20), (185, 45), (145, 45), (105, 45), (65, 45), (25, 45)]
+  var readings = trace_of(along_the_lower_road + onward, 5s)
+  _ = readings.remove(5)
+  expect causes(match_trace(block_with_a_way_round(), readings, courier)) == [:wrong_way]
+}
+
 // The same streets, with each that's two-way drawn as a one-way link in each direction.
 fn in_lanes(network: Network) -> Network {
   backward = network.links
