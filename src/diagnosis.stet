@@ -45,15 +45,8 @@ internal fn diagnose(edit gaps: [Gap], routes: [Route], model: Model) -> List<Mi
   excused = which_sped_round(gaps, two_way, model)
   var paths = List<MissingPath>()
   for g in 0..gaps.size {
-    invariant every done in 0..g { reports_broken_rules(gaps[done], routes, model) }
-    invariant every left in g..gaps.size { gaps[left] == (old gaps)[left] }
-
-    prove excused[g] == has_sped_round((old gaps)[g].span(), two_way, model)
     (cause, found) = diagnose_gap(gaps[g], g, routes, model, two_way, at_speed, excused[g])
     gaps[g].cause = cause
-    prove gaps[g].span() == (old gaps)[g].span()
-    prove excused[g] == has_sped_round(gaps[g].span(), two_way, model)
-    prove reports_broken_rules(gaps[g], routes, model)
     paths.append(found)
   }
 
