@@ -49,6 +49,8 @@
   is at most 1.75 times the noise. The route stays put there unless the readings clearly leave it, so
   real moves that small, such as laps of a square 3 times the noise across, may be lost. Readings
   that aren't seen to be a stop may still take a route a few times round a loop of that size.
+- A stop carries on past a reading that's over 4 times the noise from it, if at least four of the next
+  six come back. One that's over 8 times the noise away isn't counted as part of the stop.
 - A gap has one cause. If it's partly the wrong way, and partly off the map for more readings than can
   be outliers, it's `:unmapped`, and its missing path covers both parts. Going the wrong way at more
   than the limit is usually `:too_fast`.

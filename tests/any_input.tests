@@ -3,6 +3,7 @@
 
 import random { Rng }
 import tracematch { Link, Matching, Network, Options, Point, Reading, Route, match_trace }
+import ./helpers { courier, map_of, trace_of }
 
 // The grid is coarse, so nodes coincide, and links overlap, repeat or loop back to one node.
 fn tangle(edit rng: Rng, scale: F64) -> Network {
@@ -239,26 +240,55 @@ fn lawful_walk(edit rng: Rng, network: Network) -> List<Reading> {
   readings
 }
 
-// Some 7 or more readings in a row could be those of a parked vehicle.
-fn may_have_a_stop(readings: [Reading], noise: F64) -> Bool {
-  for first in 0..readings.size {
-    for end in first + 7..=readings.size {
-      if spread(readings[first..end]) <= 1.75 * noise { return true }
+// The runs `first..end` of 7 or more readings that could be those of a parked vehicle. Once a stop
+// has begun, it carries on past a wild reading if most of the next six come back.
+fn possible_stops(readings: [Reading], noise: F64) -> List<(Int, Int)> {
+  points = readings.map(reading => reading.position)
+  var stops = List<(Int, Int)>()
+  for first in 0..points.size {
+    var kept = List<Point>(), is_stop = false
+    for at in first..points.size {
+      if is_stop {
+        place = mean(kept)
+        returns =
+          points[at + 1..].first_items(6).count(next => distance(next, place) <= 4.0 * noise)
+        if distance(points[at], place) > 8.0 * noise and returns > 3 { continue }
+      }
+
+      kept.push(points[at])
+      is_stop = kept.size >= 7 and spread(kept) <= 1.75 * noise
+      if is_stop { stops.push((first, at + 1)) }
     }
   }
 
-  false
+  stops
 }
 
-// The root mean square of the readings' distances from their mean, which their distances from each
-// other also give.
-fn spread(readings: [Reading]) -> F64 {
-  var total = 0.0
-  for a in readings {
-    for b in readings { total += distance(a.position, b.position).powi(2) }
-  }
+fn mean(points: [Point]) -> Point {
+  count = F64(points.size)
+  Point { x: points.sum(point => point.x) / count, y: points.sum(point => point.y) / count }
+}
 
-  (total / 2.0).sqrt() / F64(readings.size)
+// The root mean square of the points' distances from their mean.
+fn spread(points: [Point]) -> F64 {
+  center = mean(points)
+  (points.sum(point => distance(point, center).powi(2)) / F64(points.size)).sqrt()
+}
+
+// The readings that are more than six readings from any possible stop.
+fn clear_of_stops(readings: [Reading], noise: F64) -> List<Int> {
+  stops = possible_stops(readings, noise)
+  List
+    .filled_by(readings.size, at => at)
+    .filter(at => { not stops.any(((first, end)) => first - 6 <= at < end + 6) })
+}
+
+// A ride that shuffles about within the noise may be taken to have stood still, but only there.
+fn expect_snapped_clear_of_stops(found: Matching, readings: [Reading], noise: F64) {
+  for at in clear_of_stops(readings, noise) {
+    expect found.fates[at] is :matched(0, _)
+    expect found.snap(at) is some(snap) and distance(snap.point, readings[at].position) <= noise
+  }
 }
 
 test "exact readings of a lawful ride are all on one route, on any map" (seed: u32) {
@@ -274,13 +304,38 @@ test "exact readings of a lawful ride are all on one route, on any map" (seed: u
 
   found = match_trace(network, readings, options)
   expect found.gaps.is_empty() and found.routes.size <= 1
+  expect_snapped_clear_of_stops(found, readings, options.noise)
+}
 
-  // A ride that shuffles about within the noise may be taken to have stood still.
-  if may_have_a_stop(readings, options.noise) { return }
-  expect found.fates.all(fate => fate is :matched(0, _))
-  for at, reading in readings {
-    expect found.snap(at) is some(snap) and distance(snap.point, reading.position) <= options.noise
-  }
+test "a wait excuses only the readings that are within six of it" {
+  places = List.filled_by(20, i => (5 * i, 0))
+    + List.filled(30, (100, 0))
+    + List.filled_by(21, i => (100 + 5 * i, 0))
+  readings = trace_of(places, 1s)
+  found = match_trace(map_of([(0, 0), (200, 0)], "0-1"), readings, Options {
+    speed_limit: 9.0,
+    noise: 1.0,
+  })
+
+  expect found.fates.size == 71 and found.routes.size == 1 and found.gaps.is_empty()
+
+  // The wait is readings 20 to 50, and the one on each side could be part of it.
+  expect clear_of_stops(readings, 1.0)
+    == List.filled_by(13, i => i) + List.filled_by(13, i => 58 + i)
+  expect_snapped_clear_of_stops(found, readings, 1.0)
+}
+
+test "a possible stop carries on past a far reading, if the next ones come back" {
+  xs = [0, 15, 30]
+    + List.filled(6, 45)
+    + [-15]
+    + List.filled(5, 45)
+    + [-15, 15, 45, 45, 45, 25, 5, -15]
+  readings = trace_of(xs.map(x => (x, 0)), 15s)
+  expect possible_stops(readings, 5.0).has((2, 15))
+  found = match_trace(map_of([(-15, 0), (45, 0)], "0-1 0-1"), readings, courier)
+  expect found.routes.size == 1 and found.gaps.is_empty()
+  expect_snapped_clear_of_stops(found, readings, 5.0)
 }
 
 test "the extremes of every range can be matched" {
