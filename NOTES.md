@@ -1,10 +1,7 @@
 # Notes
 
 ## Open questions about the spec
-- **Should a sparse trail be split sooner?** A reading or two on an unmapped street may be rejected,
-  and the route sent round the block, with only those outliers to show it. With 80 m blocks and a
-  reading every 15 seconds, three in four such streets or more give no gap. Splitting sooner would
-  turn wild readings into missing paths, so it's left to `max_outliers`.
+None.
 
 ## Rules that must always hold
 1. My route is connected, and runs only along links that I supplied. No link is invented.

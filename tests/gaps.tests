@@ -1,5 +1,7 @@
 import tracematch { Cause, Network, Options, match_trace }
-import ./helpers { at, bike, causes, links_of, map_of, points_along, ride, shaken, timed, trace_of }
+import ./helpers {
+  at, bike, causes, courier, links_of, map_of, picture, points_along, ride, shaken, timed, trace_of,
+}
 
 // Three parallel roads that don't meet.
 fn terraces() -> Network {
@@ -118,4 +120,16 @@ test "a vehicle that's parked off the map isn't too fast, though noise outruns i
   readings = trace_of(List.filled_by(20, i => (50 + 3 * (i % 2), 25)), 1s)
   found = match_trace(terraces(), readings, Options { ..bike, speed_limit: 1.0 })
   expect causes(found) == [:unmapped] and found.missing_paths.is_empty()
+}
+
+test "a sparse trail is sent round an unmapped street, unless no reading may be rejected" {
+  corners = [(0, 0), (300, 0), (300, 80), (380, 80), (380, 0), (680, 0)]
+  network = map_of(corners, "0-1 1-2 2-3 3-4 4-5")
+  readings = trace_of(List.filled_by(9, i => (40 + 75 * i, 0)), 15s)
+  found = match_trace(network, readings, courier)
+  expect picture(found) == "000xx0000" and found.routes[0].length() == 760.0
+
+  strict = match_trace(network, readings, Options { ..courier, max_outliers: 0 })
+  expect picture(strict) == "0000.1111"
+  expect causes(strict) == [:unmapped] and strict.missing_paths.size == 1
 }
