@@ -1,7 +1,13 @@
 # Notes
 
 ## Open questions about the spec
-None.
+- **May routes change so that rule 13 holds close to the limit?** Rounding no longer holds a route
+  back, but the search keeps only two ways to be in each place, and with dense readings it can drop
+  the one that keeps up. In simulated rides of 3,000 readings at 90 to 98% of the limit, read 30 times
+  a second or more, about 1 noisy ride in 20 got a gap. With exact readings, about 1 in 1,000 did if
+  it made U-turns, all of them unevenly read. Exact readings within 0.5% of the limit may also be
+  split if the noise is 5 mm or less. This happens too where the limit allows whole millimeters
+  between readings, and those routes have to stay as they are, so the search does.
 
 ## Rules that must always hold
 1. My route is connected, and runs only along links that I supplied. No link is invented.
