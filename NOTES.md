@@ -1,13 +1,7 @@
 # Notes
 
 ## Open questions about the spec
-- **May routes change so that rule 13 holds close to the limit?** Rounding no longer holds a route
-  back, but the search keeps only two ways to be in each place, and with dense readings it can drop
-  the one that keeps up. In simulated rides of 3,000 readings at 90 to 98% of the limit, read 30 times
-  a second or more, about 1 noisy ride in 20 got a gap. With exact readings, about 1 in 1,000 did if
-  it made U-turns, all of them unevenly read. Exact readings within 0.5% of the limit may also be
-  split if the noise is 5 mm or less. This happens too where the limit allows whole millimeters
-  between readings, and those routes have to stay as they are, so the search does.
+None.
 
 ## Rules that must always hold
 1. My route is connected, and runs only along links that I supplied. No link is invented.
@@ -19,22 +13,31 @@
 7. A trail that never moves faster than my limit is never reported as too fast.
 8. Speeding along my map's links isn't reported as a missing path, unless the readings can't tell it
    from a lawful shortcut. Then the rider gets the benefit of the doubt.
-9. A gap whose readings, one or more, are all far from my links (more than 4 times the noise) is never
-   reported as wrong way.
+9. A gap whose readings, one or more, are all far from my links (more than 4 times their own noise) is
+   never reported as wrong way. Ignored readings don't count, here or in rules 7 to 14.
 10. Where a ride along my links is split for going against a one-way link, that gap is wrong way,
     unless rule 9 or rule 14 says that it isn't.
 11. A fork gives me two different, lawful ways. My route took the one that it says, and that one is
     never given as the less likely. The other covers the same readings.
 12. A missing path follows my own readings, and only an unmapped gap has one.
-13. A vehicle that keeps to my links and my limit gets no gap just for being read often.
+13. A vehicle that keeps to my links and my limit gets no gap just for being read often. But a dense
+    trail within 15% of the limit may still be split.
 14. A speeder whose readings show the lawful way round isn't reported as wrong way by throwing those
     readings out. README.md has the three conditions.
+15. If all of my readings have the same noise, and none is ignored, I get exactly the answer that I'd
+    get by giving that noise as the option.
+16. No reading is snapped further than 4 times its own noise, plus a millimeter.
+17. An ignored reading changes no route, fork, cause or missing path, apart from the numbering.
+18. Poor readings scattered among good ones don't hide an unmapped street that the good ones plainly
+    show. README.md has the limit of that.
 
 ## Other rules
+A rule about one reading takes that reading's noise, and a rule about two takes the larger. Ignored
+readings are left out before any of these apply, apart from those that refuse a trace.
 - Links may cross without joining, as at a bridge.
 - Readings may share a time. The vehicle is then in the same place at each.
-- A trace that's out of order, or has a position that isn't finite, is refused whole. It isn't sorted
-  or filtered.
+- A trace that's out of order, or has a position or a noise that's out of range, is refused whole,
+  even if that reading would be ignored. It isn't sorted or filtered.
 - Coordinates have to be within ±1e9 m. A link's length is rounded up to a millimeter, and is at
   least 1 mm. The speed limit is rounded down to a millimeter a second.
 - A snap isn't always the nearest point of its link. It's moved where the nearest would mean going
@@ -45,13 +48,15 @@
   If nothing is matched, the whole trace is one gap. A first or last reading that's within the noise
   of a link is never in a gap.
 - A gap has no readings if the trail goes straight from one route to the next.
-- A route with a gap on each side is dropped into the gap if it's shorter than 8 times the noise,
-  unless the vehicle stayed there for 20 times as long as that distance takes at the limit.
+- A route with a gap on each side is dropped into the gap if it's shorter than 8 times the smallest
+  noise among its readings, unless the vehicle stayed there for 20 times as long as that distance
+  takes at the limit.
 - Readings that are taken in one place count for as much as six, however many there are.
 - More than six readings in one place are a stop, if their root mean square distance from their mean
-  is at most 1.75 times the noise. The route stays put there unless the readings clearly leave it, so
-  real moves that small, such as laps of a square 3 times the noise across, may be lost. Readings
-  that aren't seen to be a stop may still take a route a few times round a loop of that size.
+  is at most 1.75, with each measured in its own noise. Good readings count most toward that mean.
+  The route stays put there unless the readings clearly leave it, so real moves that small, such as
+  laps of a square 3 times the noise across, may be lost. Readings that aren't seen to be a stop may
+  still take a route a few times round a loop of that size.
 - A stop carries on past a reading that's over 4 times the noise from it, if at least four of the next
   six come back. One that's over 8 times the noise away isn't counted as part of the stop.
 - A gap has one cause. If it's partly the wrong way, and partly off the map for more readings than can
@@ -64,7 +69,7 @@
   of the route before it and the middle of the route after it. "More speed" is 4 times the limit,
   with one-way links open in both directions. It's any speed if the trail across the gap jumps, or
   gets ahead of the limit by over 8 times the noise in 1, 2, 4 or another power of two readings.
-- A missing path either joins two routes, or goes further than 8 times the noise.
+- A missing path either joins two routes, or goes further than 8 times the noise from its first reading.
 - Forks don't overlap along the route, though they may share readings. Doubt about a U-turn or the
   direction along one link isn't a fork, and nor is doubt about the first or last few meters of a
   route (4 times the noise). A fork's two ways may share links, as round a block in each direction.
