@@ -6,13 +6,18 @@ import ./geometry { Point, max_coordinate, whole }
 // ordinary reading in 16,000 is further than that to the side of its path.
 pub const radius_in_noise = 4.0
 
-pub data Reading { time: Moment, position: Point }
+pub data Reading {
+  time: Moment,
+  position: Point,
+  // It means what the option does, and has the same range. If it's none, the option applies.
+  noise: F64? = none,
+}
 
 pub data Options {
   // The fastest that the vehicle can go, in meters a second. From 0.001 to 1e9.
   speed_limit: F64,
   // The standard deviation of a reading's error along each axis, in meters, such as 5 for a phone's
-  // GPS. From 0.001 to 1e9.
+  // GPS. It's for the readings that have none of their own. From 0.001 to 1e9.
   noise: F64,
   // Travel between two readings is implausible if it's longer than this many times the straight
   // distance, plus an allowance for noise. From 1 to 1000.
@@ -33,6 +38,7 @@ pub type TraceProblem =
   | bad_noise
   | bad_max_detour
   | bad_doubt_odds
+  | bad_reading_noise(Int)
 
 pub TraceProblem is Shown {
   fn text(self) -> Text {
@@ -43,6 +49,7 @@ pub TraceProblem is Shown {
       :bad_noise => "noise has to be from 0.001 to 1e9 meters"
       :bad_max_detour => "max_detour has to be from 1 to 1000"
       :bad_doubt_odds => "doubt_odds has to be from 1 to 1e6"
+      :bad_reading_noise(at) => "reading {at} needs a noise from 0.001 to 1e9 meters"
     }
   }
 }
@@ -57,7 +64,13 @@ pub spec fn is_valid_input(readings: [Reading], options: Options) -> Bool {
     and (every reading in readings {
       reading.position.x.abs() <= 1e9 and reading.position.y.abs() <= 1e9
     })
+    and (every reading in readings { 0.001 <= own_noise(reading, options) <= 1e9 })
     and every i in 1..readings.size { readings[i - 1].time <= readings[i].time }
+}
+
+// The noise in a rule about one reading.
+pub spec fn own_noise(reading: Reading, options: Options) -> F64 {
+  if reading.noise is some(noise) { noise } else { options.noise }
 }
 
 internal fn check_input(readings: [Reading], options: Options) fails TraceProblem {
@@ -71,6 +84,7 @@ internal fn check_input(readings: [Reading], options: Options) fails TraceProble
   for at, reading in readings {
     if not reading.position.is_in_range() { fail :reading_out_of_range(at) }
     if at > 0 and reading.time < readings[at - 1].time { fail :reading_out_of_order(at) }
+    if reading.noise is some(noise) and not 0.001 <= noise <= 1e9 { fail :bad_reading_noise(at) }
   }
 }
 

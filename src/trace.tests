@@ -15,6 +15,13 @@ test "a reading that's out of range is refused" {
   expect check_input([reading(0, 0.0), bad], usual) fails :reading_out_of_range(1)
 }
 
+test "a reading's own noise has the option's range" {
+  check_input([Reading { ..reading(0, 0.0), noise: each(0.001, 1e9) }], usual)
+  bad = Reading { ..reading(1, 0.0), noise: each(F64.nan(), F64.infinity(), 2e9, 0.0, -1.0) }
+  expect check_input([reading(0, 0.0), bad], usual) fails :bad_reading_noise(1)
+  expect "{TraceProblem.bad_reading_noise(5)}".starts_with("reading 5 ")
+}
+
 test "an option that's out of range is refused" {
   bad = each(F64.nan(), F64.infinity(), 2e9, 0.0, -1.0)
   expect check_input([], Options { ..usual, speed_limit: bad }) fails :bad_speed_limit
