@@ -1,11 +1,10 @@
 // The rules that every fork keeps, and the check that each one passes before a caller sees it.
 
 import ./forks { Fork }
-import ./geometry { Point }
 import ./matching { Matching }
 import ./network { Network }
 import ./route { Step }
-import ./trace { Options, Reading }
+import ./trace { Options, Reading, own_noise }
 
 // A fork is a choice between two different, lawful ways. Its route took one of them between the
 // fork's readings, and that one is given as the likelier, by less than `doubt_odds`.
@@ -66,17 +65,18 @@ pub spec fn covers_its_readings(
   first = fork.alternative.first() else return false
   last = fork.alternative.last() else return false
   end = readings.get(fork.last_reading) else return false
-  (fork.rejoins_at is not none or is_beside(end.position, last, network, options.noise))
+  (fork.rejoins_at is not none or is_beside(end, last, network, options))
     and (fork.parts_at is not none or any at, reading in readings {
       (at - fork.first_reading).abs() <= options.max_outliers
-        and is_beside(reading.position, first, network, options.noise)
+        and is_beside(reading, first, network, options)
     })
 }
 
 // The extra millimeter is for rounding.
-spec fn is_beside(point: Point, link: Int, network: Network, noise: F64) -> Bool {
+spec fn is_beside(reading: Reading, link: Int, network: Network, options: Options) -> Bool {
   0 <= link < network.links.size and any offset_mm in 0..=network.lengths_mm[link] {
-    point.distance_to(network.point_at(link, offset_mm)) <= 4.0 * noise + 0.001
+    reading.position.distance_to(network.point_at(link, offset_mm))
+      <= 4.0 * own_noise(reading, options) + 0.001
   }
 }
 
@@ -148,24 +148,23 @@ internal fn check_cover(
   claim if result { covers_its_readings(fork, network, readings, options) }
 
   (first, last) = (fork.alternative[0], fork.alternative[fork.alternative.size - 1])
-  end = readings[fork.last_reading].position
-  if fork.rejoins_at is none and not check_beside(end, last, network, options.noise) {
-    return false
-  }
+  end = readings[fork.last_reading]
+  if fork.rejoins_at is none and not check_beside(end, last, network, options) { return false }
 
   if fork.parts_at is not none { return true }
 
   earliest = max(fork.first_reading - options.max_outliers, 0)
   for at in earliest..min(fork.first_reading + options.max_outliers + 1, readings.size) {
-    if check_beside(readings[at].position, first, network, options.noise) { return true }
+    if check_beside(readings[at], first, network, options) { return true }
   }
 
   false
 }
 
-fn check_beside(point: Point, link: Int, network: Network, noise: F64) -> Bool {
-  claim if result { is_beside(point, link, network, noise) }
+fn check_beside(reading: Reading, link: Int, network: Network, options: Options) -> Bool {
+  claim if result { is_beside(reading, link, network, options) }
 
+  (point, noise) = (reading.position, options.noise_of(reading))
   near = network.nearby(link, point, 4.0 * noise) else return false
   nearest = network.point_at(link, near.foot_mm.clamp(near.low_mm, near.high_mm))
   point.distance_to(nearest) <= 4.0 * noise + 0.001

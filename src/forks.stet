@@ -153,7 +153,7 @@ fn Survey.rivals_before(self, i: Int, lattice: Lattice, model: Model) -> List<Ri
     leg = model.leg(column.reading, goal.reading)
     var sources = List.filled_by(column.end - column.first, at => column.first + at)
     sources.retain(source => lattice.states[source].cost + leg.least_cost < ceiling)
-    limit_mm = leg.furthest_mm(ceiling - lattice.states[column.best].cost, model.options)
+    limit_mm = leg.furthest_mm(ceiling - lattice.states[column.best].cost)
     for group in sources.chunks_by(source => lattice.states[source].arc) {
       arc = lattice.states[group[0]].arc
       var paths = Paths.new(network, model.query_after(arc, goal.reading, limit_mm))
@@ -263,10 +263,13 @@ fn Survey.fork_with(self, rival: Rival, lattice: Lattice, model: Model) -> (Fork
 fn Fork.is_within_noise(self, model: Model) -> Bool {
   if @parts_at is not none and @rejoins_at is not none { return false }
 
-  start = place_of(@parts_at, @first_reading, model)
-  start.distance_to(place_of(@rejoins_at, @last_reading, model)) <= model.options.search_radius()
+  (start, start_radius) = place_of(@parts_at, @first_reading, model)
+  (end, end_radius) = place_of(@rejoins_at, @last_reading, model)
+  start.distance_to(end) <= max(start_radius, end_radius)
 }
 
-fn place_of(node: Int?, reading: Int, model: Model) -> Point {
-  if node is some(at) { model.network.nodes[at] } else { model.readings[reading].position }
+// Where one end of a fork is, and how many meters that may be off by.
+fn place_of(node: Int?, reading: Int, model: Model) -> (Point, F64) {
+  if node is some(at) { return (model.network.nodes[at], 0.0) }
+  (model.readings[reading].position, model.radius(reading))
 }

@@ -2,7 +2,7 @@
 //
 // Snapping each reading to the nearest point of a link isn't enough. Noise would then move the
 // vehicle backward on one-way links, and faster than its limit. So the part of each arc that's near
-// a reading is cut into cells as long as the noise, and each cell keeps the cheapest way to be in
+// a reading is cut into cells as long as its noise, and each cell keeps the cheapest way to be in
 // it, with the part of the cell that the vehicle could legally have reached that way.
 //
 // A vehicle near its speed limit can't make up lost ground. So an exact place is only picked once
@@ -169,10 +169,10 @@ data Cells { reading: Int, cell_mm: Int, lanes: List<Lane> = [], slots: List<Cel
 
 // Each cell begins as the start of a new route.
 fn Cells.new(model: Model, reading: Int, start: Pause) -> Cells {
-  var cells = Cells { reading, cell_mm: whole(model.noise_mm().ceil()) }
+  var cells = Cells { reading, cell_mm: whole(model.noise_mm(reading).ceil()) }
   origin: Origin = if start.last is some(last) { :after_split(last) } else { :first_route }
   network = model.network
-  for near in network.links_near(model.readings[reading].position, model.options.search_radius()) {
+  for near in network.links_near(model.readings[reading].position, model.radius(reading)) {
     length_mm = network.lengths_mm[near.link]
     for is_forward in [true, false] {
       arc = Arc { link: near.link, is_forward }

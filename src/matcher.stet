@@ -55,7 +55,7 @@ pub spec fn keeps_the_rules(
       matching_rules.lies_between_routes(gap, found, options.max_outliers)
     })
     and matching_rules.rejects_few_readings(found, options.max_outliers)
-    and matching_rules.has_no_needless_end_gap(found, network, readings, options.noise)
+    and matching_rules.has_no_needless_end_gap(found, network, readings, options)
     and (every fork in found.forks {
       fork_rules.is_a_choice(fork, found, network, options.doubt_odds)
         and fork_rules.covers_its_readings(fork, network, readings, options)
@@ -70,7 +70,7 @@ pub spec fn keeps_the_rules(
         and route_rules.holds_its_snaps(route)
         and route_rules.obeys_speed_limit(route.snaps, readings, options.speed_limit_mm())
         and route_rules.connects_plausibly(route.snaps, readings, options)
-        and matching_rules.snaps_nearby(route, network, readings, 4.0 * options.noise)
+        and matching_rules.snaps_nearby(route, network, readings, options)
     }
 }
 
@@ -99,7 +99,7 @@ fn check_matching(
     and matching_rules.check_splits(found)
     and found.gaps.all(gap => matching_rules.check_gap(gap, found, options.max_outliers))
     and matching_rules.check_outliers(found, options.max_outliers)
-    and matching_rules.check_ends(found, network, readings, options.noise)
+    and matching_rules.check_ends(found, network, readings, options)
     and found.forks.all(fork => fork_rules.check_fork(fork, found, network, options.doubt_odds))
     and found.forks.all(fork => fork_rules.check_cover(fork, network, readings, options))
     and found.missing_paths.all(path => path_rules.check_path(path, found, readings, options))

@@ -6,7 +6,7 @@ import ./matching { Matching }
 import ./network { Network }
 import ./route { Route, Snap }
 import ./route_rules { check_connections, check_snaps, check_speed, check_steps }
-import ./trace { Options, Reading }
+import ./trace { Options, Reading, own_noise }
 
 // Each reading has a fate, and a route or a gap has a reading exactly when its fate says so. So no
 // reading is in two places.
@@ -85,30 +85,35 @@ spec fn are_outliers(found: Matching, first: Int, end: Int) -> Bool {
   }
 }
 
-// A trace's first or last reading isn't in a gap if it's within `noise` meters of a link. So such a
+// A trace's first or last reading isn't in a gap if it's within its noise of a link. So such a
 // trace has a route.
 pub spec fn has_no_needless_end_gap(
   found: Matching,
   network: Network,
   readings: [Reading],
-  noise: F64,
+  options: Options,
 ) -> Bool {
   every at, reading in readings {
     if (at == 0 or at == readings.size - 1) and found.fates.get(at) is some(:in_gap(_)) {
-      not network.passes_near(reading.position, noise)
+      not network.passes_near(reading.position, own_noise(reading, options))
     }
   }
 }
 
-// Each snap's point is the one that its offset names, and is within `radius` meters of its reading.
-// The extra millimeter is for rounding.
-pub spec fn snaps_nearby(route: Route, network: Network, readings: [Reading], radius: F64) -> Bool {
+// Each snap's point is the one that its offset names, and is within 4 times its reading's noise
+// of that reading. The extra millimeter is for rounding.
+pub spec fn snaps_nearby(
+  route: Route,
+  network: Network,
+  readings: [Reading],
+  options: Options,
+) -> Bool {
   every snap in route.snaps {
     route.steps.get(snap.step) is some(step)
       and 0 <= step.link < network.links.size
       and snap.point == network.point_at(step.link, snap.offset_mm)
       and readings.get(snap.reading) is some(reading)
-      and reading.position.distance_to(snap.point) <= radius + 0.001
+      and reading.position.distance_to(snap.point) <= 4.0 * own_noise(reading, options) + 0.001
   }
 }
 
@@ -122,15 +127,16 @@ internal fn check_route(
     and check_snaps(route)
     and check_speed(route.snaps, readings, options.speed_limit_mm())
     and check_connections(route.snaps, readings, options)
-    and check_points(route, network, readings, options.search_radius())
+    and check_points(route, network, readings, options)
 }
 
-fn check_points(route: Route, network: Network, readings: [Reading], radius: F64) -> Bool {
-  claim if result { snaps_nearby(route, network, readings, radius) }
+fn check_points(route: Route, network: Network, readings: [Reading], options: Options) -> Bool {
+  claim if result { snaps_nearby(route, network, readings, options) }
 
   for snap in route.snaps {
     point = network.point_at(route.steps[snap.step].link, snap.offset_mm)
     distance = readings[snap.reading].position.distance_to(snap.point)
+    radius = options.radius_of(readings[snap.reading])
     if not (snap.point == point and distance <= radius + 0.001) { return false }
   }
 
@@ -222,11 +228,17 @@ internal fn check_outliers(found: Matching, max_outliers: Size) -> Bool {
 
 // A route can begin at the first reading, or end at the last, with no more splits than a gap there
 // needs. So the search always prefers to match one that's this near.
-internal fn check_ends(found: Matching, network: Network, readings: [Reading], noise: F64) -> Bool {
-  claim if result { has_no_needless_end_gap(found, network, readings, noise) }
+internal fn check_ends(
+  found: Matching,
+  network: Network,
+  readings: [Reading],
+  options: Options,
+) -> Bool {
+  claim if result { has_no_needless_end_gap(found, network, readings, options) }
 
   if readings.is_empty() { return true }
   for at in [0, readings.size - 1] {
+    noise = options.noise_of(readings[at])
     if found.fates[at] is :in_gap(_) and network.passes_near(readings[at].position, noise) {
       return false
     }

@@ -43,6 +43,8 @@ test "a snap has to be on its link, and near its reading" {
   expect check_route(route, road(), trail(), options)
   moved[1].position.y = 4.1
   expect not check_route(route, road(), moved, options)
+  moved[1].noise = 1.1
+  expect check_route(route, road(), moved, options)
   route.snaps[1].point.y = 0.1
   expect not check_route(route, road(), trail(), options)
 }
@@ -87,5 +89,5 @@ test "a trace that begins or ends on the map can't be one gap" {
     missing_paths: [],
   }
 
-  expect check_ends(found, road(), trail()[first..end], options.noise) == is_off_the_map
+  expect check_ends(found, road(), trail()[first..end], options) == is_off_the_map
 }

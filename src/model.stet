@@ -65,14 +65,19 @@ internal fn Model.relaxed(self, times: Int) -> Model {
   Model { ..@faster(times), ignores_one_way: true }
 }
 
-internal fn Model.noise_mm(self) -> F64 { @options.noise * 1000.0 }
+internal fn Model.noise_mm(self, reading: Int) -> F64 {
+  @options.noise_of(@readings[reading]) * 1000.0
+}
+
+// How far a reading may be from the place that it's snapped to, in meters.
+internal fn Model.radius(self, reading: Int) -> F64 { @options.radius_of(@readings[reading]) }
 
 fn Model.weight(self, reading: Int) -> F64 { @shares[reading].weight }
 
 // The cost of a reading that's this far from the vehicle, along its link and to the side of it.
 internal fn Model.error_cost(self, reading: Int, along_mm: Int, aside_mm: F64) -> F64 {
   squared = F64(along_mm) * F64(along_mm) + aside_mm * aside_mm
-  @weight(reading) * squared / (2.0 * @noise_mm() * @noise_mm())
+  @weight(reading) * squared / (2.0 * @noise_mm(reading) * @noise_mm(reading))
 }
 
 // The cost of leaving the readings `first..end` in a gap.
@@ -94,12 +99,14 @@ internal fn Model.u_turn_cost(self, at: Int) -> F64 {
 
 // Whether two readings are too far apart to have been taken in one place.
 fn Model.are_far_apart(self, a: Int, b: Int) -> Bool {
-  @readings[a].position.distance_to(@readings[b].position) > 2.0 * @options.search_radius()
+  @readings[a].position.distance_to(@readings[b].position) > 2.0 * max(@radius(a), @radius(b))
 }
 
 // What's known of the travel between two matched readings, before a path is chosen for it.
 internal data Leg {
   straight_mm: F64,
+  // The larger of the two readings' search radii, in meters.
+  radius: F64,
   // The furthest that both the speed limit and the limit on detours allow.
   limit_mm: Int,
   cost_per_mm: F64,
@@ -113,18 +120,20 @@ internal data Leg {
 
 internal fn Model.leg(self, from: Int, to: Int) -> Leg {
   straight_mm = @readings[from].position.distance_to(@readings[to].position) * 1000.0
-  detour_mm = (@options.max_detour - 1.0) * straight_mm + detour_allowance * @noise_mm()
+  noise_mm = max(@noise_mm(from), @noise_mm(to))
+  detour_mm = (@options.max_detour - 1.0) * straight_mm + detour_allowance * noise_mm
   in_time_mm = @pace_mm(to) - @pace_mm(from)
   weight = if @are_far_apart(from, to) { 1.0 } else { max(@weight(from), @weight(to)) }
   stirring_per_mm = @stirring_per_mm(from, to)
   base_cost = @outliers_cost(from + 1, to)
   Leg {
     straight_mm,
+    radius: max(@radius(from), @radius(to)),
     limit_mm: Int(min(in_time_mm, i128(whole(straight_mm + detour_mm)))),
     cost_per_mm: weight * split_cost / detour_mm,
     stirring_per_mm,
     base_cost,
-    least_cost: base_cost - stirring_per_mm * 2.0 * radius_in_noise * @noise_mm(),
+    least_cost: base_cost - stirring_per_mm * 2.0 * radius_in_noise * noise_mm,
   }
 }
 
@@ -141,7 +150,7 @@ fn Model.pace_mm(self, reading: Int) -> i128 {
 // from the noise falls with the square root of the readings' weight, and so does this.
 fn Model.stirring_per_mm(self, from: Int, to: Int) -> F64 {
   if @shares[from].stop is none or @shares[from].stop != @shares[to].stop { return 0.0 }
-  stirring_cost * @weight(from).sqrt() / @noise_mm()
+  stirring_cost * @weight(from).sqrt() / max(@noise_mm(from), @noise_mm(to))
 }
 
 // The search for the paths that lead on from an arc toward a reading.
@@ -149,7 +158,7 @@ internal fn Model.query_after(self, arc: Arc, reading: Int, limit_mm: Int) -> Qu
   Query {
     after: arc,
     goal: @readings[reading].position,
-    radius: @options.search_radius(),
+    radius: @radius(reading),
     limit_mm,
     ignores_one_way: @ignores_one_way,
   }
@@ -166,8 +175,8 @@ internal fn Leg.cost(self, travel_mm: Int) -> F64 {
 
 // No path that costs less than `budget` is longer than this. The place that's level with each
 // reading may be as far as the search radius from where the path ends.
-internal fn Leg.furthest_mm(self, budget: F64, options: Options) -> Int {
+internal fn Leg.furthest_mm(self, budget: F64) -> Int {
   detour_mm = max(budget - @least_cost, 0.0) / @cost_per_mm
-  furthest_mm = @straight_mm + detour_mm + 2000.0 * options.search_radius()
+  furthest_mm = @straight_mm + detour_mm + 2000.0 * @radius
   furthest_mm.ceil().to_int_clamped(0, @limit_mm)
 }

@@ -2,7 +2,7 @@
 
 import ./network { Network }
 import ./route { Route, Snap, Step }
-import ./trace { Options, Reading }
+import ./trace { Options, Reading, larger_noise }
 
 // Each step lies on a link of the network, and begins where the one before it ended.
 pub spec fn is_connected(steps: [Step], network: Network) -> Bool {
@@ -72,7 +72,7 @@ spec fn can_follow(earlier: Snap, later: Snap, readings: [Reading], mm_per_secon
 }
 
 // From each snap to the next, a route passes over at most `max_outliers` readings, and goes at most
-// `max_detour` times the straight distance between the two, plus 24 times the noise.
+// `max_detour` times the straight distance between the two, plus 24 times their larger noise.
 pub spec fn connects_plausibly(snaps: [Snap], readings: [Reading], options: Options) -> Bool {
   every i in 1..snaps.size { is_plausible(snaps[i - 1], snaps[i], readings, options) }
 }
@@ -81,7 +81,8 @@ pub spec fn connects_plausibly(snaps: [Snap], readings: [Reading], options: Opti
 spec fn is_plausible(earlier: Snap, later: Snap, readings: [Reading], options: Options) -> Bool {
   from = readings.get(earlier.reading) else return false
   to = readings.get(later.reading) else return false
-  allowed = options.max_detour * from.position.distance_to(to.position) + 24.0 * options.noise
+  allowed = options.max_detour * from.position.distance_to(to.position)
+    + 24.0 * larger_noise(from, to, options)
   later.reading - earlier.reading - 1 <= options.max_outliers
     and 0 <= earlier.traveled_mm <= later.traveled_mm
     and F64(later.traveled_mm - earlier.traveled_mm) / 1000.0 <= allowed * 1.000000001
@@ -205,8 +206,9 @@ internal fn check_connections(snaps: [Snap], readings: [Reading], options: Optio
     if later.reading > earlier.reading + 1 + options.max_outliers { return false }
     if not 0 <= earlier.traveled_mm <= later.traveled_mm { return false }
 
-    straight = readings[earlier.reading].position.distance_to(readings[later.reading].position)
-    allowed = options.max_detour * straight + 24.0 * options.noise
+    (from, to) = (readings[earlier.reading], readings[later.reading])
+    straight = from.position.distance_to(to.position)
+    allowed = options.max_detour * straight + 24.0 * options.noise_between(from, to)
     gone = F64(later.traveled_mm - earlier.traveled_mm) / 1000.0
     if not gone <= allowed * 1.000000001 { return false }
   }

@@ -86,3 +86,12 @@ test "a connection may not be a long detour, or pass over too many readings" {
   expect check_connections([first, snap(3, 0, 0, 72_000)], readings, options)
   expect not check_connections([first, snap(4, 0, 0, 1)], readings, options)
 }
+
+test "the larger noise of two readings says how long a detour may be" {
+  var readings =
+    List.filled(2, Reading { time: Moment.epoch(), position: Point { x: 0.0, y: 0.0 } })
+  readings[each(0, 1)].noise = 2.0
+  options = Options { speed_limit: 1000.0, noise: 0.5 }
+  expect check_connections([snap(0, 0, 0, 0), snap(1, 0, 0, 48_000)], readings, options)
+  expect not check_connections([snap(0, 0, 0, 0), snap(1, 0, 0, 48_001)], readings, options)
+}

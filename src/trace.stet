@@ -73,6 +73,11 @@ pub spec fn own_noise(reading: Reading, options: Options) -> F64 {
   if reading.noise is some(noise) { noise } else { options.noise }
 }
 
+// The noise in a rule about two readings.
+pub spec fn larger_noise(a: Reading, b: Reading, options: Options) -> F64 {
+  max(own_noise(a, options), own_noise(b, options))
+}
+
 internal fn check_input(readings: [Reading], options: Options) fails TraceProblem {
   claim succeeds == is_valid_input(readings, options)
 
@@ -88,7 +93,19 @@ internal fn check_input(readings: [Reading], options: Options) fails TraceProble
   }
 }
 
+internal fn Options.noise_of(self, reading: Reading) -> F64 { reading.noise else @noise }
+
+// Two readings are compared by the poorer one's noise.
+internal fn Options.noise_between(self, a: Reading, b: Reading) -> F64 {
+  max(@noise_of(a), @noise_of(b))
+}
+
 // How far a reading may be from the place that it's snapped to, in meters.
+internal fn Options.radius_of(self, reading: Reading) -> F64 {
+  radius_in_noise * @noise_of(reading)
+}
+
+// How far a reading with no noise of its own may be from the place that it's snapped to, in meters.
 pub fn Options.search_radius(self) -> F64 { radius_in_noise * @noise }
 
 // The speed limit, rounded down to whole millimeters a second.

@@ -1,6 +1,6 @@
 import random { Rng }
 import tracematch { Link, Network, Options, Point, match_trace }
-import ./helpers { at, bike, courier, map_of, ride, shaken, timed, trace_of }
+import ./helpers { at, bike, courier, map_of, ride, shaken, timed, trace_of, with_noise }
 
 // A road that divides at node 1 into two lanes, 4 m apart, which meet again at node 6.
 fn island() -> Network {
@@ -58,6 +58,23 @@ test "the lane that's taken is the likelier, by the odds that the noise gives" (
   for fork in found.forks {
     expect fork.taken == likelier and fork.alternative == other and fork.odds.is_near(odds, 1e-6)
   }
+}
+
+test "each reading counts toward the odds by its own noise" {
+  // One reading is on each lane, and so is 4 m from the other.
+  (upper, lower, taken) = each((2.0, 4.0, [1, 2, 3]), (4.0, 2.0, [4, 5, 6]))
+  var readings = trace_of([(20, 0), (70, 2), (130, -2), (180, 0)], 20s)
+  (readings[1].noise, readings[2].noise) = (upper, lower)
+  forks = match_trace(island(), readings, bike).forks
+  expect forks.size == 1 and forks[0].taken == taken and forks[0].odds.ln().is_near(2.0 - 0.5, 1e-6)
+}
+
+test "doubt at the end of a trace is a fork if it goes past 4 times the last reading's noise" {
+  // The last reading is 30 m past the node where the lanes part.
+  (others, last, count) = each((2.0, 7.0, 1), (2.0, 8.0, 0), (8.0, 2.0, 1))
+  readings =
+    with_noise(trace_of([(0, 0), (40, 0), (80, 0)], 10s), i => if i < 2 { others } else { last })
+  expect match_trace(island(), readings, bike).forks.size == count
 }
 
 test "a choice between two readings is a fork, unless one way is barred" {

@@ -52,12 +52,19 @@ pub fn points_along(corners: [Point], spacing: F64) -> List<Point> {
   points
 }
 
-// Adds as much noise as `options` expects.
+// Gives each reading the noise that `noise_at` returns for its number.
+pub fn with_noise(take readings: List<Reading>, noise_at: fn(Int) -> F64?) -> List<Reading> {
+  for i in 0..readings.size { readings[i].noise = noise_at(i) }
+  readings
+}
+
+// Adds as much noise as each reading claims, or else as `options` expects.
 pub fn shaken(take readings: List<Reading>, seed: Int, options: Options = bike) -> List<Reading> {
   var rng = random.new(seed)
   for edit reading in readings {
-    reading.position.x += rng.normal() * options.noise
-    reading.position.y += rng.normal() * options.noise
+    noise = reading.noise else options.noise
+    reading.position.x += rng.normal() * noise
+    reading.position.y += rng.normal() * noise
   }
 
   readings
