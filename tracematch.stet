@@ -46,7 +46,7 @@ pub fn match_trace(network: Network, readings: [Reading], options: Options) -> M
   }
 
   claim if succeeds {
-    gaps.blames_nobody_off_the_map(result.gaps, network, readings, 4.0 * options.noise)
+    gaps.blames_nobody_off_the_map(result.gaps, network, readings, options)
   }
 
   claim if succeeds { matcher.gives_due_causes(result, network, readings, options) }

@@ -7,7 +7,7 @@ import ./gaps { Gap }
 import ./missing_paths { MissingPath }
 import ./network { Network }
 import ./route { Route }
-import ./trace { Options, Reading }
+import ./trace { Options, Reading, larger_noise, own_noise }
 
 pub spec fn has_paths_only_where_unmapped(gaps: [Gap], paths: [MissingPath]) -> Bool {
   every path in paths {
@@ -17,7 +17,7 @@ pub spec fn has_paths_only_where_unmapped(gaps: [Gap], paths: [MissingPath]) -> 
 
 // A gap is the wrong way only if the matching with one-way links open `goes_against` one near it,
 // and never if it `is_excused` as a speeder's way round. Otherwise it has to be if it also closes,
-// and it has no readings, or has one that's within 4 times the noise of a link.
+// and it has no readings, or has one that's within 4 times its noise of a link.
 pub spec fn reports_wrong_way(
   gap: Gap,
   routes: [Route],
@@ -29,7 +29,8 @@ pub spec fn reports_wrong_way(
   options: Options,
 ) -> Bool {
   is_on_the_map = gap.first == gap.end or any at, reading in readings {
-    gap.first <= at < gap.end and network.passes_near(reading.position, 4.0 * options.noise)
+    gap.first <= at < gap.end
+      and network.passes_near(reading.position, 4.0 * own_noise(reading, options))
   }
 
   is_to_blame = goes_against and not is_excused
@@ -49,7 +50,7 @@ pub spec fn reports_speeding(
   has_sped = any at in 1..readings.size {
     gap.first <= at <= gap.end
       and looked_from(gap, routes) < at <= looked_to(gap, routes)
-      and outruns(readings[at - 1], readings[at], options.speed_limit, 4.0 * options.noise)
+      and outruns_past_noise(readings[at - 1], readings[at], options)
   }
 
   if has_sped and closes(gap, routes, relaxed) { gap.cause is not :unmapped }
@@ -73,6 +74,10 @@ pub spec fn blames_speeding_nearby(
 pub spec fn outruns(from: Reading, to: Reading, speed_limit: F64, allowance: F64) -> Bool {
   from.position.distance_to(to.position)
     > speed_limit * (to.time - from.time).float_seconds() + allowance
+}
+
+pub spec fn outruns_past_noise(from: Reading, to: Reading, options: Options) -> Bool {
+  outruns(from, to, options.speed_limit, 4.0 * larger_noise(from, to, options))
 }
 
 // No gap is left from the middle of the route before this one to the middle of the route after it.

@@ -4,15 +4,15 @@
 
 import ./assembly { arcs_between, level_travel_mm }
 import ./cause_rules {
-  blames_speeding_nearby, has_paths_only_where_unmapped, outruns, reports_speeding,
-  reports_wrong_way,
+  blames_speeding_nearby, has_paths_only_where_unmapped, outruns, outruns_past_noise,
+  reports_speeding, reports_wrong_way,
 }
 import ./gaps { Cause, Gap, blames_nobody_off_the_map, blames_only_speeders, gaps_around, keeps_to }
 import ./lattice { Lattice, State }
 import ./missing_paths { MissingPath, is_in_reach, missing_path, stretches_of }
 import ./model { Model }
 import ./route { Route }
-import ./trace { Options, Reading }
+import ./trace { Options, Reading, own_noise }
 
 // How many times the speed limit is tried, for any gap and for one where the trail plainly races.
 const speeding = 4
@@ -33,8 +33,9 @@ const rounding = 1e-6
 
 // Sets the cause of each gap, and returns the paths that seem to be missing from the map.
 internal fn diagnose(edit gaps: [Gap], routes: [Route], model: Model) -> List<MissingPath> {
+  require model.readings.all(reading => model.options.noise_of(reading) >= 0.001)
   claim blames_only_speeders(gaps, model.readings, model.options.speed_limit)
-  claim blames_nobody_off_the_map(gaps, model.network, model.readings, 4.0 * model.options.noise)
+  claim blames_nobody_off_the_map(gaps, model.network, model.readings, model.options)
   claim has_paths_only_where_unmapped(gaps, result)
   claim every gap in gaps { reports_broken_rules(gap, routes, model) }
 
@@ -78,16 +79,11 @@ fn diagnose_gap(
   at_speed: Rematch,
   is_excused: Bool,
 ) -> (Cause, List<MissingPath>) {
-  require model.options.noise >= 0.001
+  proved require every reading in model.readings { own_noise(reading, model.options) >= 0.001 }
   spec judged = Gap { ..gap, cause: result.0 }
 
   claim blames_only_speeders([judged], model.readings, model.options.speed_limit)
-  claim blames_nobody_off_the_map(
-    [judged],
-    model.network,
-    model.readings,
-    4.0 * model.options.noise,
-  )
+  claim blames_nobody_off_the_map([judged], model.network, model.readings, model.options)
   claim every path in result.1 { path.gap == index and result.0 is :unmapped }
   claim reports_wrong_way(
     judged,
@@ -112,11 +108,11 @@ fn diagnose_gap(
     return (:wrong_way, [])
   }
 
-  may_have_sped = outruns_limit(around, readings, options, rounding)
+  may_have_sped = outruns_limit(around, readings, options)
 
   // A reading that's past the limit by more than the noise allows is past it by more than rounding.
   prove every at in 1..readings.size {
-    if outruns(readings[at - 1], readings[at], options.speed_limit, 4.0 * options.noise) {
+    if outruns_past_noise(readings[at - 1], readings[at], options) {
       outruns(readings[at - 1], readings[at], options.speed_limit, rounding)
     }
   }
@@ -212,10 +208,9 @@ fn has_closed(span: (Int, Int), others: [Gap]) -> Bool {
 // rejecting them all and going round by links that the vehicle was never seen on. One reading near
 // a link is enough to say no, since the others may be wild.
 fn is_off_the_map(gap: Gap, model: Model) -> Bool {
-  radius = model.options.search_radius()
   gap.first < gap.end
     and not model.readings[gap.first..gap.end].any(
-      reading => model.network.passes_near(reading.position, radius)
+      reading => model.network.passes_near(reading.position, model.options.radius_of(reading))
     )
 }
 
@@ -241,30 +236,48 @@ fn has_sped_round(span: (Int, Int), two_way: Rematch, model: Model) -> Bool {
 // Whether the trail outruns the limit in a span, and opening one-way links closes that span by
 // rejecting a reading. That reading may show a speeder's lawful way round.
 fn may_hide_speeding(span: (Int, Int), two_way: Rematch, model: Model) -> Bool {
-  claim if result { outruns_limit(span, model.readings, model.options, 1e-6) }
+  claim if result { outruns_limit(span, model.readings, model.options) }
 
-  outruns_limit(span, model.readings, model.options, rounding)
+  outruns_limit(span, model.readings, model.options)
     and has_closed(span, two_way.gaps)
     and not two_way.follows(span)
 }
 
-// Whether some reading in a span is further from the one before it than the limit allows, by more
-// than `allowance` meters. Snaps can't show this, since they may be far from where the vehicle was.
-fn outruns_limit(span: (Int, Int), readings: [Reading], options: Options, allowance: F64) -> Bool {
-  claim if allowance >= 0.0 and keeps_to(options.speed_limit, readings) { not result }
+// Whether some reading in a span is further from the one before it than the limit allows. Snaps
+// can't show this, since they may be far from where the vehicle was.
+fn outruns_limit(span: (Int, Int), readings: [Reading], options: Options) -> Bool {
+  claim if keeps_to(options.speed_limit, readings) { not result }
   claim result == any at in 1..readings.size {
-    span.0 < at <= span.1
-      and outruns(readings[at - 1], readings[at], options.speed_limit, allowance)
+    span.0 < at <= span.1 and outruns(readings[at - 1], readings[at], options.speed_limit, 1e-6)
+  }
+
+  (first, last) = span
+  for at in first..last {
+    if gets_ahead(readings[at], readings[at + 1], options, rounding) { return true }
+  }
+
+  false
+}
+
+// Whether some reading in a span outruns the limit by more than noise could explain.
+fn outruns_noise(span: (Int, Int), readings: [Reading], options: Options) -> Bool {
+  claim result == any at in 1..readings.size {
+    span.0 < at <= span.1 and outruns_past_noise(readings[at - 1], readings[at], options)
   }
 
   (first, last) = span
   for at in first..last {
     (from, to) = (readings[at], readings[at + 1])
-    in_time = options.speed_limit * (to.time - from.time).float_seconds()
-    if from.position.distance_to(to.position) > in_time + allowance { return true }
+    if gets_ahead(from, to, options, noisy_excess * options.noise_between(from, to)) { return true }
   }
 
   false
+}
+
+// Whether two readings are further apart than the limit allows, by more than `allowance` meters.
+fn gets_ahead(from: Reading, to: Reading, options: Options, allowance: F64) -> Bool {
+  in_time = options.speed_limit * (to.time - from.time).float_seconds()
+  from.position.distance_to(to.position) > in_time + allowance
 }
 
 // Whether the trail across a gap jumps, or gets far ahead of the limit. A ride may come back to
@@ -275,8 +288,7 @@ fn races(stretches: [List<Int>], readings: [Reading], options: Options) -> Bool 
   while apart < stretch.size {
     for i in apart..stretch.size {
       (from, to) = (readings[stretch[i - apart]], readings[stretch[i]])
-      in_time = options.speed_limit * (to.time - from.time).float_seconds()
-      if from.position.distance_to(to.position) > in_time + plain_excess * options.noise {
+      if gets_ahead(from, to, options, plain_excess * options.noise_between(from, to)) {
         return true
       }
     }
@@ -304,20 +316,19 @@ fn is_explained_by_racing(gap: Gap, around: (Int, Int), model: Model) -> Bool {
 //
 // The faster matching has to cross the gap's span on one route.
 fn may_be_shortcut(span: (Int, Int), at_speed: Rematch, model: Model) -> Bool {
-  claim if outruns_limit(span, model.readings, model.options, 4.0 * model.options.noise) {
-    not result
-  }
+  claim if outruns_noise(span, model.readings, model.options) { not result }
 
   readings = model.readings
   options = model.options
-  if outruns_limit(span, readings, options, noisy_excess * options.noise) { return false }
+  if outruns_noise(span, readings, options) { return false }
 
   states = at_speed.states_across(span)
   for i in 1..states.size {
     (from, to) = (states[i - 1], states[i])
-    straight = readings[from.reading].position.distance_to(readings[to.reading].position)
+    (earlier, later) = (readings[from.reading], readings[to.reading])
+    straight = earlier.position.distance_to(later.position)
     saving = F64(level_travel_mm(from, to, at_speed.model)) / 1000.0 - straight
-    if saving > least_saving * options.noise { return true }
+    if saving > least_saving * options.noise_between(earlier, later) { return true }
   }
 
   false

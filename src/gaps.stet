@@ -3,7 +3,7 @@
 import ./geometry { Point }
 import ./network { Network }
 import ./route { Route }
-import ./trace { Options, Reading }
+import ./trace { Options, Reading, own_noise }
 
 // The likeliest reason for a gap.
 // - unmapped: the vehicle was somewhere, or went some way, that the map doesn't have.
@@ -36,15 +36,15 @@ pub spec fn keeps_to(speed_limit: F64, readings: [Reading]) -> Bool {
   }
 }
 
-// A gap isn't the wrong way if it has readings, and each is over `radius` meters from every link.
+// A gap isn't the wrong way if it has readings, and each is over 4 times its noise from every link.
 pub spec fn blames_nobody_off_the_map(
   gaps: [Gap],
   network: Network,
   readings: [Reading],
-  radius: F64,
+  options: Options,
 ) -> Bool {
   every gap in gaps {
-    if gap.first < gap.end and has_only_far_readings(gap, network, readings, radius) {
+    if gap.first < gap.end and has_only_far_readings(gap, network, readings, options) {
       gap.cause is not :wrong_way
     }
   }
@@ -54,10 +54,12 @@ spec fn has_only_far_readings(
   gap: Gap,
   network: Network,
   readings: [Reading],
-  radius: F64,
+  options: Options,
 ) -> Bool {
   every at, reading in readings {
-    if gap.first <= at < gap.end { is_far_from_links(reading.position, network, radius) }
+    if gap.first <= at < gap.end {
+      is_far_from_links(reading.position, network, 4.0 * own_noise(reading, options))
+    }
   }
 }
 
@@ -109,7 +111,8 @@ internal fn scraps_among(routes: [Route], readings: [Reading], options: Options)
 }
 
 fn is_fleeting(route: Route, readings: [Reading], options: Options) -> Bool {
-  width = 2.0 * options.search_radius()
+  radii = route.snaps.map(snap => options.radius_of(readings[snap.reading]))
+  width = 2.0 * (radii.min() else panic("a route has a snap"))
   (first, last) = route.span()
   stay = readings[last].time - readings[first].time
   route.length() < width and stay.float_seconds() * crawl * options.speed_limit < width

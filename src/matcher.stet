@@ -25,7 +25,7 @@ pub fn match_trace(network: Network, readings: [Reading], options: Options) -> M
   }
 
   claim if succeeds {
-    blames_nobody_off_the_map(result.gaps, network, readings, 4.0 * options.noise)
+    blames_nobody_off_the_map(result.gaps, network, readings, options)
   }
 
   claim if succeeds { gives_due_causes(result, network, readings, options) }

@@ -36,7 +36,7 @@ internal fn stretches_of(gap: Gap, readings: [Reading], options: Options) -> Lis
 // The allowance covers the noise in both readings.
 internal fn is_in_reach(from: Reading, to: Reading, options: Options) -> Bool {
   in_time = options.speed_limit * (to.time - from.time).float_seconds()
-  from.position.distance_to(to.position) <= in_time + 1.5 * options.search_radius()
+  from.position.distance_to(to.position) <= in_time + 6.0 * options.noise_between(from, to)
 }
 
 // A stretch suggests a path if it joins two routes, or goes further than noise could explain.
@@ -68,7 +68,16 @@ internal fn missing_path(
   }
 
   joins_routes = leaves_link is not none and rejoins_link is not none
-  goes_far = points.any(point => point.distance_to(points[0]) > 2.0 * options.search_radius())
-  if not (joins_routes or goes_far) { return none }
+  if not (joins_routes or goes_far(points, stretch, readings, options)) { return none }
   MissingPath { gap: index, first_reading, last_reading, points, leaves_link, rejoins_link }
+}
+
+// There's a point for each reading of the stretch.
+fn goes_far(points: [Point], stretch: [Int], readings: [Reading], options: Options) -> Bool {
+  for i, point in points {
+    noise = options.noise_between(readings[stretch[0]], readings[stretch[i]])
+    if point.distance_to(points[0]) > 8.0 * noise { return true }
+  }
+
+  false
 }

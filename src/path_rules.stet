@@ -4,7 +4,7 @@ import ./gaps { Gap }
 import ./geometry { Point }
 import ./matching { Matching }
 import ./missing_paths { MissingPath }
-import ./trace { Options, Reading }
+import ./trace { Options, Reading, larger_noise }
 
 // A missing path is drawn from its own gap's readings, and the routes on each side. It's no jump,
 // and it joins two routes or goes further than 8 times the noise.
@@ -23,15 +23,30 @@ pub spec fn follows_the_trail(
     and is_an_end(end, path.rejoins_link, path.last_reading, found, readings)
     and (every i in 1..path.points.size - 1 { was_read(path.points[i], path, readings) })
     and ((path.leaves_link is not none and path.rejoins_link is not none)
-      or any point in path.points { point.distance_to(start) > 8.0 * options.noise })
+      or goes_somewhere(path, readings, options))
 }
 
-// The straight line between two readings is within the speed limit, plus 6 times the noise.
+// One of its points is further from the first than 8 times the larger noise of their readings.
+spec fn goes_somewhere(path: MissingPath, readings: [Reading], options: Options) -> Bool {
+  start = path.points.first() else return false
+  end = path.points.last() else return false
+  first = readings.get(path.first_reading) else return false
+  last = readings.get(path.last_reading) else return false
+  end.distance_to(start) > 8.0 * larger_noise(first, last, options) or any at, reading in readings {
+    path.first_reading < at < path.last_reading
+      and reading.position.distance_to(start) > 8.0 * larger_noise(first, reading, options)
+      and any point in path.points { point == reading.position }
+  }
+}
+
+// The straight line between two readings is within the speed limit, plus 6 times their larger
+// noise.
 spec fn could_travel(first: Int, last: Int, readings: [Reading], options: Options) -> Bool {
   from = readings.get(first) else return false
   to = readings.get(last) else return false
   from.position.distance_to(to.position)
-    <= options.speed_limit * (to.time - from.time).float_seconds() + 6.0 * options.noise
+    <= options.speed_limit * (to.time - from.time).float_seconds()
+      + 6.0 * larger_noise(from, to, options)
 }
 
 // A path ends at its reading's snap, and names that link. In a gap, it ends at the reading itself.
@@ -87,12 +102,28 @@ internal fn check_path(
     and check_end(points[0], path.leaves_link, path.first_reading, found, readings)
     and check_end(points[points.size - 1], path.rejoins_link, path.last_reading, found, readings)
     and check_middle(path, readings)
-    and (joins_routes or points.any(point => point.distance_to(points[0]) > 8.0 * options.noise))
+    and (joins_routes or check_extent(path, readings, options))
+}
+
+fn check_extent(path: MissingPath, readings: [Reading], options: Options) -> Bool {
+  claim if result { goes_somewhere(path, readings, options) }
+
+  (start, first) = (path.points[0], readings[path.first_reading])
+  (end, last) = (path.points[path.points.size - 1], readings[path.last_reading])
+  if end.distance_to(start) > 8.0 * options.noise_between(first, last) { return true }
+
+  for at in path.first_reading + 1..path.last_reading {
+    position = readings[at].position
+    is_far = position.distance_to(start) > 8.0 * options.noise_between(first, readings[at])
+    if is_far and path.points.any(point => point == position) { return true }
+  }
+
+  false
 }
 
 fn check_reach(from: Reading, to: Reading, options: Options) -> Bool {
   in_time = options.speed_limit * (to.time - from.time).float_seconds()
-  from.position.distance_to(to.position) <= in_time + 6.0 * options.noise
+  from.position.distance_to(to.position) <= in_time + 6.0 * options.noise_between(from, to)
 }
 
 fn check_end(point: Point, link: Int?, at: Int, found: Matching, readings: [Reading]) -> Bool {

@@ -49,6 +49,14 @@ test "a path that joins no routes has to go somewhere" {
   expect not check_path(found.missing_paths[0], found, readings, Options { ..options, noise: 1.25 })
 }
 
+test "how far a path has to go depends on its first reading's noise, and the far one's" {
+  var readings = copy trail()[4..7]
+  found = match_trace(road(), readings, options)
+  (at, noise, is_far) = each((0, 1.25, false), (1, 9.0, true), (2, 1.24, true), (2, 1.25, false))
+  readings[at].noise = noise
+  expect check_path(found.missing_paths[0], found, readings, options) == is_far
+}
+
 test "an unmapped gap that could be crossed has to have a path" {
   var found = match_trace(road(), trail(), options)
   expect check_coverage(found, trail(), options)

@@ -1,6 +1,6 @@
 // Readings that say how far off they may be.
 
-import tracematch { Network, Options, Reading, match_trace }
+import tracematch { Cause, Network, Options, Reading, match_trace }
 import ./helpers { causes, courier, gap_ranges, links_of, map_of, picture, trace_of, with_noise }
 
 fn road() -> Network { map_of([(0, 0), (600, 0)], "0-1") }
@@ -43,4 +43,56 @@ test "a few good readings choose the road, against twice as many poor ones" {
   readings = with_noise(trace_of(places, 5s), i => if i % 3 == 0 { lower } else { upper })
   found = match_trace(network, readings, courier)
   expect links_of(found) == [[link]] and picture(found) == "0".repeat(19)
+}
+
+// Every third reading has a noise of 40, from reading 1.
+fn one_in_three_poor(take readings: List<Reading>) -> List<Reading> {
+  with_noise(readings, i => if i % 3 == 1 { 40.0 } else { none })
+}
+
+test "poor readings among good ones don't excuse speeding" {
+  readings = one_in_three_poor(trace_of(List.filled_by(76, i => (50 + 24 * i, 0)), 2s))
+  found = match_trace(map_of([(0, 0), (2000, 0)], "0-1"), readings, courier)
+  expect found.routes.size > 1 and causes(found).all(cause => cause is :too_fast)
+  expect found.missing_paths.is_empty()
+}
+
+test "a step to another road is within reach by the larger noise of its two readings" {
+  // It's 40 m, which is 31 m past the limit. Readings 5 and 6 are on each side of it.
+  (at, noise, cause) =
+    each((5, 5.2, Cause.unmapped), (6, 5.2, Cause.unmapped), (4, 5.2, Cause.too_fast))
+  network = map_of([(0, 0), (200, 0), (0, 40), (200, 40)], "0-1 2-3")
+  var readings =
+    trace_of(List.filled_by(12, i => if i < 6 { (5 * i, 0) } else { (5 * i - 5, 40) }), 1s)
+  readings[at].noise = noise
+  expect causes(match_trace(network, readings, courier)) == [cause]
+}
+
+test "a shortcut has to save more than 5 times the larger noise of its two readings" {
+  // Readings 3 and 4 are 60 m apart, and the way round is 26 m more.
+  (at, cause) = each((2, Cause.unmapped), (3, Cause.too_fast), (4, Cause.too_fast))
+  corners = [(-200, 0), (0, 0), (0, 13), (60, 13), (60, 0), (260, 0)]
+  var readings = trace_of([-120, -80, -40, 0, 60, 100, 140, 180].map(x => (x, 0)), 4100ms)
+  readings[at].noise = 5.3
+  options = Options { speed_limit: 10.0, noise: 5.0, max_outliers: 0 }
+  found = match_trace(map_of(corners, "0-1 1-2 2-3 3-4 4-5"), readings, options)
+  expect gap_ranges(found) == [(4, 4)] and causes(found) == [cause]
+}
+
+test "a trail that's all off the map has to go 8 times the larger noise from its first reading" {
+  // It goes 100 m, and comes back halfway.
+  (at, noise, paths) = each((0, 12.4, 1), (0, 12.5, 0), (1, 12.4, 1), (1, 12.5, 0), (2, 12.5, 1))
+  var readings = trace_of([(0, 300), (100, 300), (60, 300)], 20s)
+  readings[at].noise = noise
+  options = Options { ..courier, noise: 8.0 }
+  expect match_trace(road(), readings, options).missing_paths.size == paths
+}
+
+test "a route between two gaps needs 8 times the smallest noise of its readings in length" {
+  // It's 50 m long.
+  (best, routes) = each((6.25, 1), (6.3, 0))
+  off_road = List.filled(6, (100, 100))
+  places = off_road + List.filled_by(11, i => (100 + 5 * i, 0)) + off_road
+  readings = with_noise(trace_of(places, 1s), i => if i == 10 { best } else { 8.0 })
+  expect match_trace(road(), readings, courier).routes.size == routes
 }

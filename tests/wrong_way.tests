@@ -153,6 +153,19 @@ test "a reading is off the map only if it's more than 4 times the noise from eve
   expect gap_ranges(found) == [(4, 5)] and causes(found) == [cause]
 }
 
+test "it's a reading's own noise that says whether it's off the map" {
+  // Only reading 4 is in the gap. It's 24 m from a spur that joins nothing.
+  (poorer, cause) = each((4, Cause.wrong_way), (3, Cause.unmapped))
+  network = Network.new(
+    block(150).nodes + [at(100, 75), at(201, 75)],
+    block(150).links + [Link { from: 5, to: 6 }],
+  )
+  var readings = up_the_unmapped_street(150)
+  readings[poorer].noise = 6.1
+  found = match_trace(network, readings, courier)
+  expect gap_ranges(found) == [(4, 5)] and causes(found) == [cause]
+}
+
 test "a gap whose only reading is wild isn't the wrong way, though the ride was" {
   (wild, cause, paths) = each((at(300, 60), Cause.unmapped, 1), (at(300, 900), Cause.too_fast, 0))
   var readings = sparse_ride([(0, 0), (675, 0)])
