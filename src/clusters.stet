@@ -2,69 +2,133 @@
 //
 // They tend to share one error. If each counted in full, a minute at a red light could outweigh the
 // rest of a ride, and pull the route up the wrong street. So a cluster of readings shares a fixed
-// weight, however many it has.
+// weight, however many it has. Its poor readings take little of that from its good ones.
 
 import ./geometry { Point }
-import ./trace { Options, Reading }
+import ./trace { Options, Reading, is_poor_beside }
 
 // A cluster counts for as much as this many readings.
 const full_size = 6
 
-// How far a stop's readings may be from their mean, as a root mean square and a multiple of the
-// noise. Noise alone makes it about 1.4.
+// How far a stop's readings may be from their mean, as a root mean square, with each measured in
+// its own noise. Noise alone makes it about 1.4.
 const stop_spread = 1.75
 
 // A reading's part in its cluster. Its weight is above 0, and at most 1. If the cluster is a stop,
-// `stop` is the position of its first reading.
+// `stop` is its position among the stops.
 internal data Share { weight: F64, stop: Int? }
 
-internal fn shares_of(readings: [Reading], options: Options) -> List<Share> {
-  var shares = List<Share>()
+// The range of a stop's noise, and the weight of its best reading.
+internal data Stop { least_noise: F64, most_noise: F64, weight: F64 }
+
+internal fn shares_and_stops(readings: [Reading], options: Options) -> (List<Share>, List<Stop>) {
+  var shares = List<Share>(), stops = List<Stop>()
   while shares.size < readings.size {
     first = shares.size
     (cluster, end) = first_cluster(readings[first..], options)
-    weight = min(F64(full_size) / F64(cluster.size), 1.0)
-    stop = if cluster.is_stop(options) { some(first) } else { none }
-    shares.grow_by(end, Share { weight, stop })
+    var stop: Int? = none
+    if cluster.is_stop() {
+      stop = stops.size
+      (least_noise, most_noise) = (cluster.least_noise, cluster.most_noise)
+      stops.push(Stop { least_noise, most_noise, weight: cluster.weight_at(least_noise) })
+    }
+
+    for reading in readings[first..first + end] {
+      shares.push(Share { weight: cluster.weight_at(options.noise_of(reading)), stop })
+    }
+
     for at in cluster.absences { shares[first + at] = Share { weight: 1.0, stop: none } }
   }
 
-  shares
+  (shares, stops)
 }
 
-// `scatter` is the sum of the squares of its readings' distances from `mean`. `absences` are the
-// readings during a stop that are too far off to be part of it.
-data Cluster { size: Int, mean: Point, scatter: F64 = 0.0, absences: List<Int> = [] }
+data Cluster {
+  size: Int,
+  least_noise: F64,
+  most_noise: F64,
+  // The first reading's noise. A reading with half of that is worth four, and `worth` is their sum.
+  noise: F64,
+  worth: F64,
+  // Each reading counts by its worth toward the mean, and toward `scatter`, which is the sum of the
+  // squares of their distances from the mean.
+  mean: Point,
+  scatter: F64 = 0.0,
+  // The readings during a stop that are too far off to be part of it.
+  absences: List<Int> = [],
+}
 
-fn Cluster.add(edit self, position: Point) {
+fn Cluster.worth_at(self, noise: F64) -> F64 { (@noise / noise) * (@noise / noise) }
+
+fn Cluster.add(edit self, position: Point, noise: F64) {
+  worth = @worth_at(noise)
   @size += 1
+  @least_noise = min(@least_noise, noise)
+  @most_noise = max(@most_noise, noise)
+  @worth += worth
   before = position.distance_to(@mean)
-  @mean = @mean.toward(position, 1.0 / F64(@size))
-  @scatter += before * position.distance_to(@mean)
+  @mean = @mean.toward(position, worth / @worth)
+  @scatter += worth * before * position.distance_to(@mean)
+}
+
+// The weight of a reading that has this noise. The cluster counts as the number of such readings
+// that it's worth, if that's less than its size.
+fn Cluster.weight_at(self, noise: F64) -> F64 {
+  min(F64(full_size) / min(F64(@size), @worth / @worth_at(noise)), 1.0)
 }
 
 // It has too many readings to count in full, and noise is nearly enough to explain their scatter.
-fn Cluster.is_stop(self, options: Options) -> Bool {
-  @size > full_size and (@scatter / F64(@size)).sqrt() <= stop_spread * options.noise
+fn Cluster.is_stop(self) -> Bool {
+  @size > full_size and (@scatter / F64(@size)).sqrt() <= stop_spread * @noise
 }
 
-// The first readings that stay within the search radius of their mean, and where they end. A stop
-// carries on past one that doesn't, if most of the next few do.
+// The first cluster, and where it ends. The last good reading on the way to an indoor stop would
+// hold the mean away from there, so a cluster that's no stop ends where a stop of poorer readings
+// begins.
 fn first_cluster(readings: [Reading], options: Options) -> (Cluster, Size) {
-  radius = options.search_radius()
-  var cluster = Cluster { size: 1, mean: readings[0].position }
+  (cluster, end) = gather(readings, options)
+  if cluster.is_stop() { return (cluster, end) }
+
+  var most_noise = cluster.noise
+  for at in 1..end {
+    noise = options.noise_of(readings[at])
+    if is_poor_beside(noise, most_noise) and gather(readings[at..], options).0.is_stop() {
+      return gather(readings[..at], options)
+    }
+
+    most_noise = max(most_noise, noise)
+  }
+
+  (cluster, end)
+}
+
+// The first readings that stay within their search radius of their mean, and where they end. A stop
+// carries on past one that doesn't, if most of the next few do.
+fn gather(readings: [Reading], options: Options) -> (Cluster, Size) {
+  noise = options.noise_of(readings[0])
+  var cluster = Cluster {
+    size: 1,
+    least_noise: noise,
+    most_noise: noise,
+    noise,
+    worth: 1.0,
+    mean: readings[0].position,
+  }
+
   for at in 1..readings.size {
+    radius = options.radius_of(readings[at])
     distance = readings[at].position.distance_to(cluster.mean)
     if distance > radius {
       ahead = readings[at + 1..].first_items(full_size)
-      returns = ahead.count(next => next.position.distance_to(cluster.mean) <= radius)
-      if not (cluster.is_stop(options) and returns > full_size / 2) { return (cluster, at) }
+      returns =
+        ahead.count(next => next.position.distance_to(cluster.mean) <= options.radius_of(next))
+      if not (cluster.is_stop() and returns > full_size / 2) { return (cluster, at) }
     }
 
     if distance > 2.0 * radius {
       cluster.absences.push(at)
     } else {
-      cluster.add(readings[at].position)
+      cluster.add(readings[at].position, options.noise_of(readings[at]))
     }
   }
 

@@ -3,7 +3,7 @@
 // A cost is a negative log of likelihood, so costs add up, and the cheapest explanation of a trace
 // is the likeliest.
 
-import ./clusters { Share, shares_of }
+import ./clusters { Share, Stop, shares_and_stops }
 import ./geometry { whole }
 import ./network { Arc, Network }
 import ./search { Query }
@@ -34,13 +34,14 @@ internal data Model {
   // last.
   shares: List<Share>,
   weight_before: List<F64>,
+  stops: List<Stop>,
   speed_limit_mm: Int,
   // This is only set to find out why a route had to be split.
   ignores_one_way: Bool = false,
 }
 
 internal fn Model.new(network: Network, readings: [Reading], options: Options) -> Model {
-  shares = shares_of(readings, options)
+  (shares, stops) = shares_and_stops(readings, options)
   var weight_before: List<F64> = [0.0]
   for at, share in shares { weight_before.push(weight_before[at] + share.weight) }
   Model {
@@ -49,6 +50,7 @@ internal fn Model.new(network: Network, readings: [Reading], options: Options) -
     options,
     shares,
     weight_before,
+    stops,
     speed_limit_mm: options.speed_limit_mm(),
   }
 }
@@ -148,9 +150,14 @@ fn Model.pace_mm(self, reading: Int) -> i128 {
 // A loop that's no bigger than the noise lets a route follow every reading of a parked vehicle,
 // with no U-turn to pay for, so travel during a stop has a cost of its own. What a route can gain
 // from the noise falls with the square root of the readings' weight, and so does this.
+//
+// The cost has to be the same all through a stop, or the noise wouldn't cancel out. It's set by the
+// best readings, but kept low enough that the poorest one's error can't pay for a split.
 fn Model.stirring_per_mm(self, from: Int, to: Int) -> F64 {
-  if @shares[from].stop is none or @shares[from].stop != @shares[to].stop { return 0.0 }
-  stirring_cost * @weight(from).sqrt() / max(@noise_mm(from), @noise_mm(to))
+  if @shares[from].stop != @shares[to].stop { return 0.0 }
+  stop = @stops[@shares[from].stop else return 0.0]
+  by_the_best = stop.weight.sqrt() / (stop.least_noise * 1000.0)
+  stirring_cost * min(by_the_best, 1.0 / (stop.most_noise * 1000.0))
 }
 
 // The search for the paths that lead on from an arc toward a reading.

@@ -6,6 +6,9 @@ import ./geometry { Point, max_coordinate, whole }
 // ordinary reading in 16,000 is further than that to the side of its path.
 pub const radius_in_noise = 4.0
 
+// Whether one noise is so much larger than another that its reading is poor beside the other's.
+internal fn is_poor_beside(noise: F64, other: F64) -> Bool { noise > 1.5 * other }
+
 pub data Reading {
   time: Moment,
   position: Point,

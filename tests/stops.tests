@@ -2,7 +2,7 @@
 
 import random { Rng }
 import tracematch { Link, Network, Options, Point, Reading, match_trace }
-import ./helpers { at, courier, map_of, points_along, ride, shaken, timed, trace_of }
+import ./helpers { at, courier, map_of, points_along, ride, shaken, timed, trace_of, with_noise }
 
 // Exact readings, one a second, of a ride from (0, 0) to (200, 0) that waits halfway.
 fn ride_with_a_wait(place: Point, count: Int) -> List<Reading> {
@@ -78,4 +78,51 @@ test "a trip that has one reading isn't lost in the long wait around it" {
   places = List.filled(100, (0, 0)) + [(100, 0)] + List.filled(100, (0, 0))
   found = match_trace(map_of([(0, 0), (200, 0)], "0-1"), trace_of(places, 1m), courier)
   expect found.routes.map(route => route.length()) == [200.0]
+}
+
+// Six good readings on each side of a wait at (300, 0). The nearest are `short` meters from it.
+fn wait_indoors(waiting: [(Int, Int)], short: Int) -> List<Reading> {
+  arriving = List.filled_by(6, i => (50 - short + 50 * i, 0))
+  leaving = List.filled_by(6, i => (300 + short + 50 * i, 0))
+  readings = trace_of(arriving + waiting + leaving, 10s)
+  with_noise(readings, i => if 6 <= i < 6 + waiting.size { 30.0 } else { none })
+}
+
+test "poor readings from indoors don't take the route up the streets around them" {
+  network = map_of([(300, 0), (0, 0), (600, 0), (300, 100), (300, -100)], "0-1 0-2 0-3 0-4")
+  waiting = List.filled_by(60, i => [(340, 0), (300, 40), (260, 0), (300, -40)][i % 4])
+  found = match_trace(network, wait_indoors(waiting, 0), courier)
+  expect found.gaps.is_empty() and found.routes.map(route => route.links()) == [[0, 1]]
+  expect found.routes[0].length().is_near(500.0, 5.0)
+}
+
+test "the last good reading on the way to an indoor wait doesn't hide that it's a stop" {
+  // There's a block of 40 m to go round.
+  places = [(-100, 0), (280, 0), (320, 0), (700, 0), (320, 40), (280, 40)]
+  waiting = List.filled_by(60, i => [(330, -10), (330, 50), (270, 50), (270, -10)][i % 4])
+  short = each(0, 30, 50, 70)
+  found =
+    match_trace(map_of(places, "0-1 1-2 2-3 2-4 4-5 5-1"), wait_indoors(waiting, short), courier)
+  expect found.gaps.is_empty() and found.routes[0].length().is_near(F64(500 + 2 * short), 5.0)
+}
+
+test "a few good readings say where a stop is, against many poor ones" {
+  network = map_of([(0, 0), (200, 0), (0, 30), (200, 30)], "0-1 2-3")
+  places = List.filled_by(63, i => (100, if i % 30 == 0 { 0 } else { 30 }))
+  readings = with_noise(trace_of(places, 10s), i => if i % 30 == 0 { none } else { 30.0 })
+  found = match_trace(network, readings, courier)
+  expect found.gaps.is_empty() and found.routes.map(route => route.links()) == [[0]]
+}
+
+test "a long wait doesn't become a ride, whatever share of its readings are poor" (seed: u32) {
+  var rng = random.new(seed)
+  network = knotted_road(edit rng)
+  share = [0.05, 0.3, 0.5, 0.9][rng.below(4)]
+  readings = with_noise(ride_with_a_wait(at(100, 0), 600), i => {
+    if 20 <= i < 620 and rng.chance(share) { 40.0 } else { none }
+  })
+
+  found =
+    match_trace(network, shaken(readings, seed, courier), Options { ..courier, max_outliers: 5 })
+  expect found.routes.size == 1 and found.routes[0].length() < 600.0
 }
