@@ -11,6 +11,7 @@
 import ./geometry { whole }
 import ./model { Leg, Model, split_cost }
 import ./network { Arc, Network }
+import ./overruling { has_poor_readings, overruled_readings }
 import ./search { Paths, shortest_paths }
 
 // The extra cost that a cell's front runner may have, for each cell's length that it's ahead.
@@ -71,7 +72,26 @@ internal data Lattice { states: List<State> = [], columns: List<Column> = [], la
 // The cheapest explanation so far in which no route is under way, and where its last route ended.
 data Pause { cost: F64, last: Int? }
 
+// It searches a second time if the first search matched a reading that good ones overrule.
 internal fn Lattice.new(model: Model) -> Lattice {
+  lattice = Lattice.without(Set(), model)
+  if not has_poor_readings(model.readings, model.options) { return lattice }
+
+  var matched = List.filled(model.readings.size, false)
+  for chain in lattice.best_chains() {
+    for at in chain { matched[lattice.states[at].reading] = true }
+  }
+
+  overruled = overruled_readings(matched, model)
+  if overruled.any(reading => matched[reading]) {
+    Lattice.without(overruled, model)
+  } else {
+    lattice
+  }
+}
+
+// The readings in `overruled` get no states, as if they were far from every link.
+fn Lattice.without(overruled: Set<Int>, model: Model) -> Lattice {
   var lattice = Lattice {}, pause = Pause { cost: split_cost, last: none }
 
   // The columns that a route could still carry on from, by rejecting the readings since.
@@ -81,7 +101,8 @@ internal fn Lattice.new(model: Model) -> Lattice {
     may_start_late = reading <= model.options.max_outliers and late_start.cost < pause.cost
     start = if may_start_late { late_start } else { pause }
 
-    var cells = Cells.new(model, reading, start)
+    var cells = Cells { reading, cell_mm: whole(model.noise_mm(reading).ceil()) }
+    if not overruled.has(reading) { cells.add_lanes(model, start) }
     for column in reverse open { cells.arrive_from(model, lattice.states, column) }
 
     cells.allow_u_turns(model.network, model.u_turn_cost(reading))
@@ -168,8 +189,8 @@ data Cell { cheapest: State, front_runner: State }
 data Cells { reading: Int, cell_mm: Int, lanes: List<Lane> = [], slots: List<Cell> = [] }
 
 // Each cell begins as the start of a new route.
-fn Cells.new(model: Model, reading: Int, start: Pause) -> Cells {
-  var cells = Cells { reading, cell_mm: whole(model.noise_mm(reading).ceil()) }
+fn Cells.add_lanes(edit self, model: Model, start: Pause) {
+  reading = @reading
   origin: Origin = if start.last is some(last) { :after_split(last) } else { :first_route }
   network = model.network
   for near in network.links_near(model.readings[reading].position, model.radius(reading)) {
@@ -184,10 +205,10 @@ fn Cells.new(model: Model, reading: Int, start: Pause) -> Cells {
         aside_mm: near.aside_mm,
         low_mm: if is_forward { near.low_mm } else { length_mm - near.high_mm },
         high_mm: if is_forward { near.high_mm } else { length_mm - near.low_mm },
-        first: cells.slots.size,
+        first: @slots.size,
       }
 
-      cells.lanes.push(lane)
+      @lanes.push(lane)
       whole_lane = State {
         reading,
         arc,
@@ -198,14 +219,12 @@ fn Cells.new(model: Model, reading: Int, start: Pause) -> Cells {
         origin,
       }
 
-      for cell in lane.low_mm / cells.cell_mm..=lane.high_mm / cells.cell_mm {
-        state = cells.part_in(whole_lane, cell).with_error(lane, model)
-        cells.slots.push(Cell { cheapest: state, front_runner: state })
+      for cell in lane.low_mm / @cell_mm..=lane.high_mm / @cell_mm {
+        state = @part_in(whole_lane, cell).with_error(lane, model)
+        @slots.push(Cell { cheapest: state, front_runner: state })
       }
     }
   }
-
-  cells
 }
 
 fn Cells.part_in(self, state: State, cell: Int) -> State {

@@ -1,7 +1,10 @@
 // Readings that say how far off they may be.
 
-import tracematch { Cause, Network, Options, Reading, match_trace }
-import ./helpers { causes, courier, gap_ranges, links_of, map_of, picture, trace_of, with_noise }
+import random
+import tracematch { Cause, Matching, Network, Options, Reading, match_trace }
+import ./helpers {
+  causes, courier, gap_ranges, links_of, map_of, picture, shaken, trace_of, with_noise,
+}
 
 fn road() -> Network { map_of([(0, 0), (600, 0)], "0-1") }
 
@@ -95,4 +98,58 @@ test "a route between two gaps needs 8 times the smallest noise of its readings 
   places = off_road + List.filled_by(11, i => (100 + 5 * i, 0)) + off_road
   readings = with_noise(trace_of(places, 1s), i => if i == 10 { best } else { 8.0 })
   expect match_trace(road(), readings, courier).routes.size == routes
+}
+
+// A road that goes round three sides of a field, from x = 300 to x = 700.
+fn road_round_a_field() -> Network {
+  map_of([(0, 0), (300, 0), (300, 60), (700, 60), (700, 0), (1000, 0)], "0-1 1-2 2-3 3-4 4-5")
+}
+
+// Readings 35 to 55 go from x = 400 to x = 600.
+fn across_the_field() -> List<Reading> { trace_of(List.filled_by(91, i => (50 + 10 * i, 0)), 2s) }
+
+fn expect_path_across_the_field(found: Matching) {
+  expect found.routes.size == 2 and causes(found) == [:unmapped] and found.missing_paths.size == 1
+  expect found.gaps[0].first <= 35 and found.gaps[0].end > 55
+}
+
+test "poor readings among good ones don't hide an unmapped street" {
+  readings = one_in_three_poor(across_the_field())
+  expect_path_across_the_field(match_trace(road_round_a_field(), readings, courier))
+}
+
+test "up to six poor readings in a row don't hide it, whatever their noise" {
+  (in_a_row, noise) = (each(1..=6), each(7.6, 16.0, 25.0, 50.0))
+  readings = with_noise(across_the_field(), i => if i % (in_a_row + 1) > 0 { noise } else { none })
+  options = Options { ..courier, max_outliers: each(0, 2, 3) }
+  expect_path_across_the_field(match_trace(road_round_a_field(), readings, options))
+}
+
+test "noise seldom lets poor readings hide it" {
+  share = each(0.1, 0.3, 0.5)
+  var reported = 0
+  for seed in 0..20 {
+    var rng = random.new(seed)
+    readings = with_noise(across_the_field(), _ => if rng.chance(share) { 40.0 } else { none })
+    found = match_trace(road_round_a_field(), shaken(readings, seed, courier), courier)
+    if causes(found) == [:unmapped] and found.missing_paths.size == 1 { reported += 1 }
+  }
+
+  expect reported >= 19
+}
+
+test "poor readings among good ones don't hide riding the wrong way" {
+  network =
+    map_of([(0, 0), (300, 0), (300, 60), (700, 60), (700, 0), (1000, 0)], "0-1 1-2 2-3 3-4 4-5 4>1")
+  found = match_trace(network, one_in_three_poor(across_the_field()), courier)
+  expect causes(found) == [:wrong_way]
+}
+
+test "good readings that are off the map don't overrule a poor spell, or any if they're wild" {
+  // Three good readings are `apart`, with poor ones on the road between them.
+  (apart, aside, gaps) = each((7, 60, 1), (8, 60, 0), (2, 60, 1), (2, 500, 0))
+  goods = [10, 10 + apart, 10 + 2 * apart]
+  places = List.filled_by(50, i => (50 + 10 * i, if goods.has(i) { aside } else { 0 }))
+  readings = with_noise(trace_of(places, 2s), i => if goods.has(i) { none } else { 30.0 })
+  expect match_trace(road(), readings, courier).gaps.size == gaps
 }
