@@ -15,8 +15,8 @@ const full_size = 6
 const stop_spread = 1.75
 
 // A reading's part in its cluster. Its weight is above 0, and at most 1. If the cluster is a stop,
-// `stop` is its position among the stops.
-internal data Share { weight: F64, stop: Int? }
+// `stop` is its position among the stops. `least_noise` is that of the cluster's best reading.
+internal data Share { weight: F64, stop: Int?, least_noise: F64 }
 
 // The range of a stop's noise, and the weight of its best reading.
 internal data Stop { least_noise: F64, most_noise: F64, weight: F64 }
@@ -34,10 +34,13 @@ internal fn shares_and_stops(readings: [Reading], options: Options) -> (List<Sha
     }
 
     for reading in readings[first..first + end] {
-      shares.push(Share { weight: cluster.weight_at(options.noise_of(reading)), stop })
+      weight = cluster.weight_at(options.noise_of(reading))
+      shares.push(Share { weight, stop, least_noise: cluster.least_noise })
     }
 
-    for at in cluster.absences { shares[first + at] = Share { weight: 1.0, stop: none } }
+    for at in cluster.absences {
+      shares[first + at] = Share { ..shares[first + at], weight: 1.0, stop: none }
+    }
   }
 
   (shares, stops)

@@ -7,6 +7,9 @@
 //
 // A vehicle near its speed limit can't make up lost ground. So an exact place is only picked once
 // the whole route is known, and each cell also keeps a dearer way if that one reaches further.
+//
+// Nor can a vehicle go back. If a poor reading's long cell kept no way that's further behind, noise
+// would push a parked vehicle on until its good readings were out of reach. So it keeps those too.
 
 import ./geometry { whole }
 import ./model { Leg, Model, split_cost }
@@ -101,7 +104,7 @@ fn Lattice.without(overruled: Set<Int>, model: Model) -> Lattice {
     may_start_late = reading <= model.options.max_outliers and late_start.cost < pause.cost
     start = if may_start_late { late_start } else { pause }
 
-    var cells = Cells { reading, cell_mm: whole(model.noise_mm(reading).ceil()) }
+    var cells = Cells.new(model, reading)
     if not overruled.has(reading) { cells.add_lanes(model, start) }
     for column in reverse open { cells.arrive_from(model, lattice.states, column) }
 
@@ -186,7 +189,22 @@ data Lane { arc: Arc, foot_mm: Int, aside_mm: F64, low_mm: Int, high_mm: Int, fi
 data Cell { cheapest: State, front_runner: State }
 
 // All of the cells near one reading.
-data Cells { reading: Int, cell_mm: Int, lanes: List<Lane> = [], slots: List<Cell> = [] }
+data Cells {
+  reading: Int,
+  cell_mm: Int,
+  // How long the cells of the best reading in its cluster are.
+  fine_mm: Int,
+  lanes: List<Lane> = [],
+  slots: List<Cell> = [],
+  // For each slot, the cheapest way whose range begins in each fine cell behind the slot's own
+  // cheapest. It's empty unless the fine cells are shorter.
+  stragglers: List<List<State>> = [],
+}
+
+fn Cells.new(model: Model, reading: Int) -> Cells {
+  fine_mm = whole((model.shares[reading].least_noise * 1000.0).ceil())
+  Cells { reading, cell_mm: whole(model.noise_mm(reading).ceil()), fine_mm }
+}
 
 // Each cell begins as the start of a new route.
 fn Cells.add_lanes(edit self, model: Model, start: Pause) {
@@ -225,6 +243,8 @@ fn Cells.add_lanes(edit self, model: Model, start: Pause) {
       }
     }
   }
+
+  if @fine_mm < @cell_mm { @stragglers.grow_to(@slots.size, []) }
 }
 
 fn Cells.part_in(self, state: State, cell: Int) -> State {
@@ -307,6 +327,8 @@ fn Cells.arrive(
 }
 
 fn Cells.offer(edit self, slot: Int, state: State) {
+  if @fine_mm < @cell_mm { @keep_straggler(slot, state) }
+
   edit cell = @slots[slot]
   if state.cost < cell.cheapest.cost { cell.cheapest = state }
 
@@ -314,12 +336,31 @@ fn Cells.offer(edit self, slot: Int, state: State) {
   if state.cost - lead * worth_of_a_lead < cell.front_runner.cost { cell.front_runner = state }
 }
 
+// Keeps the dearer of a new way and its cell's cheapest so far, if that one is further behind.
+fn Cells.keep_straggler(edit self, slot: Int, state: State) {
+  known = @slots[slot].cheapest
+  (cheaper, dearer) = if state.cost < known.cost { (state, known) } else { (known, state) }
+  fine_mm = @fine_mm
+  place = dearer.low_mm / fine_mm
+  if place >= cheaper.low_mm / fine_mm { return }
+
+  edit kept = @stragglers[slot]
+  if kept.any(other => other.low_mm / fine_mm <= place and other.cost <= dearer.cost) { return }
+  kept.retain(other => other.low_mm / fine_mm < place or other.cost < dearer.cost)
+  kept.push(dearer)
+}
+
 // Along each arc, these are in order of how far they reach.
 fn Cells.survivors(self) -> List<State> {
   var states = List<State>()
-  for cell in @slots {
+  for slot, cell in @slots {
+    first = states.size
     states.push(cell.cheapest)
     if cell.front_runner.high_mm > cell.cheapest.high_mm { states.push(cell.front_runner) }
+    if @stragglers.get(slot) is some(stragglers) {
+      states.extend(stragglers)
+      states[first..].sort_by(state => state.high_mm)
+    }
   }
 
   states

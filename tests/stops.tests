@@ -126,3 +126,14 @@ test "a long wait doesn't become a ride, whatever share of its readings are poor
     match_trace(network, shaken(readings, seed, courier), Options { ..courier, max_outliers: 5 })
   expect found.routes.size == 1 and found.routes[0].length() < 600.0
 }
+
+test "poor readings don't push a parked vehicle away from its good ones" {
+  var rng = random.new(each(1, 2, 3))
+  readings = with_noise(ride_with_a_wait(at(100, 0), 1200), _ => 3.0 + 45.0 * rng.float().powi(2))
+  network = map_of([(0, 0), (200, 0)], each("0-1", "0>1"))
+  found = match_trace(network, shaken(readings, 1), courier)
+  expect found.routes.size == 1 and found.gaps.is_empty()
+  for snap in found.routes[0].snaps {
+    if 200 < snap.reading < 1100 { expect snap.point.x.is_near(100.0, 3.0) }
+  }
+}
