@@ -54,12 +54,13 @@ internal fn arcs_between(from: State, to: State, model: Model) -> List<Arc> {
   [from.arc] + shortest_paths(network, query, Set.of([entry])).arcs_to(network, entry) + [to.arc]
 }
 
-// The travel along the network between the places that are level with two states' readings.
+// The travel along the network between the places that are level with two states' readings. Noise
+// can make it negative.
 internal fn level_travel_mm(from: State, to: State, model: Model) -> Int {
   arrival = to.on_arrival(model.network)
   arcs = arcs_between(from, arrival, model)
   shift_mm = arcs[..arcs.size - 1].sum(arc => model.network.lengths_mm[arc.link])
-  (shift_mm + arrival.foot_mm - from.foot_mm).abs()
+  shift_mm + arrival.foot_mm - from.foot_mm
 }
 
 // How far along each state's arc the vehicle was. Every place in a state can be reached from the

@@ -11,6 +11,7 @@ import ./gaps { Cause, Gap, blames_nobody_off_the_map, blames_only_speeders, gap
 import ./lattice { Lattice, State }
 import ./missing_paths { MissingPath, is_in_reach, missing_path, stretches_of }
 import ./model { Model }
+import ./overruling { most_scattered }
 import ./route { Route }
 import ./trace { Options, Reading, own_noise }
 
@@ -318,18 +319,42 @@ fn is_explained_by_racing(gap: Gap, around: (Int, Int), model: Model) -> Bool {
 fn may_be_shortcut(span: (Int, Int), at_speed: Rematch, model: Model) -> Bool {
   claim if outruns_noise(span, model.readings, model.options) { not result }
 
-  readings = model.readings
-  options = model.options
-  if outruns_noise(span, readings, options) { return false }
+  if outruns_noise(span, model.readings, model.options) { return false }
 
   states = at_speed.states_across(span)
   for i in 1..states.size {
-    (from, to) = (states[i - 1], states[i])
-    (earlier, later) = (readings[from.reading], readings[to.reading])
-    straight = earlier.position.distance_to(later.position)
-    saving = F64(level_travel_mm(from, to, at_speed.model)) / 1000.0 - straight
-    if saving > least_saving * options.noise_between(earlier, later) { return true }
+    if saves_distance(states[i - 1..i + 1], at_speed.model) { return true }
+    for rejected in states[i - 1].reading + 1..states[i].reading {
+      if at_speed.states_around(rejected) is some(way) and saves_distance(way, at_speed.model) {
+        return true
+      }
+    }
   }
 
   false
+}
+
+// Whether going straight from the first state's reading to the last one's saves more than noise
+// could explain, on the way through all of the states.
+fn saves_distance(way: [State], model: Model) -> Bool {
+  var travel_mm = 0
+  for i in 1..way.size { travel_mm += level_travel_mm(way[i - 1], way[i], model) }
+
+  (from, to) = (model.readings[way[0].reading], model.readings[way[way.size - 1].reading])
+  saving = F64(travel_mm.abs()) / 1000.0 - from.position.distance_to(to.position)
+  saving > least_saving * model.options.noise_between(from, to)
+}
+
+// The states of one route around a reading that it rejects, out to the nearest on each side that
+// isn't poor beside it. Poor readings fit the way round a block, and would hide what's saved.
+fn Rematch.states_around(self, rejected: Int) -> [State]? {
+  next = @states.partition_point(state => state.reading < rejected)
+  (before, after) = (
+    @states[..next].last_items(most_scattered + 1),
+    @states[next..].first_items(most_scattered + 1),
+  )
+  first = try before.find_last_where(state => not @model.is_poor_beside(state.reading, rejected))
+  last = try after.find_where(state => not @model.is_poor_beside(state.reading, rejected))
+  way = @states[next - before.size + first..next + last + 1]
+  if way[1..].all(state => state.previous() is not none) { way } else { none }
 }

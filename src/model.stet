@@ -7,7 +7,7 @@ import ./clusters { Share, Stop, shares_and_stops }
 import ./geometry { whole }
 import ./network { Arc, Network }
 import ./search { Query }
-import ./trace { Options, Reading, radius_in_noise }
+import ./trace { Options, Reading, is_poor_beside, radius_in_noise }
 
 // Ending a route. No connection that costs more than this is worth making.
 internal const split_cost = 16.0
@@ -73,6 +73,10 @@ internal fn Model.noise_mm(self, reading: Int) -> F64 {
 
 // How far a reading may be from the place that it's snapped to, in meters.
 internal fn Model.radius(self, reading: Int) -> F64 { @options.radius_of(@readings[reading]) }
+
+internal fn Model.is_poor_beside(self, reading: Int, other: Int) -> Bool {
+  is_poor_beside(@options.noise_of(@readings[reading]), @options.noise_of(@readings[other]))
+}
 
 fn Model.weight(self, reading: Int) -> F64 { @shares[reading].weight }
 

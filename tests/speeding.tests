@@ -5,6 +5,7 @@ import tracematch { Cause, Matching, Network, Options, Point, match_trace }
 import ../bench/town { Habits }
 import ./helpers {
   at, causes, courier, gap_ranges, joins, map_of, points_along, ride, shaken, timed, trace_of,
+  with_noise,
 }
 
 const round_the_ladder: List<(Int, Int)> = [(0, 0), (140, 0), (140, 40), (0, 40)]
@@ -148,4 +149,35 @@ test "a cart that's driven round a block at 5 times its limit is too fast" {
   network = map_of(corners[..4], "0-1 1-2 2-3 3-0")
   found = match_trace(network, ride(corners, 7.5), Options { speed_limit: 1.5, noise: 2.0 })
   expect causes(found) == [:too_fast] and found.missing_paths.is_empty()
+}
+
+test "poor readings among good ones seldom make a town's unmapped street too fast" {
+  var gaps = List<Cause>()
+  for seed in 0..40 {
+    var rng = random.new(seed)
+    network = town.town(edit rng, 8)
+    trip = town.ride(edit rng, network, Habits { speed: 5.0, interval: 3s, noise: 0.0 }, 40)
+    readings =
+      shaken(with_noise(trip.readings, i => if i % 3 == 1 { 40.0 } else { none }), seed, courier)
+    var links = copy network.links
+    _ = links.remove(trip.links[trip.links.size / 2])
+    gaps.append(causes(match_trace(Network.new(network.nodes, links), readings, courier)))
+  }
+
+  expect gaps.size >= 35 and gaps.count(cause => cause is :unmapped) * 10 >= gaps.size * 9
+}
+
+test "poor readings among good ones seldom make speeding in a town a missing path" {
+  habits = Habits { speed: each(12.0, 16.0), interval: each(1s, 3s), noise: 0.0 }
+  var gaps = List<Cause>()
+  for seed in 0..15 {
+    var rng = random.new(seed)
+    network = town.town(edit rng, 8)
+    trip = town.ride(edit rng, network, habits, 60)
+    readings =
+      shaken(with_noise(trip.readings, i => if i % 3 == 1 { 40.0 } else { none }), seed, courier)
+    gaps.append(causes(match_trace(network, readings, courier)))
+  }
+
+  expect gaps.size >= 15 and gaps.count(cause => cause is :unmapped) * 100 <= gaps.size
 }
