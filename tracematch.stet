@@ -6,6 +6,7 @@ pub module
 import ./src/forks
 import ./src/gaps
 import ./src/geometry
+import ./src/ignoring
 import ./src/matcher
 import ./src/matching
 import ./src/missing_paths
@@ -40,16 +41,21 @@ pub type MissingPath = missing_paths.MissingPath
 pub fn match_trace(network: Network, readings: [Reading], options: Options) -> Matching
     fails TraceProblem {
   claim succeeds == traces.is_valid_input(readings, options)
-  claim if succeeds { matcher.keeps_the_rules(result, network, readings, options) }
   claim if succeeds {
-    gaps.blames_only_speeders(result.gaps, readings, options.speed_limit)
+    matcher.fits_the_whole_trace(result, network, readings, options)
   }
 
+  // It's the answer for the readings that aren't ignored, renumbered, and that keeps every rule.
   claim if succeeds {
-    gaps.blames_nobody_off_the_map(result.gaps, network, readings, options)
+    usable = ignoring.Usable.new(readings, options)
+    found = matcher.match_usable(network, usable.readings, options)
+    ignoring.lacks_only_the_ignored(usable, readings, options)
+      and ignoring.differs_only_in_numbering(result, found, usable.numbers, readings.size)
+      and matcher.keeps_the_rules(found, network, usable.readings, options)
+      and gaps.blames_only_speeders(result.gaps, usable.readings, options.speed_limit)
+      and gaps.blames_nobody_off_the_map(found.gaps, network, usable.readings, options)
+      and matcher.gives_due_causes(found, network, usable.readings, options)
   }
-
-  claim if succeeds { matcher.gives_due_causes(result, network, readings, options) }
 
   matcher.match_trace(network, readings, options)
 }

@@ -6,6 +6,7 @@ import ./diagnosis { diagnose, reports_broken_rules }
 import ./fork_rules
 import ./forks { Fork, forks_of }
 import ./gaps { blames_nobody_off_the_map, blames_only_speeders, gaps_around, scraps_among }
+import ./ignoring { Usable, differs_only_in_numbering, renumbered }
 import ./lattice { Lattice }
 import ./matching { Matching, fates_of }
 import ./matching_rules
@@ -19,18 +20,30 @@ import ./trace { Options, Reading, TraceProblem, check_input, is_valid_input }
 pub fn match_trace(network: Network, readings: [Reading], options: Options) -> Matching
     fails TraceProblem {
   claim succeeds == is_valid_input(readings, options)
-  claim if succeeds { keeps_the_rules(result, network, readings, options) }
+  claim if succeeds { fits_the_whole_trace(result, network, readings, options) }
   claim if succeeds {
-    blames_only_speeders(result.gaps, readings, options.speed_limit)
+    usable = Usable.new(readings, options)
+    found = match_usable(network, usable.readings, options)
+    differs_only_in_numbering(result, found, usable.numbers, readings.size)
   }
-
-  claim if succeeds {
-    blames_nobody_off_the_map(result.gaps, network, readings, options)
-  }
-
-  claim if succeeds { gives_due_causes(result, network, readings, options) }
 
   check_input(readings, options)
+  usable = Usable.new(readings, options)
+  found = renumbered(match_usable(network, usable.readings, options), usable.numbers, readings.size)
+  if not check_whole_trace(found, network, readings, options) {
+    panic("the matching broke one of its own rules when it was renumbered")
+  }
+
+  found
+}
+
+// Matches readings that have been checked, and of which none is ignored.
+pub fn match_usable(network: Network, readings: [Reading], options: Options) -> Matching {
+  claim keeps_the_rules(result, network, readings, options)
+  claim blames_only_speeders(result.gaps, readings, options.speed_limit)
+  claim blames_nobody_off_the_map(result.gaps, network, readings, options)
+  claim gives_due_causes(result, network, readings, options)
+
   found = explain(network, readings, options)
 
   // The search isn't proved. If it had a bug, stopping would be better than a false route.
@@ -39,6 +52,43 @@ pub fn match_trace(network: Network, readings: [Reading], options: Options) -> M
   }
 
   found
+}
+
+// The rules that hold of the caller's own list, with its ignored readings still in it.
+pub spec fn fits_the_whole_trace(
+  found: Matching,
+  network: Network,
+  readings: [Reading],
+  options: Options,
+) -> Bool {
+  opaque
+
+  matching_rules.accounts_for_every_reading(found, readings.size)
+    and matching_rules.reports_every_split(found)
+    and (every gap in found.gaps {
+      matching_rules.lies_between_routes(gap, found, options.max_outliers)
+    })
+    and every route in found.routes {
+      route_rules.obeys_speed_limit(route.snaps, readings, options.speed_limit_mm())
+        and matching_rules.snaps_nearby(route, network, readings, options)
+    }
+}
+
+fn check_whole_trace(
+  found: Matching,
+  network: Network,
+  readings: [Reading],
+  options: Options,
+) -> Bool {
+  claim if result { fits_the_whole_trace(found, network, readings, options) }
+
+  matching_rules.check_fates(found, readings.size)
+    and matching_rules.check_splits(found)
+    and found.gaps.all(gap => matching_rules.check_gap(gap, found, options.max_outliers))
+    and found.routes.all(route => {
+      route_rules.check_speed(route.snaps, readings, options.speed_limit_mm())
+        and matching_rules.check_points(route, network, readings, options)
+    })
 }
 
 pub spec fn keeps_the_rules(

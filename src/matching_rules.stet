@@ -130,7 +130,12 @@ internal fn check_route(
     and check_points(route, network, readings, options)
 }
 
-fn check_points(route: Route, network: Network, readings: [Reading], options: Options) -> Bool {
+internal fn check_points(
+  route: Route,
+  network: Network,
+  readings: [Reading],
+  options: Options,
+) -> Bool {
   claim if result { snaps_nearby(route, network, readings, options) }
 
   for snap in route.snaps {

@@ -31,6 +31,9 @@ pub data Options {
   // A fork is doubtful if the way that was taken is less than this many times as likely as another.
   // From 1 to 1e6.
   doubt_odds: F64 = 10.0,
+  // A reading whose own noise is over this is ignored. One that has none never is. From 0.001 to
+  // 1e9.
+  max_noise: F64 = 50.0,
 }
 
 // A case that holds an Int gives the position of the reading that's at fault.
@@ -42,6 +45,7 @@ pub type TraceProblem =
   | bad_max_detour
   | bad_doubt_odds
   | bad_reading_noise(Int)
+  | bad_max_noise
 
 pub TraceProblem is Shown {
   fn text(self) -> Text {
@@ -53,6 +57,7 @@ pub TraceProblem is Shown {
       :bad_max_detour => "max_detour has to be from 1 to 1000"
       :bad_doubt_odds => "doubt_odds has to be from 1 to 1e6"
       :bad_reading_noise(at) => "reading {at} needs a noise from 0.001 to 1e9 meters"
+      :bad_max_noise => "max_noise has to be from 0.001 to 1e9 meters"
     }
   }
 }
@@ -64,6 +69,7 @@ pub spec fn is_valid_input(readings: [Reading], options: Options) -> Bool {
     and 0.001 <= options.noise <= 1e9
     and 1.0 <= options.max_detour <= 1000.0
     and 1.0 <= options.doubt_odds <= 1e6
+    and 0.001 <= options.max_noise <= 1e9
     and (every reading in readings {
       reading.position.x.abs() <= 1e9 and reading.position.y.abs() <= 1e9
     })
@@ -88,6 +94,7 @@ internal fn check_input(readings: [Reading], options: Options) fails TraceProble
   if not 0.001 <= options.noise <= 1e9 { fail :bad_noise }
   if not 1.0 <= options.max_detour <= 1000.0 { fail :bad_max_detour }
   if not 1.0 <= options.doubt_odds <= 1e6 { fail :bad_doubt_odds }
+  if not 0.001 <= options.max_noise <= 1e9 { fail :bad_max_noise }
 
   for at, reading in readings {
     if not reading.position.is_in_range() { fail :reading_out_of_range(at) }

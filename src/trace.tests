@@ -28,6 +28,7 @@ test "an option that's out of range is refused" {
   expect check_input([], Options { ..usual, noise: bad }) fails :bad_noise
   expect check_input([], Options { ..usual, max_detour: bad }) fails :bad_max_detour
   expect check_input([], Options { ..usual, doubt_odds: bad }) fails :bad_doubt_odds
+  expect check_input([], Options { ..usual, max_noise: bad }) fails :bad_max_noise
 }
 
 test "the speed limit is rounded down" {

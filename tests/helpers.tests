@@ -95,3 +95,11 @@ pub fn gap_ranges(found: Matching) -> List<(Int, Int)> {
 pub fn joins(found: Matching) -> List<(Int?, Int?)> {
   found.missing_paths.map(path => (path.leaves_link, path.rejoins_link))
 }
+
+pub fn road() -> Network { map_of([(0, 0), (600, 0)], "0-1") }
+
+// Readings 4 to 6 have this noise, and are this far to the side of the road.
+pub fn swerve(aside: Int, noise: F64?) -> List<Reading> {
+  places = List.filled_by(11, i => (50 + 50 * i, if 4 <= i <= 6 { aside } else { 0 }))
+  with_noise(trace_of(places, 10s), i => if 4 <= i <= 6 { noise } else { none })
+}

@@ -3,15 +3,8 @@
 import random
 import tracematch { Cause, Matching, Network, Options, Reading, match_trace }
 import ./helpers {
-  causes, courier, gap_ranges, links_of, map_of, picture, shaken, trace_of, with_noise,
-}
-
-fn road() -> Network { map_of([(0, 0), (600, 0)], "0-1") }
-
-// Readings 4 to 6 have this noise, and are this far to the side of the road.
-fn swerve(aside: Int, noise: F64?) -> List<Reading> {
-  places = List.filled_by(11, i => (50 + 50 * i, if 4 <= i <= 6 { aside } else { 0 }))
-  with_noise(trace_of(places, 10s), i => if 4 <= i <= 6 { noise } else { none })
+  causes, courier, gap_ranges, links_of, map_of, picture, road, swerve, shaken, trace_of,
+  with_noise,
 }
 
 test "poor readings that are well to the side of a road are matched to it" {
