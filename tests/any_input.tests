@@ -2,8 +2,8 @@
 // measure them on a drawing. Nothing here uses the package's own checks.
 
 import random { Rng }
-import tracematch { Link, Matching, Network, Options, Point, Reading, Route, match_trace }
-import ./helpers { courier, map_of, trace_of }
+import tracematch { Fate, Link, Matching, Network, Options, Point, Reading, Route, match_trace }
+import ./helpers { courier, map_of, trace_of, with_noise }
 
 // The grid is coarse, so nodes coincide, and links overlap, repeat or loop back to one node.
 fn tangle(edit rng: Rng, scale: F64) -> Network {
@@ -40,6 +40,8 @@ fn erratic_trail(edit rng: Rng, network: Network, scale: F64) -> List<Reading> {
 
 fn distance(a: Point, b: Point) -> F64 { (a.x - b.x).hypot(a.y - b.y) }
 
+fn noise_of(reading: Reading, options: Options) -> F64 { reading.noise else options.noise }
+
 fn is_between(point: Point, a: Point, b: Point, slack: F64) -> Bool {
   distance(a, point) + distance(point, b) <= distance(a, b) + slack
 }
@@ -71,12 +73,14 @@ fn expect_drivable(
 
   gone = route.snaps.map(snap => before[snap.step] + distance(line[snap.step], snap.point))
   for i, snap in route.snaps {
+    noise = noise_of(readings[snap.reading], options)
     expect is_between(snap.point, line[snap.step], line[snap.step + 1], slack)
-    expect distance(snap.point, readings[snap.reading].position) <= 4.0 * options.noise + 0.001
+    expect distance(snap.point, readings[snap.reading].position) <= 4.0 * noise + 0.001
     if i > 0 {
       straight =
         distance(readings[route.snaps[i - 1].reading].position, readings[snap.reading].position)
-      expect gone[i] - gone[i - 1] <= options.max_detour * straight + 24.0 * options.noise + slack
+      larger = max(noise, noise_of(readings[route.snaps[i - 1].reading], options))
+      expect gone[i] - gone[i - 1] <= options.max_detour * straight + 24.0 * larger + slack
     }
 
     for j in 0..i {
@@ -156,19 +160,32 @@ fn expect_forks_apart(found: Matching) {
   }
 }
 
-test "any trail on any map keeps the rules" (seed: u32) {
-  var rng = random.new(seed)
+// A map, a trail and options. If `is_mixed`, most readings have their own noise. None is ignored.
+fn any_input(edit rng: Rng, is_mixed: Bool) -> (Network, List<Reading>, Options, F64) {
   scale = [0.001, 1.0, 1.0, 1.0, 1e6][rng.below(5)]
   network = tangle(edit rng, scale)
-  readings = erratic_trail(edit rng, network, scale)
+  var readings = erratic_trail(edit rng, network, scale)
   options = Options {
     speed_limit: [1.0, 12.0, 12.0, 1000.0][rng.below(4)] * scale,
     noise: [1.0, 2.0, 9.0][rng.below(3)] * scale,
     max_detour: [1.0, 3.0, 1000.0][rng.below(3)],
     max_outliers: rng.below(4),
     doubt_odds: [1.0, 10.0, 1e6][rng.below(3)],
+    max_noise: 50.0 * scale,
   }
 
+  if is_mixed {
+    readings = with_noise(readings, _ => {
+      if rng.chance(0.8) { [1.0, 1.0, 1.3, 3.0, 12.0, 50.0][rng.below(6)] * scale } else { none }
+    })
+  }
+
+  (network, readings, options, scale)
+}
+
+test "any trail on any map keeps the rules" (seed: u32) {
+  var rng = random.new(seed)
+  (network, readings, options, scale) = any_input(edit rng, each(false, true))
   found = match_trace(network, readings, options)
   expect_accounted_for(found, readings.size, options)
   expect_real_forks(found, network, options)
@@ -179,6 +196,67 @@ test "any trail on any map keeps the rules" (seed: u32) {
   }
 }
 
+test "one noise on every reading gives the answer that the option would" (seed: u32) {
+  var rng = random.new(seed)
+  (network, readings, options, scale) = any_input(edit rng, false)
+  other = Options { ..options, noise: [1.0, 7.0, 300.0][rng.below(3)] * scale }
+  expect match_trace(network, with_noise(readings, _ => options.noise), other)
+    == match_trace(network, readings, options)
+}
+
+test "ignored readings change nothing but the numbering, on any map" (seed: u32) {
+  var rng = random.new(seed)
+  (network, readings, options, scale) = any_input(edit rng, true)
+  if readings.is_empty() { return }
+
+  var full = List<Reading>(), numbers = List<Int>()
+  for next in 0..=readings.size {
+    while rng.chance(0.4) {
+      position = Point { x: rng.normal() * 50.0 * scale, y: rng.normal() * 50.0 * scale }
+      time = readings[min(next, readings.size - 1)].time
+      full.push(Reading { time, position, noise: [50.1, 1000.0][rng.below(2)] * scale })
+    }
+
+    if next < readings.size {
+      numbers.push(full.size)
+      full.push(readings[next])
+    }
+  }
+
+  var expected = match_trace(network, readings, options)
+  for edit route in expected.routes {
+    for edit snap in route.snaps { snap.reading = numbers[snap.reading] }
+  }
+
+  for edit fork in expected.forks {
+    (fork.first_reading, fork.last_reading) =
+      (numbers[fork.first_reading], numbers[fork.last_reading])
+  }
+
+  for edit path in expected.missing_paths {
+    (path.first_reading, path.last_reading) =
+      (numbers[path.first_reading], numbers[path.last_reading])
+  }
+
+  var fates = List.filled(full.size, Fate.outlier)
+  for g in 0..expected.gaps.size {
+    edit gap = expected.gaps[g]
+    gap.first = if gap.route_before is some(r) { last_reading(expected.routes[r]) + 1 } else { 0 }
+    gap.end = if gap.route_after is some(r) {
+      expected.routes[r].snaps[0].reading
+    } else {
+      full.size
+    }
+
+    for at in gap.first..gap.end { fates[at] = :in_gap(g) }
+  }
+
+  for at, fate in expected.fates { fates[numbers[at]] = fate }
+  expect match_trace(network, full, options) == Matching { ..expected, fates }
+}
+
+fn last_reading(route: Route) -> Int { route.snaps[route.snaps.size - 1].reading }
+
 test "a trail that keeps to the limit is never too fast, on any map" (seed: u32) {
   var rng = random.new(seed)
   scale = [0.001, 1.0, 1.0, 1.0, 1e6][rng.below(5)]
@@ -187,6 +265,7 @@ test "a trail that keeps to the limit is never too fast, on any map" (seed: u32)
     speed_limit: 12.0 * scale,
     noise: [1.0, 2.0, 9.0][rng.below(3)] * scale,
     max_outliers: rng.below(4),
+    max_noise: 50.0 * scale,
   }
 
   // Each reading comes as soon as the limit allows.
@@ -195,6 +274,10 @@ test "a trail that keeps to the limit is never too fast, on any map" (seed: u32)
     seconds = distance(readings[i - 1].position, readings[i].position) / options.speed_limit
     micros = (seconds * 1e6).ceil().to_int() else panic("the trail is finite")
     readings[i].time = readings[i - 1].time + 1us * micros
+  }
+
+  if each(false, true) {
+    readings = with_noise(readings, _ => [1.0, 3.0, 12.0, 90.0][rng.below(4)] * scale)
   }
 
   expect match_trace(network, readings, options).gaps.all(gap => gap.cause is not :too_fast)
@@ -356,4 +439,14 @@ test "the extremes of every range can be matched" {
   found = match_trace(network, readings, options)
   expect_accounted_for(found, 2, options)
   if options.speed_limit == 1e9 { expect found.routes.map(route => route.snaps.size) == [2] }
+}
+
+test "the extremes of a reading's noise can be matched side by side" {
+  network = map_of([(0, 0), (100, 0), (100, 100)], "0-1 1>2")
+  (run, waits) = (each(1, 2, 9), each(false, true))
+  places = List.filled_by(20, i => (if waits { 50 } else { 5 * i }, 0))
+  noises = each([0.001, 1e9], [1e9, 0.001])
+  readings = with_noise(trace_of(places, 1s), i => noises[i / run % 2])
+  found = match_trace(network, readings, Options { ..courier, max_noise: 1e9 })
+  expect found.routes.size == 1 and found.gaps.is_empty()
 }
