@@ -116,6 +116,8 @@ fn diagnose_gap(
     if outruns_past_noise(readings[at - 1], readings[at], options) {
       outruns(readings[at - 1], readings[at], options.speed_limit, rounding)
     }
+  } by {
+    noise_exceeds_rounding(readings[at - 1], readings[at], options)
   }
 
   if may_have_sped
@@ -136,6 +138,13 @@ fn diagnose_gap(
   (first, last) = gap.span()
   jumps = stretches.size > 1 or not is_in_reach(readings[first], readings[last], options)
   (if may_have_sped and jumps and found.is_empty() { :too_fast } else { :unmapped }, found)
+}
+
+proof fn noise_exceeds_rounding(from: Reading, to: Reading, options: Options) {
+  require own_noise(from, options) >= 0.001, own_noise(to, options) >= 0.001
+  claim if outruns_past_noise(from, to, options) {
+    outruns(from, to, options.speed_limit, rounding)
+  }
 }
 
 // A matching under relaxed rules. It has a state for each reading that it matched, in order.

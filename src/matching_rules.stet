@@ -111,6 +111,7 @@ pub spec fn snaps_nearby(
   every snap in route.snaps {
     route.steps.get(snap.step) is some(step)
       and 0 <= step.link < network.links.size
+      and 0 <= snap.offset_mm <= network.lengths_mm[step.link]
       and snap.point == network.point_at(step.link, snap.offset_mm)
       and readings.get(snap.reading) is some(reading)
       and reading.position.distance_to(snap.point) <= 4.0 * own_noise(reading, options) + 0.001
