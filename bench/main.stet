@@ -33,6 +33,20 @@ fn in_pieces(network: Network, pieces: Int) -> Network {
   Network.new(nodes, links)
 }
 
+// Every other run of `count` readings is given this noise.
+fn with_poor(take readings: List<Reading>, count: Int, noise: F64) -> List<Reading> {
+  var rng = random.new(2)
+  added = (noise * noise - phone.noise * phone.noise).sqrt()
+  for i in 0..readings.size {
+    if i / count % 2 == 0 { continue }
+    readings[i].position.x += rng.normal() * added
+    readings[i].position.y += rng.normal() * added
+    readings[i].noise = noise
+  }
+
+  readings
+}
+
 fn main() {
   var rng = random.new(1)
   start = Clock.monotonic()
@@ -44,6 +58,9 @@ fn main() {
   report("a day, every second", city, day, phone)
   report("a short ride", city, day[..600], phone)
   report("noise set to 30 m", city, day[..10_000], Options { ..phone, noise: 30.0 })
+  report("a day, half in poor spells", city, with_poor(day, 120, 40.0), phone)
+  report("a day, every other reading poor", city, with_poor(day, 1, 40.0), phone)
+  report("a day, every other reading ignored", city, with_poor(day, 1, 1000.0), phone)
   for i in 500..510 { day[i].position.x = -1000.0 }
   report("a day with a gap", city, day, phone)
 

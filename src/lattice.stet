@@ -12,7 +12,7 @@
 // would push a parked vehicle on until its good readings were out of reach. So it keeps those too.
 
 import ./geometry { whole }
-import ./model { Leg, Model, split_cost }
+import ./model { Accuracy, Leg, Model, split_cost }
 import ./network { Arc, Network }
 import ./overruling { has_poor_readings, overruled_readings }
 import ./search { Paths, shortest_paths }
@@ -191,6 +191,7 @@ data Cell { cheapest: State, front_runner: State }
 // All of the cells near one reading.
 data Cells {
   reading: Int,
+  accuracy: Accuracy,
   cell_mm: Int,
   // How long the cells of the best reading in its cluster are.
   fine_mm: Int,
@@ -203,7 +204,8 @@ data Cells {
 
 fn Cells.new(model: Model, reading: Int) -> Cells {
   fine_mm = whole((model.shares[reading].least_noise * 1000.0).ceil())
-  Cells { reading, cell_mm: whole(model.noise_mm(reading).ceil()), fine_mm }
+  accuracy = model.accuracy(reading)
+  Cells { reading, accuracy, cell_mm: whole(accuracy.noise_mm.ceil()), fine_mm }
 }
 
 // Each cell begins as the start of a new route.
@@ -238,7 +240,7 @@ fn Cells.add_lanes(edit self, model: Model, start: Pause) {
       }
 
       for cell in lane.low_mm / @cell_mm..=lane.high_mm / @cell_mm {
-        state = @part_in(whole_lane, cell).with_error(lane, model)
+        state = @part_in(whole_lane, cell).with_error(lane, @accuracy)
         @slots.push(Cell { cheapest: state, front_runner: state })
       }
     }
@@ -253,11 +255,8 @@ fn Cells.part_in(self, state: State, cell: Int) -> State {
 }
 
 // Adds the cost of the reading's distance from the vehicle.
-fn State.with_error(self, lane: Lane, model: Model) -> State {
-  State {
-    ..self,
-    cost: @cost + model.error_cost(@reading, @foot_mm - @nearest_mm(), lane.aside_mm),
-  }
+fn State.with_error(self, lane: Lane, accuracy: Accuracy) -> State {
+  State { ..self, cost: @cost + accuracy.error_cost(@foot_mm - @nearest_mm(), lane.aside_mm) }
 }
 
 fn Cells.slot(self, lane: Lane, cell: Int) -> Int { lane.first + cell - lane.low_mm / @cell_mm }
@@ -284,9 +283,9 @@ fn Cells.arrive_from(edit self, model: Model, earlier: [State], column: Column) 
     for lane in copy @lanes {
       between_mm = if paths is some(found) { found.distance_onto(network, lane.arc) } else { none }
       for i, source in sources {
-        if lane.arc == arc { @arrive(model, leg, source, lane, 0, :along_arc(first + i)) }
+        if lane.arc == arc { @arrive(leg, source, lane, 0, :along_arc(first + i)) }
         if between_mm is some(between) {
-          @arrive(model, leg, source, lane, length_mm + between, :through_nodes(first + i))
+          @arrive(leg, source, lane, length_mm + between, :through_nodes(first + i))
         }
       }
     }
@@ -297,15 +296,7 @@ fn Cells.arrive_from(edit self, model: Model, earlier: [State], column: Column) 
 
 // Tries going from one state to each cell of a lane. `shift_mm` is the distance from the start of
 // the state's arc to the start of the lane's.
-fn Cells.arrive(
-  edit self,
-  model: Model,
-  leg: Leg,
-  source: State,
-  lane: Lane,
-  shift_mm: Int,
-  origin: Origin,
-) {
+fn Cells.arrive(edit self, leg: Leg, source: State, lane: Lane, shift_mm: Int, origin: Origin) {
   low_mm = max(lane.low_mm, source.low_mm - shift_mm)
   high_mm = min(lane.high_mm, source.high_mm + leg.limit_mm - shift_mm)
   if low_mm > high_mm { return }
@@ -321,14 +312,19 @@ fn Cells.arrive(
     origin,
   }
 
+  // This has a loop of its own, since a test inside the next one slows every trace by a tenth.
+  if @fine_mm < @cell_mm {
+    for cell in low_mm / @cell_mm..=high_mm / @cell_mm {
+      @keep_straggler(@slot(lane, cell), @part_in(reach, cell).with_error(lane, @accuracy))
+    }
+  }
+
   for cell in low_mm / @cell_mm..=high_mm / @cell_mm {
-    @offer(@slot(lane, cell), @part_in(reach, cell).with_error(lane, model))
+    @offer(@slot(lane, cell), @part_in(reach, cell).with_error(lane, @accuracy))
   }
 }
 
 fn Cells.offer(edit self, slot: Int, state: State) {
-  if @fine_mm < @cell_mm { @keep_straggler(slot, state) }
-
   edit cell = @slots[slot]
   if state.cost < cell.cheapest.cost { cell.cheapest = state }
 

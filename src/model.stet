@@ -67,9 +67,7 @@ internal fn Model.relaxed(self, times: Int) -> Model {
   Model { ..@faster(times), ignores_one_way: true }
 }
 
-internal fn Model.noise_mm(self, reading: Int) -> F64 {
-  @options.noise_of(@readings[reading]) * 1000.0
-}
+fn Model.noise_mm(self, reading: Int) -> F64 { @options.noise_of(@readings[reading]) * 1000.0 }
 
 // How far a reading may be from the place that it's snapped to, in meters.
 internal fn Model.radius(self, reading: Int) -> F64 { @options.radius_of(@readings[reading]) }
@@ -80,10 +78,17 @@ internal fn Model.is_poor_beside(self, reading: Int, other: Int) -> Bool {
 
 fn Model.weight(self, reading: Int) -> F64 { @shares[reading].weight }
 
+// What a reading's error is judged by. The search's inner loop needs it, so it's looked up once.
+internal data Accuracy { weight: F64, noise_mm: F64 }
+
+internal fn Model.accuracy(self, reading: Int) -> Accuracy {
+  Accuracy { weight: @weight(reading), noise_mm: @noise_mm(reading) }
+}
+
 // The cost of a reading that's this far from the vehicle, along its link and to the side of it.
-internal fn Model.error_cost(self, reading: Int, along_mm: Int, aside_mm: F64) -> F64 {
+internal fn Accuracy.error_cost(self, along_mm: Int, aside_mm: F64) -> F64 {
   squared = F64(along_mm) * F64(along_mm) + aside_mm * aside_mm
-  @weight(reading) * squared / (2.0 * @noise_mm(reading) * @noise_mm(reading))
+  @weight * squared / (2.0 * @noise_mm * @noise_mm)
 }
 
 // The cost of leaving the readings `first..end` in a gap.
