@@ -24,6 +24,19 @@ fn main() -> u8 {
   (wrong_way, paths) = (found.gaps.count(gap => gap.cause is :wrong_way), found.missing_paths.size)
   Console.print("{matched} matched, {wrong_way} wrong way, {paths} missing paths, {forks} forks")
 
+  // The same day, with one reading in ten poor, and another too poor to use.
+  var uneven = copy day
+  for i in 0..day.size by 5 {
+    noise = if i % 10 == 0 { 25.0 } else { 1000.0 }
+    uneven[i].position.x += rng.normal() * noise
+    uneven[i].position.y += rng.normal() * noise
+    uneven[i].noise = noise
+  }
+
+  uneven_paths = match_trace(network, uneven, phone).missing_paths.size
+  Console.print("{uneven_paths} missing paths with poor readings")
+  if not paths * 9 / 10 <= uneven_paths <= paths * 11 / 10 { return 1 }
+
   // About one street in six is ridden the wrong way, and one in a hundred is unmapped.
   if matched > day.size * 3 / 4 and wrong_way > 100 and paths > 10 and forks > 10 { 0 } else { 1 }
 }
