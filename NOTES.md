@@ -51,14 +51,18 @@ readings are left out before any of these apply, apart from those that refuse a 
 - A route with a gap on each side is dropped into the gap if it's shorter than 8 times the smallest
   noise among its readings, unless the vehicle stayed there for 20 times as long as that distance
   takes at the limit.
-- Readings that are taken in one place count for as much as six, however many there are.
+- Readings that are taken in one place count for as much as six, however many there are. If their
+  noise differs, that's at most six of the best, and poor ones take little from a good one's share.
 - More than six readings in one place are a stop, if their root mean square distance from their mean
   is at most 1.75, with each measured in its own noise. Good readings count most toward that mean.
   The route stays put there unless the readings clearly leave it, so real moves that small, such as
   laps of a square 3 times the noise across, may be lost. Readings that aren't seen to be a stop may
   still take a route a few times round a loop of that size.
+- Poor readings that are a stop by themselves still are if a good one was taken on the way there.
 - A stop carries on past a reading that's over 4 times the noise from it, if at least four of the next
   six come back. One that's over 8 times the noise away isn't counted as part of the stop.
+- Rule 18 also holds for good readings that fit no route for another reason, such as going the wrong
+  way, unless they're in a stop and near a link.
 - A gap has one cause. If it's partly the wrong way, and partly off the map for more readings than can
   be outliers, it's `:unmapped`, and its missing path covers both parts. Going the wrong way at more
   than the limit is usually `:too_fast`.
@@ -72,6 +76,7 @@ readings are left out before any of these apply, apart from those that refuse a 
 - A missing path either joins two routes, or goes further than 8 times the noise from its first reading.
 - Forks don't overlap along the route, though they may share readings. Doubt about a U-turn or the
   direction along one link isn't a fork, and nor is doubt about the first or last few meters of a
-  route (4 times the noise). A fork's two ways may share links, as round a block in each direction.
+  route (4 times the noise of the reading there). A fork's two ways may share links, as round a block
+  in each direction.
 - A fork's odds are at least 1, so a `doubt_odds` of 1 reports none. Another way that scores better
   than the route, but isn't a shortest way or can't keep up with later readings, is a toss-up.
