@@ -20,6 +20,10 @@ import ./search { Paths, shortest_paths }
 // The extra cost that a cell's front runner may have, for each cell's length that it's ahead.
 const worth_of_a_lead = 12.0
 
+// The most fine cells that a cell is cut into. Without it, one very good reading would slow the
+// whole of a long wait.
+const most_fine_cells = 32
+
 // How a state was reached. Each Int is the position of an earlier state.
 internal type Origin = first_route | after_split(Int) | along_arc(Int) | through_nodes(Int)
 
@@ -193,7 +197,7 @@ data Cells {
   reading: Int,
   accuracy: Accuracy,
   cell_mm: Int,
-  // How long the cells of the best reading in its cluster are.
+  // The length of a fine cell, which is that of the best reading in its cluster.
   fine_mm: Int,
   lanes: List<Lane> = [],
   slots: List<Cell> = [],
@@ -203,9 +207,10 @@ data Cells {
 }
 
 fn Cells.new(model: Model, reading: Int) -> Cells {
-  fine_mm = whole((model.shares[reading].least_noise * 1000.0).ceil())
+  best_mm = whole((model.shares[reading].least_noise * 1000.0).ceil())
   accuracy = model.accuracy(reading)
-  Cells { reading, accuracy, cell_mm: whole(accuracy.noise_mm.ceil()), fine_mm }
+  cell_mm = whole(accuracy.noise_mm.ceil())
+  Cells { reading, accuracy, cell_mm, fine_mm: max(best_mm, cell_mm / most_fine_cells) }
 }
 
 // Each cell begins as the start of a new route.
