@@ -30,6 +30,9 @@ None.
 17. An ignored reading changes no route, fork, cause or missing path, apart from the numbering.
 18. Poor readings scattered among good ones don't hide an unmapped street that the good ones plainly
     show. README.md has the limit of that.
+19. With `max_stub` at 0, nothing is trimmed, and no time is spent on it.
+20. Trimming stubs changes no reading's fate, and no gap, cause or missing path.
+21. Trimming stubs never adds a link to a route, or makes it longer.
 
 ## Other rules
 A rule about one reading takes that reading's noise, and a rule about two takes the larger. Ignored
@@ -80,3 +83,11 @@ readings are left out before any of these apply, apart from those that refuse a 
   in each direction.
 - A fork's odds are at least 1, so a `doubt_odds` of 1 reports none. Another way that scores better
   than the route, but isn't a shortest way or can't keep up with later readings, is a toss-up.
+- Rule 16 outranks trimming. A stub stays whole if moving its snaps would put one further from its
+  reading than that allows. Every other stub is trimmed, apart from the two kinds that always stay.
+- Trimming comes last, so the rules above on a route's length and its way between readings are about
+  the untrimmed route.
+- A trimmed stub's snaps go on the end of the step before it, or on the route's start if there's none.
+- By rule 11, a trimmed stub is also taken out of a fork's `taken`. The fork is dropped if that
+  leaves no link, or the same links as its other way. Its odds and its other way aren't changed, so
+  `alternative` may still list a stub.
