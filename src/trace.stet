@@ -34,6 +34,9 @@ pub data Options {
   // A reading whose own noise is over this is ignored. One that has none never is. From 0.001 to
   // 1e9.
   max_noise: F64 = 50.0,
+  // A route's visit to a link is trimmed if it touches just one end, and never gets further from it
+  // than this many meters. From 0, which trims nothing, to 1e9.
+  max_stub: F64 = 0.0,
 }
 
 // A case that holds an Int gives the position of the reading that's at fault.
@@ -46,6 +49,7 @@ pub type TraceProblem =
   | bad_doubt_odds
   | bad_reading_noise(Int)
   | bad_max_noise
+  | bad_max_stub
 
 pub TraceProblem is Shown {
   fn text(self) -> Text {
@@ -58,6 +62,7 @@ pub TraceProblem is Shown {
       :bad_doubt_odds => "doubt_odds has to be from 1 to 1e6"
       :bad_reading_noise(at) => "reading {at} needs a noise from 0.001 to 1e9 meters"
       :bad_max_noise => "max_noise has to be from 0.001 to 1e9 meters"
+      :bad_max_stub => "max_stub has to be from 0 to 1e9 meters"
     }
   }
 }
@@ -70,6 +75,7 @@ pub spec fn is_valid_input(readings: [Reading], options: Options) -> Bool {
     and 1.0 <= options.max_detour <= 1000.0
     and 1.0 <= options.doubt_odds <= 1e6
     and 0.001 <= options.max_noise <= 1e9
+    and 0.0 <= options.max_stub <= 1e9
     and (every reading in readings {
       reading.position.x.abs() <= 1e9 and reading.position.y.abs() <= 1e9
     })
@@ -95,6 +101,7 @@ internal fn check_input(readings: [Reading], options: Options) fails TraceProble
   if not 1.0 <= options.max_detour <= 1000.0 { fail :bad_max_detour }
   if not 1.0 <= options.doubt_odds <= 1e6 { fail :bad_doubt_odds }
   if not 0.001 <= options.max_noise <= 1e9 { fail :bad_max_noise }
+  if not 0.0 <= options.max_stub <= 1e9 { fail :bad_max_stub }
 
   for at, reading in readings {
     if not reading.position.is_in_range() { fail :reading_out_of_range(at) }
