@@ -56,19 +56,20 @@ fn Rival.odds(self) -> F64 { max(@extra_cost, 0.0).exp() }
 // One route, while it's searched for forks.
 data Survey { index: Int, chain: [Int], course: Course, draft: read Draft, max_extra_cost: F64 }
 
-// The forks of a route, in order. They don't overlap: one that's within another is left out.
+// The forks of a route, in order, each with the step at which `taken` begins. They don't overlap:
+// one that's within another is left out.
 internal fn forks_of(
   draft: Draft,
   index: Int,
   chain: [Int],
   lattice: Lattice,
   model: Model,
-) -> List<Fork> {
+) -> List<(Fork, Int)> {
   course = Course.new(chain, lattice, model)
   survey = Survey { index, chain, course, draft, max_extra_cost: model.options.doubt_odds.ln() }
 
   // The course's arcs from `unsettled` on are in, or after, a fork that has been found.
-  var forks = List<Fork>(), unsettled = survey.course.arcs.size
+  var forks = List<(Fork, Int)>(), unsettled = survey.course.arcs.size
   for i in reverse 1..chain.size + 1 {
     var rivals = if i == chain.size {
       survey.rivals_at_end(lattice)
@@ -80,7 +81,7 @@ internal fn forks_of(
     for rival in rivals {
       if rival.rejoins > unsettled { continue }
       (fork, first_arc) = survey.fork_with(rival, lattice, model) else continue
-      forks.push(fork)
+      forks.push((fork, draft.steps_before[first_arc]))
       unsettled = first_arc
     }
   }

@@ -15,6 +15,7 @@ import ./network { Network }
 import ./path_rules
 import ./route { Route }
 import ./route_rules
+import ./stubs { without_stubs }
 import ./trace { Options, Reading, TraceProblem, check_input, is_valid_input }
 
 pub fn match_trace(network: Network, readings: [Reading], options: Options) -> Matching
@@ -44,7 +45,8 @@ pub fn match_usable(network: Network, readings: [Reading], options: Options) -> 
   claim blames_nobody_off_the_map(result.gaps, network, readings, options)
   claim gives_due_causes(result, network, readings, options)
 
-  found = explain(network, readings, options)
+  (untrimmed, fork_starts) = explain(network, readings, options)
+  found = without_stubs(untrimmed, fork_starts, network, readings, options)
 
   // The search isn't proved. If it had a bug, stopping would be better than a false route.
   if not check_matching(found, network, readings, options) {
@@ -156,26 +158,32 @@ fn check_matching(
     and path_rules.check_coverage(found, readings, options)
 }
 
-fn explain(network: Network, readings: [Reading], options: Options) -> Matching {
+// The matching before it's trimmed, and the step of its route at which each fork begins.
+fn explain(network: Network, readings: [Reading], options: Options) -> (Matching, List<Int>) {
   model = Model.new(network, readings, options)
-  (routes, forks) = routes_and_forks(model)
+  (routes, forks, fork_starts) = routes_and_forks(model)
   var gaps = gaps_around(routes.map(route => route.span()), readings.size, options.max_outliers)
   missing_paths = diagnose(edit gaps, routes, model)
-  Matching { fates: fates_of(readings.size, routes, gaps), routes, gaps, forks, missing_paths }
+  fates = fates_of(readings.size, routes, gaps)
+  (Matching { fates, routes, gaps, forks, missing_paths }, fork_starts)
 }
 
-fn routes_and_forks(model: Model) -> (List<Route>, List<Fork>) {
+fn routes_and_forks(model: Model) -> (List<Route>, List<Fork>, List<Int>) {
   lattice = Lattice.new(model)
   chains = lattice.best_chains()
   drafts = chains.map(chain => draft_through(chain.map(at => lattice.states[at]), model))
   scraps = scraps_among(drafts.map(draft => draft.route), model.readings, model.options)
 
-  var routes = List<Route>(), forks = List<Fork>()
+  var routes = List<Route>(), forks = List<Fork>(), fork_starts = List<Int>()
   for i, draft in take drafts {
     if scraps.has(i) { continue }
-    forks.append(forks_of(draft, routes.size, chains[i], lattice, model))
+    for (fork, start) in forks_of(draft, routes.size, chains[i], lattice, model) {
+      forks.push(fork)
+      fork_starts.push(start)
+    }
+
     routes.push(take draft.route)
   }
 
-  (routes, forks)
+  (routes, forks, fork_starts)
 }

@@ -1,0 +1,118 @@
+// Trims the stubs by which noise pokes a route a few meters into a side street. It works on a
+// finished matching, so that it has no say in any fate, gap, cause or missing path.
+
+import ./forks { Fork }
+import ./matching { Matching }
+import ./network { Network }
+import ./route { Milestone, Route, Step }
+import ./trace { Options, Reading }
+
+// In meters. A snap may be a millimeter further from its reading than the search radius. This is
+// what's left of that when the end of a link is as far from its node as rounding can put it.
+const spare_radius = 0.00098
+
+// `fork_starts` has, for each fork, the step of its route at which `taken` begins.
+internal fn without_stubs(
+  take found: Matching,
+  fork_starts: [Int],
+  network: Network,
+  readings: [Reading],
+  options: Options,
+) -> Matching {
+  if options.max_stub == 0.0 { return found }
+
+  follows_gap = Set.of(found.gaps.filter_map(gap => gap.route_after))
+  precedes_gap = Set.of(found.gaps.filter_map(gap => gap.route_before))
+  kept = List.filled_by(found.routes.size, r => {
+    gaps = GapsBeside { is_before: follows_gap.has(r), is_after: precedes_gap.has(r) }
+    steps_to_keep(found.routes[r], gaps, network, readings, options)
+  })
+
+  routes = List.filled_by(kept.size, r => trimmed_route(found.routes[r], kept[r], network))
+  var forks = List<Fork>()
+  for f, fork in found.forks {
+    if trimmed_fork(fork, kept[fork.route][fork_starts[f]..]) is some(rest) { forks.push(rest) }
+  }
+
+  Matching { ..found, routes, forks }
+}
+
+// Whether there's a gap just before a route, and just after it.
+data GapsBeside { is_before: Bool, is_after: Bool }
+
+// For each of a route's steps, whether it stays.
+fn steps_to_keep(
+  route: Route,
+  gaps: GapsBeside,
+  network: Network,
+  readings: [Reading],
+  options: Options,
+) -> List<Bool> {
+  visits = route.steps.chunks_by(step => step.link)
+  roots = visits.map(visit => root_of_stub(visit, network, options.max_stub))
+  var stays = roots.map(root => root is none)
+  if not stays.has(true) { return List.filled(route.steps.size, true) }
+  if gaps.is_before { stays[0] = true }
+  if gaps.is_after { stays[stays.size - 1] = true }
+
+  // No reading may be snapped far from where it was read, even to be rid of a stub.
+  var visit_of_step = List<Int>()
+  for v, visit in visits { visit_of_step.grow_by(visit.size, v) }
+  for snap in route.snaps {
+    (v, reading) = (visit_of_step[snap.step], readings[snap.reading])
+    root = roots[v] else continue
+    distance = reading.position.distance_to(network.nodes[root])
+    if distance > options.radius_of(reading) + spare_radius { stays[v] = true }
+  }
+
+  visit_of_step.map(v => stays[v])
+}
+
+// The one node that a visit to a link touches, or none if the visit isn't a stub.
+fn root_of_stub(visit: [Step], network: Network, max_stub: F64) -> Int? {
+  var low_mm = visit[0].from_mm, high_mm = low_mm
+  for step in visit {
+    (low_mm, high_mm) = (min(low_mm, step.to_mm), max(high_mm, step.to_mm))
+  }
+
+  link = visit[0].link
+  if F64(high_mm - low_mm) / 1000.0 > max_stub { return none }
+  match (network.node_at(link, low_mm), network.node_at(link, high_mm)) {
+    (some(node), none) | (none, some(node)) => node
+    else => none
+  }
+}
+
+// A snap on a step that goes has traveled as far as the steps before it that stay.
+fn trimmed_route(route: Route, kept: [Bool], network: Network) -> Route {
+  var steps = List<Step>(), starts_mm = List<Int>(), total_mm = 0
+  for i, step in route.steps {
+    starts_mm.push(total_mm)
+    if kept[i] {
+      steps.push(step)
+      total_mm += step.length_mm()
+    }
+  }
+
+  milestones = route.snaps.map(snap => {
+    along_mm = if kept[snap.step] {
+      (snap.offset_mm - route.steps[snap.step].from_mm).abs()
+    } else {
+      0
+    }
+
+    Milestone { reading: snap.reading, traveled_mm: starts_mm[snap.step] + along_mm }
+  })
+
+  Route.along(network, steps, milestones)
+}
+
+// `kept` begins at the fork's first step. It's none if no choice is left.
+fn trimmed_fork(fork: Fork, kept: [Bool]) -> Fork? {
+  var taken = List<Int>()
+  for i, link in fork.taken {
+    if kept[i] { taken.push(link) }
+  }
+
+  if taken.is_empty() or taken == fork.alternative { none } else { Fork { ..fork, taken } }
+}
