@@ -56,6 +56,7 @@ fn main() {
   habits = Habits { speed: 5.0, interval: 1s, noise: 5.0, stop_chance: 0.002, wild_chance: 0.001 }
   var day = ride(edit rng, city, habits, 86_400).readings
   report("a day, every second", city, day, phone)
+  report("a day, with stubs trimmed", city, day, Options { ..phone, max_stub: 15.0 })
   report("a short ride", city, day[..600], phone)
   report("noise set to 30 m", city, day[..10_000], Options { ..phone, noise: 30.0 })
   report("a day, half in poor spells", city, with_poor(day, 120, 40.0), phone)

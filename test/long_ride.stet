@@ -2,7 +2,7 @@
 // get past the package's own checks at that size.
 
 import random
-import tracematch { Link, Network, Options, match_trace }
+import tracematch { Link, Matching, Network, Options, match_trace }
 import ../bench/town { Habits, ride, town }
 
 fn main() -> u8 {
@@ -23,6 +23,14 @@ fn main() -> u8 {
   forks = match_trace(network, sparse, phone).forks.size
   (wrong_way, paths) = (found.gaps.count(gap => gap.cause is :wrong_way), found.missing_paths.size)
   Console.print("{matched} matched, {wrong_way} wrong way, {paths} missing paths, {forks} forks")
+
+  // Trimming stubs leaves fewer steps, and the same fates, gaps and missing paths.
+  trimmed = match_trace(network, day, Options { ..phone, max_stub: 15.0 })
+  lost = found.routes.sum(route => route.steps.size) - trimmed.routes.sum(route => route.steps.size)
+  Console.print("{lost} steps trimmed")
+  if lost <= 0 or trimmed != (Matching { ..found, routes: trimmed.routes, forks: trimmed.forks }) {
+    return 1
+  }
 
   // The same day, with one reading in ten poor, and another too poor to use.
   var uneven = copy day

@@ -1,8 +1,11 @@
 // Trimming the few meters by which noise pokes a route into a side street.
 
-import tracematch { Fork, Matching, Network, Options, TraceProblem, match_trace }
+import random
+import tracematch { Fork, Matching, Network, Options, Point, Reading, TraceProblem, match_trace }
+import ../bench/town { Habits, ride, town }
 import ./helpers {
-  at, causes, courier, gap_ranges, joins, links_of, map_of, picture, road, trace_of,
+  at, causes, courier, gap_ranges, joins, links_of, map_of, picture, points_along, road, shaken,
+  timed, trace_of,
 }
 
 // Link 0 comes from the west to (300, 0). Links 1, 2 and 3 go east, north and south from there.
@@ -138,4 +141,42 @@ test "a fork between two side streets goes with its stub" {
   found = trimmed(places, 15.0, network)
   expect_one_route(found, 500.0, [0, 1])
   expect found.forks.is_empty()
+}
+
+// It begins and ends at a junction, and waits for a minute at every fourth. It comes with the links
+// that were ridden.
+fn round_with_stops(seed: Int, network: Network) -> (List<Reading>, Set<Int>) {
+  var rng = random.new(seed), places = List<Point>()
+  links = ride(edit rng, network, Habits { speed: 5.0, interval: 3s, noise: 0.0 }, 80).links
+  junctions = List.filled_by(links.size - 1, i => {
+    (link, next) = (network.links[links[i]], network.links[links[i + 1]])
+    network.nodes[if link.to == next.from or link.to == next.to { link.to } else { link.from }]
+  })
+
+  for i, junction in junctions {
+    places.grow_by(if i % 4 == 3 { 20 } else { 1 }, junction)
+    if i + 1 < junctions.size { places.extend(points_along(junctions[i..i + 2], 15.0)[1..]) }
+  }
+
+  (shaken(timed(places, 3s), seed, courier), Set.of(links[1..links.size - 1]))
+}
+
+test "rounds that stop at junctions seldom list a street that wasn't ridden, and lose none" {
+  var rng = random.new(1), wrong_before = 0, wrong_after = 0
+  network = town(edit rng, 12)
+  for seed in 0..200 {
+    (readings, ridden) = round_with_stops(seed, network)
+    listed = [0.0, 15.0].map(max_stub => {
+      Set.of(
+        links_of(match_trace(network, readings, Options { ..courier, max_stub }))
+          .flat_map(links => links)
+      )
+    })
+
+    expect listed[1].has_all(ridden)
+    if listed[0] != ridden { wrong_before += 1 }
+    if listed[1] != ridden { wrong_after += 1 }
+  }
+
+  expect wrong_before > 100 and wrong_after <= 2
 }
