@@ -15,6 +15,7 @@ import ./network { Network }
 import ./path_rules
 import ./route { Route }
 import ./route_rules
+import ./stub_rules { only_trims }
 import ./stubs { without_stubs }
 import ./trace { Options, Reading, TraceProblem, check_input, is_valid_input }
 
@@ -44,6 +45,7 @@ pub fn match_usable(network: Network, readings: [Reading], options: Options) -> 
   claim blames_only_speeders(result.gaps, readings, options.speed_limit)
   claim blames_nobody_off_the_map(result.gaps, network, readings, options)
   claim gives_due_causes(result, network, readings, options)
+  claim only_trims(result, explain(network, readings, options).0, options.max_stub)
 
   (untrimmed, fork_starts) = explain(network, readings, options)
   found = without_stubs(untrimmed, fork_starts, network, readings, options)

@@ -60,6 +60,9 @@ internal fn Route.along(
   take steps: List<Step>,
   milestones: [Milestone],
 ) -> Route {
+  claim result.steps == old steps and result.snaps.size == milestones.size
+  claim every i, milestone in milestones { result.snaps[i].reading == milestone.reading }
+
   var snaps = List<Snap>(), at = 0, before_mm = 0
   for Milestone { reading, traveled_mm } in milestones {
     while before_mm + steps[at].length_mm() < traveled_mm {

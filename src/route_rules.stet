@@ -37,7 +37,9 @@ pub spec fn obeys_one_way_links(steps: [Step], network: Network) -> Bool {
   }
 }
 
-spec fn distance_mm(steps: [Step]) -> Int { steps.sum(step => (step.to_mm - step.from_mm).abs()) }
+pub spec fn distance_mm(steps: [Step]) -> Int {
+  steps.sum(step => (step.to_mm - step.from_mm).abs())
+}
 
 // Each snap is on the route, `traveled_mm` from its start, and no part of the route lies before the
 // first snap or after the last, where no reading would limit its speed.

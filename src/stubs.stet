@@ -5,6 +5,8 @@ import ./forks { Fork }
 import ./matching { Matching }
 import ./network { Network }
 import ./route { Milestone, Route, Step }
+import ./route_rules { distance_mm }
+import ./stub_rules { is_trimmed_from, only_trims }
 import ./trace { Options, Reading }
 
 // In meters. A snap may be a millimeter further from its reading than the search radius. This is
@@ -19,6 +21,8 @@ internal fn without_stubs(
   readings: [Reading],
   options: Options,
 ) -> Matching {
+  claim only_trims(result, old found, options.max_stub)
+
   if options.max_stub == 0.0 { return found }
 
   follows_gap = Set.of(found.gaps.filter_map(gap => gap.route_after))
@@ -85,8 +89,12 @@ fn root_of_stub(visit: [Step], network: Network, max_stub: F64) -> Int? {
 
 // A snap on a step that goes has traveled as far as the steps before it that stay.
 fn trimmed_route(route: Route, kept: [Bool], network: Network) -> Route {
+  claim is_trimmed_from(result, route)
+
   var steps = List<Step>(), starts_mm = List<Int>(), total_mm = 0
   for i, step in route.steps {
+    invariant distance_mm(steps) <= distance_mm(route.steps[..i])
+
     starts_mm.push(total_mm)
     if kept[i] {
       steps.push(step)
