@@ -79,3 +79,71 @@ README.md or NOTES.md allows each of these, or is silent, but each could hurt a 
 - **Some maps are slow.** Twenty readings with a noise of 30, and a silence of 56 km in the middle,
   took 16 s on 2 million links. One stray, unconnected link beside the later ten made it 45 s. Links
   of 2 m took 150 times as long as links of 80 m, with a reading a minute.
+
+## 2027-01-09, of commit 6b511ea
+The code is the same as in the review above, so I looked where that one didn't. I called the package
+from a program that isn't committed, and tried:
+- Forks: exact ties, with U-turns, waits and gaps in them, and cart trips up warehouse aisles. On
+  5,000 town rides, I compared the forks with the cost of matching again without a link of the route.
+  Of 840 forks with odds of 2 or less, none was really over 100. But some forks are missing.
+- Mixed noise: lawful rides with noises from 0.03 to 30 and ignored spells, none of which was split,
+  and rule 18 on 4,088 unmapped streets, all of which were found. Poor spells on a warehouse's map of
+  2 m links are slow, as README.md warns, at about 0.1 s a reading.
+- The wrong way, speeding and unmapped streets, alone and a block apart, with waits, drifting errors,
+  short links, and other values of `max_outliers` and `max_detour`. The causes were nearly always
+  right, though speeding in short bursts between waits often got no gap.
+- Rule 13 with U-turns, at up to 20 readings a second, and silences of up to 10 minutes.
+- 212,000 random traces with a wide range of options, on maps with loops and links of no length. None
+  panicked. README.md's example prints what it says, and the demo runs.
+
+I found two more bugs, both in forks. Each gives a guess as if there were no doubt. The cases are
+written as in the review above.
+
+### Bug 5: a trip up one of two side streets gets no fork, if the ride then carries on
+- **Input:** Links 0 to 2 join (0, 0), (296, 0), (304, 0) and (600, 0), in that order. Link 3 runs from
+  (296, 0) to (296, 200), and link 4 from (304, 0) to (304, 200). At 5 m/s, ride from (0, 0) to
+  (300, 0), up to (300, 200), back to (300, 0) and on to (600, 0), with a reading every second (201
+  readings).
+- **Right answer:** A fork between links 3, 3, 1 and links 1, 4, 4, with odds of about 1. The map and
+  the readings are symmetrical about x = 300. README.md reports a fork "if the way taken is less than
+  this many times as likely as another", and NOTES.md lets a fork's two ways share links. The doubt is
+  about which street was ridden, and not about the U-turn. There is a fork if the ride ends at
+  (300, 200), or goes back to (0, 0).
+- **What it did:** One route, on links 0, 3, 3, 1 and 2, and no fork. That's also so with a
+  `doubt_odds` of 1e6, and with a reading every 4 or 10 s.
+- **How often:** I sent a cart 20 m up an aisle, out again and onward, at 1.5 m/s with a limit of 3.
+  The aisles were 2.5 m apart, the noise was 2, and there was a reading every 5 s. Of 1,000 trips, 158
+  listed the wrong aisle, and none of those had a fork. When the cart went right through the aisle,
+  223 were wrong, and a fork named the right aisle in 174 of them.
+
+### Bug 6: a fork of any length is dropped if the ride ends near where the fork began
+- **Input:** Link 0 runs from (0, 4) to (1000, 4), and link 1 from (0, -4) to (1000, -4). At 5 m/s, ride
+  from (100, 0) to (900, 0) and back, with a reading every second (321 readings).
+- **Right answer:** A fork between links 0, 0 and links 1, 1, with odds of 1, since every reading is
+  midway between the two. NOTES.md leaves out doubt about a route's first or last 20 m, but this is
+  about all 1,600 m. There is such a fork if the ride back stops at x = 125.
+- **What it did:** One route of 1,600 m on link 0, and no fork, even with a `doubt_odds` of 1e6. It's
+  the same for a 2 km lap between two ring roads, which has no U-turn, and for a ride that ends at the
+  junction where the two lanes part. So it hits rounds that come back to their depot.
+- **How often:** I rode 300 m out and back on one of two lanes 4 m apart, with noise added and a reading
+  every 12 s. Of 1,000 rides, 98 got the wrong lane, and none of those had a fork. When the ride ended
+  60 m short of its start, 94 got the wrong lane, and 79 of those had one.
+
+### For the owner to decide
+README.md or NOTES.md allows each of these, but each could hurt a user.
+- **A silence can blame a lawful rider, or the map.** Take a block with corners at (0, 0) and
+  (300, 100), whose south side is one-way to the east. Ride lawfully round it from (0, 0) and along
+  that side again, at 5 m/s, with no readings between 40 and 180 s. That gets a `:wrong_way` gap with
+  no readings. In towns, 5 of 500 rides with a 10 minute silence got one. Likewise, a 1.9 km way round
+  by a bridge becomes a missing path across 100 m of river, if its readings are absent or ignored.
+  `max_detour` takes no account of the time that has passed.
+- **A cart that's read every 20 s loses one aisle in five.** It went up and down 60 m aisles that are
+  3 m apart, at 1.5 m/s with a limit of 3 and a noise of 0.1. Each aisle had two readings. A fifth of
+  the readings were rejected, and 405 of 2,000 aisles weren't listed, with no missing path. Read every
+  10 s, it lost none, and with a `max_detour` of 20 it lost one. README.md warns of sparse trails only
+  for unmapped streets.
+- **Another way that begins with a U-turn is no fork, though it uses other streets.** Links join
+  (-300, 0) to (0, 0), and (50, 100) to (50, 400), and go round the square between (0, 0) and
+  (100, 100). Readings are at (-200, 0), (50, 0) and (50, 200), at 0, 50 and 110 s. The route goes on
+  round the east side. Turning back to take the west side is just as long, and the route is only 7.4
+  times as likely, but there's no fork. NOTES.md says that doubt about a U-turn isn't one.
