@@ -103,3 +103,27 @@ pub fn swerve(aside: Int, noise: F64?) -> List<Reading> {
   places = List.filled_by(11, i => (50 + 50 * i, if 4 <= i <= 6 { aside } else { 0 }))
   with_noise(trace_of(places, 10s), i => if 4 <= i <= 6 { noise } else { none })
 }
+
+// A place that a vehicle goes straight to, and how many seconds it waits there.
+pub data Call { place: Point, wait: F64 = 0.0 }
+
+// Exact readings of a vehicle that makes these calls at a steady speed.
+pub fn making_calls(calls: [Call], speed: F64, interval: Duration) -> List<Reading> {
+  var points = List<Point>(), from = calls[0].place, left_at = 0.0
+  for Call { place, wait } in calls {
+    took = from.distance_to(place) / speed
+    loop {
+      seconds = (interval * points.size).float_seconds() - left_at
+      if seconds > took + wait + 1e-9 { break }
+      part = if seconds < took and took > 0.0 { seconds / took } else { 1.0 }
+      points.push(Point {
+        x: from.x + (place.x - from.x) * part,
+        y: from.y + (place.y - from.y) * part,
+      })
+    }
+
+    (from, left_at) = (place, left_at + took + wait)
+  }
+
+  timed(points, interval)
+}
