@@ -1,6 +1,8 @@
 // A vehicle that turns back on a two-way link, once or again and again.
 
-import tracematch { Reading, match_trace }
+import random { Rng }
+import tracematch { Link, Network, Options, Reading, match_trace }
+import ../bench/town { town }
 import ./helpers { Call, at, courier, making_calls, road, shaken }
 
 // A ride along the road that waits at its middle, and then goes back this far before it carries on.
@@ -28,4 +30,91 @@ test "noise seldom splits a ride that doubles back" {
   }
 
   expect split <= 2
+}
+
+// Where a vehicle is: `along_mm` from the node `behind`, on one of that node's links.
+data Place { link: Int, behind: Int, along_mm: Int }
+
+fn other_end(link: Link, node: Int) -> Int { link.from + link.to - node }
+
+fn Place.call(self, network: Network, wait: F64) -> Call {
+  is_forward = network.links[@link].from == @behind
+  offset_mm = if is_forward { @along_mm } else { network.lengths_mm[@link] - @along_mm }
+  Call { place: network.point_at(@link, offset_mm), wait }
+}
+
+// Goes on by any lawful way, and adds a call at each node. It turns back only at a dead end.
+fn Place.go(edit self, distance_mm: Int, network: Network, edit calls: List<Call>, edit rng: Rng) {
+  @along_mm += distance_mm
+  while @along_mm > network.lengths_mm[@link] {
+    @along_mm -= network.lengths_mm[@link]
+    @behind = other_end(network.links[@link], @behind)
+    calls.push(Call { place: network.nodes[@behind] })
+
+    var exits = List<Int>()
+    for id, link in network.links {
+      may_leave = link.from == @behind or (link.to == @behind and not link.is_one_way)
+      if may_leave and id != @link { exits.push(id) }
+    }
+
+    if not exits.is_empty() { @link = exits[rng.below(exits.size)] }
+  }
+}
+
+// A lawful round that turns back wherever it can, after moves of about one size. It may wait at
+// some of its turns, at every other one or at all of them.
+fn round_with_turns(edit rng: Rng, network: Network) -> List<Call> {
+  var place = Place { link: 0, behind: network.links[0].from, along_mm: 0 }
+  var calls: List<Call> = [place.call(network, 0.0)]
+  place.go(200_000, network, edit calls, edit rng)
+
+  (size_mm, variety_mm) = (5000 + rng.below(60_000), [1, 5000, 40_000][rng.below(3)])
+  wait_chances = [[0.0, 0.0], [0.5, 0.5], [1.0, 0.0], [1.0, 1.0]][rng.below(4)]
+  for turn in 0..[1, 2, 2, 3, 20][rng.below(5)] {
+    wait = if rng.chance(wait_chances[turn % 2]) { [3.0, 10.0, 60.0][rng.below(3)] } else { 0.0 }
+    calls.push(place.call(network, wait))
+    if not network.links[place.link].is_one_way {
+      place.behind = other_end(network.links[place.link], place.behind)
+      place.along_mm = network.lengths_mm[place.link] - place.along_mm
+    }
+
+    place.go(size_mm + rng.below(variety_mm), network, edit calls, edit rng)
+  }
+
+  place.go(100_000, network, edit calls, edit rng)
+  calls + [place.call(network, 0.0)]
+}
+
+// A map, and exact readings of a round on it that has at least 15% of the limit to spare.
+fn any_round(edit rng: Rng) -> (Network, List<Reading>) {
+  network = if rng.chance(0.5) { road() } else { town(edit rng, 4) }
+  speed = courier.speed_limit * [0.2, 0.55, 0.85][rng.below(3)]
+  interval = [250ms, 1s, 1s, 2s, 3s, 5s, 8s][rng.below(7)]
+  (network, making_calls(round_with_turns(edit rng, network), speed, interval))
+}
+
+test "a lawful round has no gap, however it turns back and waits" (seed: u32) {
+  var rng = random.new(seed)
+  (network, readings) = any_round(edit rng)
+  found = match_trace(network, readings, Options { ..courier, max_outliers: rng.below(4) })
+  expect found.routes.size == 1 and found.gaps.is_empty()
+}
+
+test "noise doesn't split a lawful round that turns back" {
+  for seed in 0..300 {
+    var rng = random.new(seed)
+    (network, readings) = any_round(edit rng)
+    expect match_trace(network, shaken(readings, seed, courier), courier).gaps.is_empty()
+  }
+}
+
+test "many brief trips from a long wait don't make a gap of it" {
+  (trip, interval, max_outliers) = each((32, 1s, 2), (38, 2s, 2), (38, 3s, 1), (38, 5s, 0))
+  calls = List.filled_by(61, i => Call {
+    place: at(300 + trip * [0, 1, 0, -1][i % 4], 0),
+    wait: if i % 2 == 0 { 100.0 } else { 0.0 },
+  })
+
+  options = Options { ..courier, max_outliers }
+  expect match_trace(road(), making_calls(calls, 5.0, interval), options).gaps.is_empty()
 }
