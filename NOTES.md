@@ -33,6 +33,8 @@ None.
 19. With `max_stub` at 0, nothing is trimmed, and no time is spent on it.
 20. Trimming stubs changes no reading's fate, and no gap, cause or missing path.
 21. Trimming stubs never adds a link to a route, or makes it longer.
+22. A vehicle that keeps to my links, with 15% of the limit to spare, gets no gap or missing path just
+    for turning back on a two-way link.
 
 ## Other rules
 A rule about one reading takes that reading's noise, and a rule about two takes the larger. Ignored
@@ -63,7 +65,8 @@ readings are left out before any of these apply, apart from those that refuse a 
   still take a route a few times round a loop of that size.
 - Poor readings that are a stop by themselves still are if a good one was taken on the way there.
 - A stop carries on past a reading that's over 4 times the noise from it, if at least four of the next
-  six come back. One that's over 8 times the noise away isn't counted as part of the stop.
+  six come back, and no more than `max_outliers` in a row are that far. One that's over 8 times the
+  noise away isn't counted as part of the stop.
 - Rule 18 also holds for good readings that fit no route for another reason, such as going the wrong
   way, unless they're in a stop and near a link.
 - A gap has one cause. If it's partly the wrong way, and partly off the map for more readings than can

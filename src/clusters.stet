@@ -106,7 +106,7 @@ fn first_cluster(readings: [Reading], options: Options) -> (Cluster, Size) {
 }
 
 // The first readings that stay within their search radius of their mean, and where they end. A stop
-// carries on past one that doesn't, if most of the next few do.
+// carries on past one that doesn't, if the next ones come back.
 fn gather(readings: [Reading], options: Options) -> (Cluster, Size) {
   noise = options.noise_of(readings[0])
   var cluster = Cluster {
@@ -121,11 +121,9 @@ fn gather(readings: [Reading], options: Options) -> (Cluster, Size) {
   for at in 1..readings.size {
     radius = options.radius_of(readings[at])
     distance = readings[at].position.distance_to(cluster.mean)
-    if distance > radius {
-      ahead = readings[at + 1..].first_items(full_size)
-      returns =
-        ahead.count(next => next.position.distance_to(cluster.mean) <= options.radius_of(next))
-      if not (cluster.is_stop() and returns > full_size / 2) { return (cluster, at) }
+    if distance > radius
+        and not (cluster.is_stop() and come_back(readings[at + 1..], cluster.mean, options)) {
+      return (cluster, at)
     }
 
     if distance > 2.0 * radius {
@@ -136,4 +134,14 @@ fn gather(readings: [Reading], options: Options) -> (Cluster, Size) {
   }
 
   (cluster, readings.size)
+}
+
+// Whether most of the next few readings are near a place, and one is before too many have strayed
+// to be outliers. A longer trip needs U-turns, and a few of those cost more than a gap that has the
+// whole of one stop in it.
+fn come_back(next: [Reading], place: Point, options: Options) -> Bool {
+  are_near = next.first_items(full_size)
+    .map(reading => reading.position.distance_to(place) <= options.radius_of(reading))
+  are_near.count(is_near => is_near) > full_size / 2
+    and are_near.first_items(options.max_outliers).has(true)
 }

@@ -19,6 +19,10 @@ const unmatched_cost = 5.0
 // search radius, whatever its weight.
 const rejection_cost = 3.0
 
+// Turning back at a reading. Two of these have to cost well under a split, even with the stirring
+// between them, or a vehicle that doubles back would be taken to have jumped.
+const turning_cost = 5.0
+
 // Going as far as the noise during a stop, if its readings counted in full.
 const stirring_cost = 1.0
 
@@ -105,7 +109,7 @@ internal fn Model.outliers_cost(self, first: Int, end: Int) -> F64 {
 // shuffling back and forth to follow the noise. Where they're far apart, that cost would have a
 // delivery up a side street rejected as an outlier.
 internal fn Model.u_turn_cost(self, at: Int) -> F64 {
-  if at > 0 and @are_far_apart(at - 1, at) { 2.0 } else { 8.0 }
+  if at > 0 and @are_far_apart(at - 1, at) { 2.0 } else { turning_cost }
 }
 
 // Whether two readings are too far apart to have been taken in one place.
