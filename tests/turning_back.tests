@@ -32,6 +32,45 @@ test "noise seldom splits a ride that doubles back" {
   expect split <= 2
 }
 
+test "doubling back is counted in the route's length" {
+  readings = overshoot(45, 30.0)
+  expect readings.size == 169
+  expect 660.0 <= match_trace(road(), readings, courier).routes[0].length() <= 700.0
+}
+
+// Goes back and forth from x = 100, for 39 lengths in all.
+fn shuttle(length: Int, interval: Duration) -> List<Reading> {
+  making_calls(
+    List.filled_by(40, i => Call { place: at(100 + length * (i % 2), 0) }),
+    5.0,
+    interval,
+  )
+}
+
+test "a cart that shuttles 40 m has its travel counted" {
+  readings = shuttle(40, 3s)
+  expect readings.size == 105
+  found = match_trace(road(), readings, courier)
+  expect found.routes.size == 1 and found.gaps.is_empty()
+  expect 1200.0 <= found.routes[0].length() <= 1600.0
+}
+
+test "a vehicle that's parked on a two-way street doesn't shuttle" {
+  calls = [
+    Call { place: at(0, 0) },
+    Call { place: at(300, 0), wait: 600.0 },
+    Call { place: at(600, 0) },
+  ]
+  interval = each(1s, 3s)
+  var wrong = 0
+  for seed in 0..200 {
+    found = match_trace(road(), shaken(making_calls(calls, 5.0, interval), seed, courier), courier)
+    if found.routes.size != 1 or found.routes[0].length() > 650.0 { wrong += 1 }
+  }
+
+  expect wrong <= 2
+}
+
 // Where a vehicle is: `along_mm` from the node `behind`, on one of that node's links.
 data Place { link: Int, behind: Int, along_mm: Int }
 
