@@ -1,9 +1,9 @@
 // A vehicle that turns back on a two-way link, once or again and again.
 
 import random { Rng }
-import tracematch { Link, Network, Options, Reading, match_trace }
+import tracematch { Link, Network, Options, Point, Reading, match_trace }
 import ../bench/town { town }
-import ./helpers { Call, at, courier, making_calls, road, shaken }
+import ./helpers { Call, at, courier, making_calls, map_of, road, shaken }
 
 // A ride along the road that waits at its middle, and then goes back this far before it carries on.
 fn overshoot(back: Int, wait: F64) -> List<Reading> {
@@ -69,6 +69,48 @@ test "a vehicle that's parked on a two-way street doesn't shuttle" {
   }
 
   expect wrong <= 2
+}
+
+// README.md gives this rule.
+test "every move back or to and fro is counted, unless it's small enough to be left out" (
+  seed: u32,
+) {
+  var rng = random.new(seed)
+  speed = courier.speed_limit * [0.2, 0.55, 0.85][rng.below(3)]
+  interval = [250ms, 500ms, 1s, 2s, 3s, 5s, 8s][rng.below(7)]
+  (spacing, wait_chance) = (speed * interval.float_seconds(), [0.0, 0.0, 0.3, 1.0][rng.below(4)])
+  smallest = courier.noise * (if wait_chance > 0.0 { 8.0 } else { 6.0 }) + spacing
+  (turns, variety) = ([2, 2, 4, 20][rng.below(4)], [1.0, 5.0, 40.0][rng.below(3)])
+
+  var calls: List<Call> = [Call { place: at(0, 0) }], x = 200.0 + rng.float() * 50.0
+  for turn in 0..turns {
+    wait = if rng.chance(wait_chance) { [3.0, 10.0, 100.0][rng.below(3)] } else { 0.0 }
+    calls.push(Call { place: Point { x, y: 0.0 }, wait })
+    x += (smallest + rng.float() * variety) * [-1.0, 1.0][turn % 2]
+  }
+
+  readings = making_calls(calls + [Call { place: Point { x: x + 200.0, y: 0.0 } }], speed, interval)
+  var seen = 0.0
+  for i in 1..readings.size {
+    seen += readings[i - 1].position.distance_to(readings[i].position)
+  }
+
+  found = match_trace(map_of([(-2000, 0), (2000, 0)], "0-1"), readings, courier)
+  expect found.routes.size == 1 and found.routes[0].steps.size == turns + 1
+  expect -0.01 <= (seen - found.routes[0].length()) / F64(turns) <= 5.0 * courier.noise
+}
+
+test "noise seldom adds a move back to a ride that only crawls or waits" {
+  (speed, wait) = each((0.5, 0.0), (1.5, 15.0), (5.0, 15.0), (5.0, 60.0))
+  calls = [Call { place: at(0, 0) }, Call { place: at(100, 0), wait }, Call { place: at(200, 0) }]
+  readings = making_calls(calls, speed, each(1s, 3s, 10s))
+  var extra = 0.0
+  for seed in 0..50 {
+    found = match_trace(road(), shaken(readings, seed, courier), courier)
+    extra += found.routes.sum(route => route.length()) - 200.0
+  }
+
+  expect extra / 50.0 < courier.noise
 }
 
 // Where a vehicle is: `along_mm` from the node `behind`, on one of that node's links.
