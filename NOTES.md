@@ -35,6 +35,8 @@ None.
 21. Trimming stubs never adds a link to a route, or makes it longer.
 22. A vehicle that keeps to my links, with 15% of the limit to spare, gets no gap or missing path just
     for turning back on a two-way link.
+23. A move back, or to and fro, is counted in my route's length unless it's too small to tell from
+    noise. README.md says how small. A parked vehicle stays put.
 
 ## Other rules
 A rule about one reading takes that reading's noise, and a rule about two takes the larger. Ignored
@@ -56,13 +58,17 @@ readings are left out before any of these apply, apart from those that refuse a 
 - A route with a gap on each side is dropped into the gap if it's shorter than 8 times the smallest
   noise among its readings, unless the vehicle stayed there for 20 times as long as that distance
   takes at the limit.
-- Readings that are taken in one place count for as much as six, however many there are. If their
-  noise differs, that's at most six of the best, and poor ones take little from a good one's share.
+- A trail turns back where it goes more than 5.8 times the noise, and then comes that far back, within
+  about 45 degrees of the way that it went. That doesn't count among more than six readings in one
+  place, unless they spread by over 1.44 times their noise along some line.
+- Readings that are taken in one place count for as much as six, however many there are, and six more
+  for each time that the trail turns back among them. If their noise differs, that's at most six of
+  the best, and poor ones take little from a good one's share.
 - More than six readings in one place are a stop, if their root mean square distance from their mean
-  is at most 1.75, with each measured in its own noise. Good readings count most toward that mean.
-  The route stays put there unless the readings clearly leave it, so real moves that small, such as
-  laps of a square 3 times the noise across, may be lost. Readings that aren't seen to be a stop may
-  still take a route a few times round a loop of that size.
+  is at most 1.75, with each measured in its own noise, and the trail doesn't turn back among them.
+  Good readings count most toward that mean. The route stays put there unless the readings clearly
+  leave it, so real moves that small, such as laps of a square 3 times the noise across, may be lost.
+  Readings that aren't seen to be a stop may still take a route a few times round a loop of that size.
 - Poor readings that are a stop by themselves still are if a good one was taken on the way there.
 - A stop carries on past a reading that's over 4 times the noise from it, if at least four of the next
   six come back, and no more than `max_outliers` in a row are that far. One that's over 8 times the

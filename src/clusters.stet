@@ -3,9 +3,12 @@
 // They tend to share one error. If each counted in full, a minute at a red light could outweigh the
 // rest of a ride, and pull the route up the wrong street. So a cluster of readings shares a fixed
 // weight, however many it has. Its poor readings take little of that from its good ones.
+//
+// A vehicle that goes to and fro stays near one place too. Each of its passes gets that weight.
 
 import ./geometry { Point }
 import ./trace { Options, Reading, is_poor_beside }
+import ./turns { turns_of }
 
 // A cluster counts for as much as this many readings.
 const full_size = 6
@@ -14,28 +17,42 @@ const full_size = 6
 // its own noise. Noise alone makes it about 1.4.
 const stop_spread = 1.75
 
+// How far a parked vehicle's readings may be from their mean along any one line, measured in the
+// same way. Noise alone makes it about 1.
+const parked_spread = 1.44
+
 // A reading's part in its cluster. Its weight is above 0, and at most 1. If the cluster is a stop,
 // `stop` is its position among the stops. `least_noise` is that of the cluster's best reading.
-internal data Share { weight: F64, stop: Int?, least_noise: F64 }
+internal data Share { weight: F64, stop: Int?, least_noise: F64, turns_back: Bool }
 
 // The range of a stop's noise, and the weight of its best reading.
 internal data Stop { least_noise: F64, most_noise: F64, weight: F64 }
 
 internal fn shares_and_stops(readings: [Reading], options: Options) -> (List<Share>, List<Stop>) {
+  turns = turns_of(readings, options)
   var shares = List<Share>(), stops = List<Stop>()
   while shares.size < readings.size {
     first = shares.size
     (cluster, end) = first_cluster(readings[first..], options)
+
+    // A parked vehicle's noise turns back too, now and then.
+    turn_count = if cluster.may_be_moving() {
+      turns[first..first + end].count(turn => turn)
+    } else {
+      0
+    }
+
     var stop: Int? = none
-    if cluster.is_stop() {
+    if cluster.is_stop() and turn_count == 0 {
       stop = stops.size
       (least_noise, most_noise) = (cluster.least_noise, cluster.most_noise)
       stops.push(Stop { least_noise, most_noise, weight: cluster.weight_at(least_noise) })
     }
 
-    for reading in readings[first..first + end] {
-      weight = cluster.weight_at(options.noise_of(reading))
-      shares.push(Share { weight, stop, least_noise: cluster.least_noise })
+    for at in first..first + end {
+      weight = min(cluster.weight_at(options.noise_of(readings[at])) * F64(turn_count + 1), 1.0)
+      turns_back = turn_count > 0 and turns[at]
+      shares.push(Share { weight, stop, least_noise: cluster.least_noise, turns_back })
     }
 
     for at in cluster.absences {
@@ -57,6 +74,9 @@ data Cluster {
   // squares of their distances from the mean.
   mean: Point,
   scatter: F64 = 0.0,
+  // How much more of the scatter is along x than along y, and along one diagonal than the other.
+  stretch: F64 = 0.0,
+  slant: F64 = 0.0,
   // The readings during a stop that are too far off to be part of it.
   absences: List<Int> = [],
 }
@@ -69,6 +89,9 @@ fn Cluster.add(edit self, position: Point, noise: F64) {
   @least_noise = min(@least_noise, noise)
   @most_noise = max(@most_noise, noise)
   @worth += worth
+  (dx, dy, part) = (position.x - @mean.x, position.y - @mean.y, worth * (1.0 - worth / @worth))
+  @stretch += part * (dx * dx - dy * dy)
+  @slant += part * 2.0 * dx * dy
   before = position.distance_to(@mean)
   @mean = @mean.toward(position, worth / @worth)
   @scatter += worth * before * position.distance_to(@mean)
@@ -83,6 +106,12 @@ fn Cluster.weight_at(self, noise: F64) -> F64 {
 // It has too many readings to count in full, and noise is nearly enough to explain their scatter.
 fn Cluster.is_stop(self) -> Bool {
   @size > full_size and (@scatter / F64(@size)).sqrt() <= stop_spread * @noise
+}
+
+// It has too few readings to tell, or they're more drawn out than a parked vehicle's.
+fn Cluster.may_be_moving(self) -> Bool {
+  widest_scatter = (@scatter + @stretch.hypot(@slant)) / 2.0
+  @size <= full_size or (widest_scatter / F64(@size)).sqrt() > parked_spread * @noise
 }
 
 // The first cluster, and where it ends. The last good reading on the way to an indoor stop would

@@ -23,3 +23,19 @@ test "poor readings in one place share a weight, and take little of a good one's
     shares_and_stops(readings_of([(0.0, 5.0)][..] + List.filled(59, (0.0, 50.0))), options)
   expect shares[0].weight == 1.0 and shares[1..].all(share => share.weight == 0.1)
 }
+
+test "a cluster may be moving if it's longer than 5 times the noise, in any direction" {
+  // Evenly spaced readings spread by their length over √12.
+  (length, is_moving) = each((24.9, false), (25.1, true))
+  angle = each(0.0, 30.0, 45.0, 90.0, 135.0).to_radians()
+  readings = List.filled_by(100, i => {
+    along = length * F64(i) / 100.0
+    Reading {
+      time: Moment.epoch(),
+      position: Point { x: along * angle.cos(), y: along * angle.sin() },
+    }
+  })
+
+  (cluster, end) = gather(readings, options)
+  expect end == 100 and cluster.may_be_moving() == is_moving
+}

@@ -105,11 +105,19 @@ internal fn Model.outliers_cost(self, first: Int, end: Int) -> F64 {
   if first == end { 0.0 } else { rejection_cost * @weight(first) + @gap_cost(first, end) }
 }
 
-// Turning back at a reading. Where readings are close together, a high cost keeps the route from
-// shuffling back and forth to follow the noise. Where they're far apart, that cost would have a
-// delivery up a side street rejected as an outlier.
+// A U-turn is cheaper where the trail shows one. Otherwise a delivery up a side street would be
+// rejected as an outlier, and a shuttle left standing in mid-run. It's dearer where one reading's
+// error might pay for it, or the route would poke into side streets to follow the noise.
 internal fn Model.u_turn_cost(self, at: Int) -> F64 {
-  if at > 0 and @are_far_apart(at - 1, at) { 2.0 } else { turning_cost }
+  if at > 0 and @are_far_apart(at - 1, at) { return 2.0 }
+  if @shares[at].turns_back { return 3.0 }
+  if at > 0 and @may_have_strayed(at) { max(7.0 * @weight(at), turning_cost) } else { turning_cost }
+}
+
+// Whether a reading disagrees with the one before it, but by no more than noise may.
+fn Model.may_have_strayed(self, at: Int) -> Bool {
+  (from, to) = (@readings[at - 1], @readings[at])
+  2.0 < from.position.distance_to(to.position) / @options.noise_between(from, to) <= 5.0
 }
 
 // Whether two readings are too far apart to have been taken in one place.

@@ -3,7 +3,7 @@
 import random { Rng }
 import tracematch { Link, Network, Options, Point, Reading, match_trace }
 import ../bench/town { town }
-import ./helpers { Call, at, courier, making_calls, map_of, road, shaken }
+import ./helpers { Call, at, courier, making_calls, map_of, road, shaken, trace_of }
 
 // A ride along the road that waits at its middle, and then goes back this far before it carries on.
 fn overshoot(back: Int, wait: F64) -> List<Reading> {
@@ -97,7 +97,10 @@ test "every move back or to and fro is counted, unless it's small enough to be l
 
   found = match_trace(map_of([(-2000, 0), (2000, 0)], "0-1"), readings, courier)
   expect found.routes.size == 1 and found.routes[0].steps.size == turns + 1
-  expect -0.01 <= (seen - found.routes[0].length()) / F64(turns) <= 5.0 * courier.noise
+
+  // A turn may be snapped as far as the noise past its reading, and that counts there and back.
+  lost_per_turn = (seen - found.routes[0].length()) / F64(turns)
+  expect -2.0 * courier.noise <= lost_per_turn <= 5.0 * courier.noise
 }
 
 test "noise seldom adds a move back to a ride that only crawls or waits" {
@@ -187,6 +190,27 @@ test "noise doesn't split a lawful round that turns back" {
     (network, readings) = any_round(edit rng)
     expect match_trace(network, shaken(readings, seed, courier), courier).gaps.is_empty()
   }
+}
+
+test "a short move back between two short waits doesn't split the route" {
+  (back, interval) = (each(20..30), 1s * each(2, 3, 5, 8, 15))
+  wait = (interval * each(2..8)).float_seconds()
+  calls = [
+    Call { place: at(0, 0) },
+    Call { place: at(300, 0), wait },
+    Call { place: at(300 - back, 0), wait },
+    Call { place: at(600, 0) },
+  ]
+
+  expect match_trace(road(), making_calls(calls, 7.5, interval), courier).gaps.is_empty()
+}
+
+test "going to and fro round a corner doesn't split the route, though it's seldom read" {
+  network = map_of([(-300, 0), (0, 0), (300, 0), (0, 300)], "0-1 1-2 1-3")
+  (along, up) = (each(12..30), each(12..30))
+  turns = List.filled_by(20, i => [(-along, 0), (0, up), (along, 0), (0, up)][i % 4])
+  readings = trace_of([(-100, 0), (-60, 0)][..] + turns + [(0, 60), (0, 100)], 10s)
+  expect match_trace(network, readings, courier).gaps.is_empty()
 }
 
 test "many brief trips from a long wait don't make a gap of it" {
