@@ -37,6 +37,8 @@ None.
     for turning back on a two-way link.
 23. A move back, or to and fro, is counted in my route's length unless it's too small to tell from
     noise. README.md says how small. A parked vehicle stays put.
+24. Wild readings never turn speeding along my links into a missing path. README.md says which
+    readings can't be known to be wild.
 
 ## Other rules
 A rule about one reading takes that reading's noise, and a rule about two takes the larger. Ignored
@@ -85,6 +87,10 @@ readings are left out before any of these apply, apart from those that refuse a 
   of the route before it and the middle of the route after it. "More speed" is 4 times the limit,
   with one-way links open in both directions. It's any speed if the trail across the gap jumps, or
   gets ahead of the limit by over 8 times the noise in 1, 2, 4 or another power of two readings.
+- Where wild readings break a speeder's trail, a stretch keeps to the links if each of its readings is
+  within 4 times the noise of one. Up to `max_outliers` may be further if the stretch is cut off from
+  both ends of its gap, or if the rider plainly sped in that gap, which also rules out a shortcut. That
+  means outrunning the limit by over 4 times the noise, between two readings that are near links.
 - A missing path either joins two routes, or goes further than 8 times the noise from its first reading.
 - Forks don't overlap along the route, though they may share readings. Doubt about a U-turn or the
   direction along one link isn't a fork, and nor is doubt about the first or last few meters of a

@@ -133,10 +133,30 @@ fn diagnose_gap(
     return (:too_fast, [])
   }
 
-  found =
-    stretches.filter_map(stretch => missing_path(gap, index, stretch, routes, readings, options))
+  var suspects = stretches.filter(stretch => {
+    missing_path(gap, index, stretch, routes, readings, options) is not none
+  })
+
+  // Wild readings can keep a gap from closing under any rules, so then each stretch is judged
+  // alone.
   (first, last) = gap.span()
-  jumps = stretches.size > 1 or not is_in_reach(readings[first], readings[last], options)
+  is_broken = stretches[0].size <= last - first
+  if is_broken
+      and not is_excused
+      and not is_off_the_map(gap, model)
+      and two_way.goes_against_a_link(around)
+      and are_wrong_way(suspects, two_way) {
+    return (:wrong_way, [])
+  }
+
+  if is_broken and may_have_sped and outruns_on_the_map(around, 0.0, model) {
+    has_plainly_sped = outruns_on_the_map((first, last), noisy_excess, model)
+    suspects.retain(stretch => shows_a_street(stretch, gap, has_plainly_sped, at_speed, model))
+  }
+
+  found =
+    suspects.filter_map(stretch => missing_path(gap, index, stretch, routes, readings, options))
+  jumps = is_broken or not is_in_reach(readings[first], readings[last], options)
   (if may_have_sped and jumps and found.is_empty() { :too_fast } else { :unmapped }, found)
 }
 
@@ -178,14 +198,26 @@ fn Rematch.follows(self, span: (Int, Int)) -> Bool {
   has_closed(span, @gaps) and end - first == span.1 - span.0 + 1
 }
 
-// Whether it uses a one-way link in the wrong direction, in a span that it crosses on one route. A
-// gap may also close because it has only moved, since steady speeding can be split almost anywhere.
+// Whether a speeder could have got to a span from the last reading that's matched before it, and on
+// from there to the next.
+fn Rematch.could_visit(self, span: (Int, Int)) -> Bool {
+  readings = @model.readings
+  options = Options { ..@model.options, speed_limit: @model.options.speed_limit * F64(speeding) }
+  before = @states[..@states.partition_point(state => state.reading < span.0)].last_items(1)
+  after = @states[@states.partition_point(state => state.reading <= span.1)..].first_items(1)
+  before.all(state => is_in_reach(readings[state.reading], readings[span.0], options))
+    and after.all(state => is_in_reach(readings[span.1], readings[state.reading], options))
+}
+
+// Whether it uses a one-way link in the wrong direction in a span. A gap may also close because it
+// has only moved, since steady speeding can be split almost anywhere.
 fn Rematch.goes_against_a_link(self, span: (Int, Int)) -> Bool {
   network = @model.network
   states = @states_across(span)
   for i, state in states {
     if not network.allows(state.arc) { return true }
     if i > 0
+        and state.previous() is not none
         and arcs_between(states[i - 1], state.on_arrival(network), @model)
           .any(arc => not network.allows(arc)) {
       return true
@@ -290,6 +322,48 @@ fn gets_ahead(from: Reading, to: Reading, options: Options, allowance: F64) -> B
   from.position.distance_to(to.position) > in_time + allowance
 }
 
+// Whether opening one-way links closes all of the stretches, and goes against one in some of them.
+fn are_wrong_way(stretches: [List<Int>], two_way: Rematch) -> Bool {
+  spans = stretches.map(stretch => (stretch[0], stretch[stretch.size - 1]))
+  spans.all(span => has_closed(span, two_way.gaps))
+    and spans.any(span => two_way.goes_against_a_link(span))
+}
+
+// Whether some reading in a span outruns the limit by more than `excess` times the noise, with both
+// it and the one before it near links. A jump to a wild reading seldom counts.
+fn outruns_on_the_map(span: (Int, Int), excess: F64, model: Model) -> Bool {
+  for at in span.0..span.1 {
+    (from, to) = (model.readings[at], model.readings[at + 1])
+    allowance = max(excess * model.options.noise_between(from, to), rounding)
+    if gets_ahead(from, to, model.options, allowance)
+        and model.is_near_a_link(at)
+        and model.is_near_a_link(at + 1) {
+      return true
+    }
+  }
+
+  false
+}
+
+// Whether a stretch of a speeder's broken trail is more than wild readings, or travel along links.
+// A few readings off the map prove nothing if the rider plainly sped, or if they're cut off from
+// both ends of the gap.
+fn shows_a_street(
+  stretch: [Int],
+  gap: Gap,
+  has_plainly_sped: Bool,
+  at_speed: Rematch,
+  model: Model,
+) -> Bool {
+  span = (stretch[0], stretch[stretch.size - 1])
+  is_cut_off = gap.span().0 < span.0 and span.1 < gap.span().1
+  if is_cut_off and not at_speed.could_visit(span) { return false }
+
+  excusable = if has_plainly_sped or is_cut_off { model.options.max_outliers } else { 0 }
+  stretch.count(at => not model.is_near_a_link(at)) > excusable
+    or (not has_plainly_sped and may_be_shortcut(span, at_speed, model))
+}
+
 // Whether the trail across a gap jumps, or gets far ahead of the limit. A ride may come back to
 // where it began, so this compares readings that are 1, 2, 4 and so on apart.
 fn races(stretches: [List<Int>], readings: [Reading], options: Options) -> Bool {
@@ -323,8 +397,6 @@ fn is_explained_by_racing(gap: Gap, around: (Int, Int), model: Model) -> Bool {
 // long way round. That's the likelier if the trail saves more distance than noise could explain,
 // and breaks the limit by no more than noise could. The readings' speed can't settle it alone,
 // since a vehicle that's a little over the limit gains less at each reading than noise does.
-//
-// The faster matching has to cross the gap's span on one route.
 fn may_be_shortcut(span: (Int, Int), at_speed: Rematch, model: Model) -> Bool {
   claim if outruns_noise(span, model.readings, model.options) { not result }
 
@@ -332,6 +404,7 @@ fn may_be_shortcut(span: (Int, Int), at_speed: Rematch, model: Model) -> Bool {
 
   states = at_speed.states_across(span)
   for i in 1..states.size {
+    if states[i].previous() is none { continue }
     if saves_distance(states[i - 1..i + 1], at_speed.model) { return true }
     for rejected in states[i - 1].reading + 1..states[i].reading {
       if at_speed.states_around(rejected) is some(way) and saves_distance(way, at_speed.model) {

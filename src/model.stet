@@ -76,6 +76,10 @@ fn Model.noise_mm(self, reading: Int) -> F64 { @options.noise_of(@readings[readi
 // How far a reading may be from the place that it's snapped to, in meters.
 internal fn Model.radius(self, reading: Int) -> F64 { @options.radius_of(@readings[reading]) }
 
+internal fn Model.is_near_a_link(self, reading: Int) -> Bool {
+  @network.passes_near(@readings[reading].position, @radius(reading))
+}
+
 internal fn Model.is_poor_beside(self, reading: Int, other: Int) -> Bool {
   is_poor_beside(@options.noise_of(@readings[reading]), @options.noise_of(@readings[other]))
 }

@@ -37,8 +37,7 @@ internal fn overruled_readings(matched: [Bool], model: Model) -> Set<Int> {
 
 // It costs little to reject a reading in a stop, so that shows nothing if it's near a link.
 fn is_parked_on_the_map(reading: Int, model: Model) -> Bool {
-  model.shares[reading].stop is not none
-    and model.network.passes_near(model.readings[reading].position, model.radius(reading))
+  model.shares[reading].stop is not none and model.is_near_a_link(reading)
 }
 
 // Counts on from a reading that doesn't fit the map, passing over those that are poor beside it,
