@@ -1,6 +1,8 @@
 import random { Rng }
 import tracematch { Link, Network, Options, Point, match_trace }
-import ./helpers { at, bike, courier, map_of, ride, shaken, timed, trace_of, with_noise }
+import ./helpers {
+  at, bike, courier, map_of, points_along, ride, shaken, timed, trace_of, with_noise,
+}
 
 // A road that divides at node 1 into two lanes, 4 m apart, which meet again at node 6.
 fn island() -> Network {
@@ -259,4 +261,17 @@ test "a choice between two readings doesn't depend on how finely its ways are dr
     found => found.map(fork => (fork.parts_at, fork.rejoins_at)) == [(some(0), some(3))]
   )
   expect forks[1][0].odds.ln().is_near(forks[0][0].odds.ln(), 0.001)
+}
+
+test "a trip up one of two side streets is a fork, though the ride comes out and carries on" {
+  places = [(0, 0), (296, 0), (304, 0), (600, 0), (296, 200), (304, 200)]
+  corners = [at(0, 0), at(300, 0), at(300, 200), at(300, 0), at(600, 0)]
+  seconds = each(1, 4, 10)
+  readings = timed(points_along(corners, 5.0 * F64(seconds)), 1s * seconds)
+  found = match_trace(map_of(places, "0-1 1-2 2-3 1-4 2-5"), readings, courier)
+  expect found.routes.size == 1 and found.forks.size == 1
+
+  fork = found.forks[0]
+  expect fork.parts_at == 1 and fork.rejoins_at == 2 and fork.odds < 2.0
+  expect [fork.taken, fork.alternative].sorted() == [[1, 4, 4], [3, 3, 1]]
 }
