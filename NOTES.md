@@ -39,6 +39,7 @@ None.
     noise. README.md says how small. A parked vehicle stays put.
 24. Wild readings never turn speeding along my links into a missing path. README.md says which
     readings can't be known to be wild.
+25. A fork between two streets isn't left out because the ride turns back inside it.
 
 ## Other rules
 A rule about one reading takes that reading's noise, and a rule about two takes the larger. Ignored
@@ -95,7 +96,7 @@ readings are left out before any of these apply, apart from those that refuse a 
 - Forks don't overlap along the route, though they may share readings. Doubt about a U-turn or the
   direction along one link isn't a fork, and nor is doubt about the first or last few meters of a
   route (4 times the noise of the reading there). A fork's two ways may share links, as round a block
-  in each direction.
+  in each direction, or before and after a trip up a side street. Neither begins with a U-turn.
 - A fork's odds are at least 1, so a `doubt_odds` of 1 reports none. Another way that scores better
   than the route, but isn't a shortest way or can't keep up with later readings, is a toss-up.
 - Rule 16 outranks trimming. A stub stays whole if moving its snaps would put one further from its

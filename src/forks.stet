@@ -44,6 +44,47 @@ fn Course.new(chain: [Int], lattice: Lattice, model: Model) -> Course {
   course
 }
 
+// A pass along an arc, at some time between two readings. One is none if the chain begins or ends
+// first.
+data Pass { arc: Arc, after: Int?, before: Int? }
+
+// The pass along arc number `at` of the course that `chain` follows.
+fn Course.pass(self, at: Int, chain: [Int], lattice: Lattice) -> Pass {
+  Pass {
+    arc: @arcs[at],
+    after: chain.get(@entered[at] - 1).map(state => lattice.states[state].reading),
+    before: @entered.get(at + 1).map(i => lattice.states[chain[i]].reading),
+  }
+}
+
+fn Pass.is_over_before(self, other: Pass) -> Bool {
+  @before is some(end) and other.after is some(start) and end <= start
+}
+
+// How many of its passes each of two ways makes before they part for good. They're together only
+// where they use an arc at the same time. A way that turns back may use one before its trip, and
+// the other way after its own.
+fn passes_before_parting(own: [Pass], other: [Pass]) -> (Int, Int) {
+  var (own_count, other_count) = (0, 0)
+  own_arcs = Set.of(own.map(pass => pass.arc))
+  for at, pass in reverse other {
+    if not own_arcs.has(pass.arc) { continue }
+    same = own.find_last_where(mine => {
+      mine.arc == pass.arc and not mine.is_over_before(pass) and not pass.is_over_before(mine)
+    })
+
+    (own_count, other_count) = ((same else continue) + 1, at + 1)
+    break
+  }
+
+  // One may then lag behind the other along the same arcs.
+  while own.get(own_count) is some(next) and other.get(other_count)?.arc == next.arc {
+    (own_count, other_count) = (own_count + 1, other_count + 1)
+  }
+
+  (own_count, other_count)
+}
+
 // Another way to explain the readings. It passes through state `source`, goes on along `onward`,
 // and then takes the course's arc number `rejoins`. That's past the last arc if it never rejoins.
 data Rival { source: Int, onward: List<Arc>, rejoins: Int, extra_cost: F64 }
@@ -52,6 +93,13 @@ data Rival { source: Int, onward: List<Arc>, rejoins: Int, extra_cost: F64 }
 // keep up with later readings, and that the vehicle goes a shortest way between two readings. So
 // one that seems cheaper than the route is no likelier.
 fn Rival.odds(self) -> F64 { max(@extra_cost, 0.0).exp() }
+
+// Its passes, from the first state of its history until it rejoins the route.
+fn Rival.passes(self, history: [Int], lattice: Lattice, model: Model) -> List<Pass> {
+  course = Course.new(history, lattice, model)
+  List.filled_by(course.arcs.size, at => course.pass(at, history, lattice))
+    + @onward.map(arc => Pass { arc, after: lattice.states[@source].reading, before: none })
+}
 
 // One route, while it's searched for forks.
 data Survey { index: Int, chain: [Int], course: Course, draft: read Draft, max_extra_cost: F64 }
@@ -221,21 +269,12 @@ fn Survey.fork_with(self, rival: Rival, lattice: Lattice, model: Model) -> (Fork
   (history, common) = try @history_of(rival, lattice, model.options.max_outliers)
   if common >= rival.rejoins or rival.odds() >= model.options.doubt_odds { return none }
 
-  // The two ways part after the last arc that they share.
-  own = @course.arcs[common..rival.rejoins]
-  other = Course.new(history, lattice, model).arcs + rival.onward
-  shared = Set.of(own)
-  last_shared = other.find_last_where(arc => shared.has(arc))
-  other_from = if last_shared is some(at) { at + 1 } else { 0 }
-  own_from = if last_shared is some(at) {
-    (try own.find_last_where(arc => arc == other[at])) + 1
-  } else {
-    0
-  }
-
+  own = List.filled_by(rival.rejoins - common, at => @course.pass(common + at, @chain, lattice))
+  other = rival.passes(history, lattice, model)
+  (own_from, other_from) = passes_before_parting(own, other)
   if own_from == own.size or other_from == other.size { return none }
-  if other_from > 0 and own[own_from - 1].link == own[own_from].link { return none }
-  if other_from > 0 and other[other_from - 1].link == other[other_from].link { return none }
+  if other_from > 0 and own[own_from - 1].arc.link == own[own_from].arc.link { return none }
+  if other_from > 0 and other[other_from - 1].arc.link == other[other_from].arc.link { return none }
 
   first_arc = common + own_from
   first_state = max(@course.entered[first_arc] - 1, 0)
@@ -247,10 +286,10 @@ fn Survey.fork_with(self, rival: Rival, lattice: Lattice, model: Model) -> (Fork
     route: @index,
     first_reading: lattice.states[@chain[first_state]].reading,
     last_reading: lattice.states[@chain[last_state]].reading,
-    parts_at: if own_from > 0 { network.start_of(own[own_from]) } else { none },
+    parts_at: if own_from > 0 { network.start_of(own[own_from].arc) } else { none },
     rejoins_at: @course.arcs.get(rival.rejoins).map(arc => network.start_of(arc)),
     taken: steps.map(step => step.link),
-    alternative: other[other_from..].map(arc => arc.link),
+    alternative: other[other_from..].map(pass => pass.arc.link),
     odds: rival.odds(),
   }
 

@@ -42,11 +42,12 @@ fn has_fork_between(a: Set<Int>, b: Set<Int>, found: Matching) -> Bool {
   })
 }
 
-// Matches exact readings of a ride from corner to corner, which may wait at any of them.
+// Matches exact readings of a ride from corner to corner. It may wait at any that's off the road
+// along y = 0. A wait at the mouths of two streets would favor the one that it passes.
 fn match_any_ride(corners: [(Int, Int)], drawing: Drawing, edit rng: Rng) -> Matching {
   calls = corners.map(((x, y)) => Call {
     place: at(x, y),
-    wait: if rng.chance(0.2) { 30.0 } else { 0.0 },
+    wait: if y != 0 and rng.chance(0.3) { 30.0 } else { 0.0 },
   })
 
   readings = making_calls(calls, 5.0, [500ms, 1s, 2s, 4s, 10s][rng.below(5)])
@@ -78,7 +79,9 @@ test "a cart that's put in the wrong aisle nearly always has a fork that names t
   _ = drawing.street(List.filled_by(21, i => (3 * i, 0)))
   aisles = List.filled_by(21, i => drawing.street([(3 * i, 0), (3 * i, 40)]))
   calls = [at(0, 0), at(30, 0), at(30, 20), at(30, 0), at(60, 0)].map(place => Call { place })
-  cart = Options { speed_limit: 3.0, noise: 2.0 }
+
+  // Noise may honestly make the wrong aisle ten times as likely, but seldom a hundred.
+  cart = Options { speed_limit: 3.0, noise: 2.0, doubt_odds: 100.0 }
 
   var wrong = 0, unwarned = 0
   for seed in 0..500 {
@@ -88,5 +91,5 @@ test "a cart that's put in the wrong aisle nearly always has a fork that names t
     if not found.forks.any(fork => aisles[10].has_any(Set.of(fork.alternative))) { unwarned += 1 }
   }
 
-  expect wrong >= 20 and unwarned * 4 <= wrong
+  expect wrong >= 20 and unwarned * 20 <= wrong
 }
