@@ -275,3 +275,19 @@ test "a trip up one of two side streets is a fork, though the ride comes out and
   expect fork.parts_at == 1 and fork.rejoins_at == 2 and fork.odds < 2.0
   expect [fork.taken, fork.alternative].sorted() == [[1, 4, 4], [3, 3, 1]]
 }
+
+test "a toss-up between two lanes is a fork, though the ride ends where it began" {
+  lanes = map_of([(0, 4), (1000, 4), (0, -4), (1000, -4)], "0-1 2-3")
+  found = match_trace(lanes, ride([(100, 0), (900, 0), (100, 0)], 5.0), courier)
+  expect found.fates.size == 321 and found.routes.map(route => route.length()) == [1600.0]
+  expect found.forks.map(fork => [fork.taken, fork.alternative].sorted()) == [[[0, 0], [1, 1]]]
+  expect found.forks[0].odds.is_near(1.0, 1e-9)
+  expect match_trace(lanes, ride([(100, 4), (900, 4), (100, 4)], 5.0), courier).forks.is_empty()
+}
+
+test "doubt about a route's last few meters isn't a fork" {
+  network = map_of([(0, 0), (300, 0), (600, 0), (300, 100), (300, -100)], "0-1 1-2 1-3 1-4")
+  found =
+    match_trace(network, trace_of([50, 100, 150, 200, 250, 308].map(x => (x, 0)), 10s), courier)
+  expect found.routes.map(route => route.length()) == [258.0] and found.forks.is_empty()
+}
