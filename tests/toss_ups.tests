@@ -93,3 +93,50 @@ test "a cart that's put in the wrong aisle nearly always has a fork that names t
 
   expect wrong >= 20 and unwarned * 20 <= wrong
 }
+
+test "a trip midway between two side streets is a fork, if it begins or ends at them" (seed: u32) {
+  var rng = random.new(seed), drawing = Drawing {}
+  (aside, pieces) = (1 + rng.below(4), 1 + rng.below(3))
+  _ = drawing.street([(-300, 0), (-aside, 0), (aside, 0), (300, 0)])
+  left = drawing.street([(-aside, 0), (-aside, 300)], pieces)
+  right = drawing.street([(aside, 0), (aside, 300)], pieces)
+
+  // The depot is at the streets' mouths, or a little way up.
+  depot = (0, rng.below(2) * rng.below(25))
+  far = (0, 80 + rng.below(200))
+  rides: List<List<(Int, Int)>> = [
+    [depot, far, depot],
+    [(-200, 0), (0, 0), far, depot],
+    [depot, far, (0, 0), (200, 0)],
+  ]
+  expect has_fork_between(left, right, match_any_ride(rides[rng.below(3)], drawing, edit rng))
+}
+
+test "laps midway between two ring roads are a fork, wherever they end" (seed: u32) {
+  var rng = random.new(seed), drawing = Drawing {}
+  (side, aside, pieces) = (100 + rng.below(400), 1 + rng.below(3), 1 + rng.below(3))
+  outer = drawing.street(square(-aside, side + aside), pieces)
+  inner = drawing.street(square(aside, side - aside), pieces)
+
+  lap = [(side / 2, 0)][..] + square(0, side)[1..]
+  corners =
+    List.filled(1 + rng.below(2), lap).flat_map(one => one) + [(side / 2 + rng.below(60) - 30, 0)]
+  readings =
+    making_calls(corners.map(((x, y)) => Call { place: at(x, y) }), 5.0, 1s * (1 + rng.below(5)))
+  found = match_trace(drawing.network(), readings, Options { ..courier, doubt_odds: 1e6 })
+  expect has_fork_between(outer, inner, found)
+}
+
+fn square(low: Int, high: Int) -> List<(Int, Int)> {
+  [(low, low), (high, low), (high, high), (low, high), (low, low)]
+}
+
+test "a ride that only begins, ends or waits at a junction has no fork" (seed: u32) {
+  var rng = random.new(seed), drawing = Drawing {}
+  for end in [(-300, 0), (300, 0), (0, -300), (0, 300)] { _ = drawing.street([(0, 0), end]) }
+  near = Call { place: at(rng.below(15) - 7, rng.below(15) - 7), wait: 60.0 * F64(rng.below(3)) }
+  (far, junction) = (Call { place: at(-200, 0) }, Call { place: at(0, 0) })
+  rides: List<List<Call>> = [[far, junction, near], [near, junction, far], [near]]
+  readings = making_calls(rides[rng.below(3)], 5.0, 1s * (1 + rng.below(10)))
+  expect match_trace(drawing.network(), readings, courier).forks.is_empty()
+}
