@@ -39,7 +39,8 @@ None.
     noise. README.md says how small. A parked vehicle stays put.
 24. Wild readings never turn speeding along my links into a missing path. README.md says which
     readings can't be known to be wild.
-25. A fork between two streets isn't left out because the ride turns back inside it.
+25. A fork between two streets isn't left out because the ride turns back inside it, or ends near
+    where it began.
 
 ## Other rules
 A rule about one reading takes that reading's noise, and a rule about two takes the larger. Ignored

@@ -9,6 +9,7 @@ import ./geometry { Point }
 import ./lattice { Lattice, State }
 import ./model { Leg, Model }
 import ./network { Arc, Network }
+import ./route { Step, line_along }
 import ./search { Paths, Way }
 
 // Route number `route` used the links in `taken`, and might have used `alternative` instead.
@@ -295,17 +296,22 @@ fn Survey.fork_with(self, rival: Rival, lattice: Lattice, model: Model) -> (Fork
 
   // The same links can come up on both ways, with the rival going the other direction.
   if fork.taken.is_empty() or fork.taken == fork.alternative { return none }
-  if fork.is_within_noise(model) { return none }
+  if fork.is_within_noise(steps, model) { return none }
   (fork, first_arc)
 }
 
-// A trace that begins or ends at a junction might be a few meters up any of its links.
-fn Fork.is_within_noise(self, model: Model) -> Bool {
+// A trace that begins or ends at a junction might be a few meters up any of its links. The ends
+// of a round trip are close too, so the route's `steps` between them have to stay near both.
+fn Fork.is_within_noise(self, steps: [Step], model: Model) -> Bool {
   if @parts_at is not none and @rejoins_at is not none { return false }
 
   (start, start_radius) = place_of(@parts_at, @first_reading, model)
   (end, end_radius) = place_of(@rejoins_at, @last_reading, model)
-  start.distance_to(end) <= max(start_radius, end_radius)
+  radius = max(start_radius, end_radius)
+  line = line_along(steps, model.network)
+  start.distance_to(end) <= radius and line[1..steps.size].all(corner => {
+    corner.distance_to(line[0]) <= radius and corner.distance_to(line[steps.size]) <= radius
+  })
 }
 
 // Where one end of a fork is, and how many meters that may be off by.

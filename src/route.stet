@@ -24,9 +24,12 @@ pub fn Route.length(self) -> F64 { F64(@steps.sum(step => step.length_mm())) / 1
 pub fn Route.links(self) -> List<Int> { @steps.map(step => step.link) }
 
 // The route as a line to draw.
-pub fn Route.points(self, network: Network) -> List<Point> {
-  starts = @steps.first_items(1).map(step => network.point_at(step.link, step.from_mm))
-  starts + @steps.map(step => network.point_at(step.link, step.to_mm))
+pub fn Route.points(self, network: Network) -> List<Point> { line_along(@steps, network) }
+
+// Where the first step begins, and where each one ends.
+internal fn line_along(steps: [Step], network: Network) -> List<Point> {
+  starts = steps.first_items(1).map(step => network.point_at(step.link, step.from_mm))
+  starts + steps.map(step => network.point_at(step.link, step.to_mm))
 }
 
 internal fn Route.last_snap(self) -> Snap { @snaps[@snaps.size - 1] }
