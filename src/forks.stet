@@ -62,16 +62,29 @@ fn Pass.is_over_before(self, other: Pass) -> Bool {
   @before is some(end) and other.after is some(start) and end <= start
 }
 
-// How many of its passes each of two ways makes before they part for good. They're together only
-// where they use an arc at the same time. A way that turns back may use one before its trip, and
-// the other way after its own.
+fn Pass.overlaps(self, other: Pass) -> Bool {
+  not @is_over_before(other) and not other.is_over_before(self)
+}
+
+fn turns_back(way: [Pass]) -> Bool {
+  for i in 1..way.size {
+    if way[i].arc == way[i - 1].arc.reversed() { return true }
+  }
+
+  false
+}
+
+// How many of its passes each of two ways makes before they part, which is after the last arc that
+// they share. If both turn back, one may use an arc before its trip and the other after its own, so
+// then it's only shared if they're on it at the same time.
 fn passes_before_parting(own: [Pass], other: [Pass]) -> (Int, Int) {
-  var (own_count, other_count) = (0, 0)
+  both_turn_back = turns_back(own) and turns_back(other)
   own_arcs = Set.of(own.map(pass => pass.arc))
+  var own_count = 0, other_count = 0
   for at, pass in reverse other {
     if not own_arcs.has(pass.arc) { continue }
     same = own.find_last_where(mine => {
-      mine.arc == pass.arc and not mine.is_over_before(pass) and not pass.is_over_before(mine)
+      mine.arc == pass.arc and (not both_turn_back or mine.overlaps(pass))
     })
 
     (own_count, other_count) = ((same else continue) + 1, at + 1)
