@@ -137,8 +137,8 @@ fn diagnose_gap(
     missing_path(gap, index, stretch, routes, readings, options) is not none
   })
 
-  // Wild readings can keep a gap from closing under any rules, so then each stretch is judged
-  // alone.
+  // Wild readings break the trail, and can keep a gap from closing under any rules. So then each
+  // stretch is judged alone.
   (first, last) = gap.span()
   is_broken = stretches[0].size <= last - first
   if is_broken
@@ -196,6 +196,12 @@ fn Rematch.follows(self, span: (Int, Int)) -> Bool {
   first = @states.partition_point(state => state.reading < span.0)
   end = @states.partition_point(state => state.reading <= span.1)
   has_closed(span, @gaps) and end - first == span.1 - span.0 + 1
+}
+
+// Whether one of its routes ends in a span, and the next begins there.
+fn Rematch.is_split_within(self, span: (Int, Int)) -> Bool {
+  next = @gaps.get(@gaps.partition_point(gap => gap.first <= span.0)) else return false
+  next.end <= span.1
 }
 
 // Whether a speeder could have got to a span from the last reading that's matched before it, and on
@@ -360,8 +366,8 @@ fn shows_a_street(
   if is_cut_off and not at_speed.could_visit(span) { return false }
 
   excusable = if has_plainly_sped or is_cut_off { model.options.max_outliers } else { 0 }
-  stretch.count(at => not model.is_near_a_link(at)) > excusable
-    or (not has_plainly_sped and may_be_shortcut(span, at_speed, model))
+  if stretch.count(at => not model.is_near_a_link(at)) > excusable { return true }
+  not has_plainly_sped and (at_speed.is_split_within(span) or may_be_shortcut(span, at_speed, model))
 }
 
 // Whether the trail across a gap jumps, or gets far ahead of the limit. A ride may come back to

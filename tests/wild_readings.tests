@@ -112,3 +112,10 @@ test "a burst doesn't turn going the wrong way into a missing path" {
   found = match_trace(network, with_burst(readings, each(70, 100, 140), each(3, 10)), courier)
   expect causes(found) == [:wrong_way] and found.missing_paths.is_empty()
 }
+
+test "a wild reading or two don't hide a short passage that no speed would close" {
+  network = map_of([(0, 0), (600, 0), (0, 36), (600, 36)], "0-1 2-3")
+  readings = shaken(ride([(0, 0), (300, 0), (300, 36), (600, 36)], 5.0), each(0..10), courier)
+  found = match_trace(network, with_burst(readings, each(62..66), each(1, 2)), courier)
+  expect causes(found) == [:unmapped] and found.missing_paths.size == 1
+}
