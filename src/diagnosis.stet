@@ -367,7 +367,8 @@ fn shows_a_street(
 
   excusable = if has_plainly_sped or is_cut_off { model.options.max_outliers } else { 0 }
   if stretch.count(at => not model.is_near_a_link(at)) > excusable { return true }
-  not has_plainly_sped and (at_speed.is_split_within(span) or may_be_shortcut(span, at_speed, model))
+  not has_plainly_sped
+    and (at_speed.is_split_within(span) or may_be_shortcut(span, at_speed, model))
 }
 
 // Whether the trail across a gap jumps, or gets far ahead of the limit. A ride may come back to

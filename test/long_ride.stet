@@ -2,7 +2,7 @@
 // get past the package's own checks at that size.
 
 import random
-import tracematch { Link, Matching, Network, Options, match_trace }
+import tracematch { Link, Matching, Network, Options, Reading, match_trace }
 import ../bench/town { Habits, ride, town }
 
 fn main() -> u8 {
@@ -44,6 +44,26 @@ fn main() -> u8 {
   uneven_paths = match_trace(network, uneven, phone).missing_paths.size
   Console.print("{uneven_paths} missing paths with poor readings")
   if not paths * 9 / 10 <= uneven_paths <= paths * 11 / 10 { return 1 }
+
+  // A day of speeding, with a burst of wild readings in every forty.
+  var sped = ride(edit rng, city, Habits { speed: 20.0, interval: 1s, noise: 5.0 }, 86_400).readings
+  for i in 0..sped.size {
+    if 20 <= i % 40 < 25 { sped[i].position.x = -9000.0 }
+  }
+
+  sped_paths = match_trace(city, sped, phone).missing_paths.size
+  Console.print("{sped_paths} missing paths for a speeder with wild readings")
+  if sped_paths > 0 { return 1 }
+
+  // A day of shuttling 35 m along the town's first street.
+  shuttle = List.filled_by(86_400, i => Reading {
+    time: Moment.from_seconds(i),
+    position: city.point_at(0, 10_000 + 5000 * (i % 14 - 7).abs()),
+  })
+
+  shuttled = match_trace(city, shuttle, phone).routes.map(route => route.length())
+  Console.print("{shuttled} m shuttled")
+  if shuttled.size != 1 or not shuttled[0].is_near(5.0 * 86_399.0, 100.0) { return 1 }
 
   // About one street in six is ridden the wrong way, and one in a hundred is unmapped.
   if matched > day.size * 3 / 4 and wrong_way > 100 and paths > 10 and forks > 10 { 0 } else { 1 }
