@@ -1,4 +1,6 @@
 # Reviews
+Bugs 1, 2, 3, 5 and 6 below have been fixed, and are tests now. The owner decided that bug 4's answer
+is right, and that everything under "For the owner to decide" stays as it is.
 
 ## 2027-01-09, of commit 538e553
 I called the package from a program that isn't committed, and tried:
