@@ -1,8 +1,8 @@
 // A courier who parks and goes indoors, where the readings are poor and say so.
 
 import random { Rng }
-import tracematch { Link, Matching, Network, Reading, match_trace }
-import ./helpers { Call, at, courier, making_calls, road, shaken, with_noise }
+import tracematch { Link, Matching, Network, Point, Reading, match_trace }
+import ./helpers { Call, at, courier, making_calls, map_of, road, shaken, with_noise }
 
 // Exact readings of a round. Those after it gets to a call and before it leaves have
 // `noise_indoors`.
@@ -114,4 +114,91 @@ test "a shuttle that has only poor readings has its travel counted" {
   readings = with_noise(making_calls(calls, 5.0, 1s), _ => 25.0)
   expect readings.size == 1249
   expect is_one_route(match_trace(road(), readings, courier), 5500.0, 6300.0)
+}
+
+// Whether a noisy ride gets one route that's no longer than it should be. It waits for `count`
+// readings at a junction or between two, and then carries on, turns back or ends there.
+fn stays_put(edit rng: Rng, count: Int, interval: Duration) -> Bool {
+  has_one_way = rng.chance(0.5)
+  var calls = across_town([320, 330, 360][rng.below(3)], (interval * count).float_seconds())
+  if rng.chance(0.2) {
+    _ = calls.pop()
+  } else if rng.chance(0.3) and not has_one_way {
+    calls[2] = calls[0]
+  }
+
+  (poor, good_share) = ([12.0, 25.0, 40.0][rng.below(3)], [0.0, 0.0, 0.02, 0.3][rng.below(4)])
+  readings =
+    going_indoors(calls, 5.0, interval, () => if rng.chance(good_share) { 4.0 } else { poor })
+  found = match_trace(grid(has_one_way), shaken(readings, rng.below(1 << 32), courier), courier)
+
+  // A route's ends, and a turn, are only placed as well as the readings there allow.
+  seen = distance_seen(readings)
+  is_one_route(found, seen - 100.0, seen + 30.0 + 2.0 * poor)
+}
+
+fn distance_seen(readings: [Reading]) -> F64 {
+  var seen = 0.0
+  for i in 1..readings.size {
+    seen += readings[i - 1].position.distance_to(readings[i].position)
+  }
+
+  seen
+}
+
+test "no long wait gains travel or a gap from its poor readings" {
+  set_time_limit(120s)
+  var rng = random.new(1), wrong = 0
+  for _ in 0..100 {
+    (count, interval) = (60 << rng.below(5), [1s, 2s, 5s][rng.below(3)])
+    if not stays_put(edit rng, count, interval) { wrong += 1 }
+  }
+
+  expect wrong <= 1
+}
+
+// Along a street, it turns back `turns` times, after moves that are a little over `size`.
+fn to_and_fro(edit rng: Rng, turns: Int, size: F64, wait_chance: F64) -> List<Call> {
+  var calls: List<Call> = [Call { place: at(-500, 0) }], x = rng.float() * 50.0
+  for turn in 0..turns {
+    wait = if rng.chance(wait_chance) { [10.0, 100.0, 600.0][rng.below(3)] } else { 0.0 }
+    calls.push(Call { place: Point { x, y: 0.0 }, wait })
+    x += (size + rng.float() * 20.0) * [-1.0, 1.0][turn % 2]
+  }
+
+  calls + [Call { place: Point { x: x + 200.0, y: 0.0 } }]
+}
+
+fn long_road() -> Network { map_of([(-2000, 0), (2000, 0)], "0-1") }
+
+test "doubling back from a wait indoors doesn't split the route" {
+  set_time_limit(120s)
+  for seed in 0..200 {
+    var rng = random.new(seed)
+    (poor, interval) = ([8.0, 12.0, 25.0][rng.below(3)], [1s, 2s, 5s][rng.below(3)])
+    calls = to_and_fro(edit rng, 4, poor * (3.0 + rng.float() * 7.0), 1.0)
+    readings =
+      with_noise(making_calls(calls, 7.5, interval), _ => if rng.chance(0.1) { 4.0 } else { poor })
+    expect match_trace(long_road(), shaken(readings, seed), courier).gaps.is_empty()
+  }
+}
+
+// README.md gives the sizes.
+test "a move back is counted beside a wait indoors, with good readings or poor ones" {
+  set_time_limit(120s)
+  for seed in 0..200 {
+    var rng = random.new(seed)
+    (poor, interval) = ([12.0, 25.0, 40.0][rng.below(3)], [1s, 2s, 5s][rng.below(3)])
+    (noise, wait_chance) = ([5.0, poor][rng.below(2)], [0.0, 0.5, 1.0][rng.below(3)])
+    size = noise * (if wait_chance > 0.0 { 8.0 } else { 6.0 }) + 5.0 * interval.float_seconds()
+    turns = [2, 4][rng.below(2)]
+    var readings =
+      going_indoors(to_and_fro(edit rng, turns, size, wait_chance), 5.0, interval, () => poor)
+    for edit reading in readings {
+      if reading.noise is none and reading.position.x > -400.0 { reading.noise = noise }
+    }
+
+    found = match_trace(long_road(), readings, courier)
+    expect found.routes.size == 1 and found.routes[0].steps.size == turns + 1
+  }
 }
