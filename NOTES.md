@@ -41,6 +41,10 @@ None.
     readings can't be known to be wild.
 25. A fork between two streets isn't left out because the ride turns back inside it, or ends near
     where it began.
+26. A vehicle that's parked on my links gains no travel and no gap from its wait just because its
+    readings there are poorer than those on the way, so long as they say how poor they are.
+27. A move that's large enough to tell from its readings' noise is still counted, whether they're good
+    or poor. Rule 23 says how large.
 
 ## Other rules
 A rule about one reading takes that reading's noise, and a rule about two takes the larger. Ignored

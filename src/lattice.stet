@@ -118,8 +118,10 @@ fn Lattice.without(overruled: Set<Int>, model: Model) -> Lattice {
     earliest_source = open.first()?.reading else reading
     if lattice.add_column(reading, earliest_source, cells.survivors(), pause.cost) is some(column) {
       open.push(column)
-      cost = lattice.states[column.best].cost + split_cost
-      if cost < pause.cost { pause = Pause { cost, last: column.best } }
+      for last in column.first..column.end {
+        cost = cells.cost_on_ending(lattice.states[last]) + split_cost
+        if cost < pause.cost { pause = Pause { cost, last } }
+      }
     }
 
     open.retain(column => {
@@ -199,6 +201,11 @@ data Cells {
   cell_mm: Int,
   // The length of a fine cell, which is that of the best reading in its cluster.
   fine_mm: Int,
+  // In a stop, legs charge for travel between the places that are level with the readings. That
+  // only comes to the vehicle's own travel if it carries on. So a route that begins, ends or turns
+  // here pays at this rate for what the legs leave out, or it would profit from the reading's
+  // error.
+  stirring_per_mm: F64,
   lanes: List<Lane> = [],
   slots: List<Cell> = [],
   // For each slot, the cheapest way whose range begins in each fine cell behind the slot's own
@@ -210,7 +217,14 @@ fn Cells.new(model: Model, reading: Int) -> Cells {
   best_mm = whole((model.shares[reading].least_noise * 1000.0).ceil())
   accuracy = model.accuracy(reading)
   cell_mm = whole(accuracy.noise_mm.ceil())
-  Cells { reading, accuracy, cell_mm, fine_mm: max(best_mm, cell_mm / most_fine_cells) }
+  fine_mm = max(best_mm, cell_mm / most_fine_cells)
+  Cells { reading, accuracy, cell_mm, fine_mm, stirring_per_mm: model.stirring_at(reading) }
+}
+
+fn Cells.stirring_cost(self, unpaid_mm: Int) -> F64 { @stirring_per_mm * F64(max(unpaid_mm, 0)) }
+
+fn Cells.cost_on_ending(self, state: State) -> F64 {
+  state.cost + @stirring_cost(state.low_mm - state.foot_mm)
 }
 
 // Each cell begins as the start of a new route.
@@ -245,7 +259,8 @@ fn Cells.add_lanes(edit self, model: Model, start: Pause) {
       }
 
       for cell in lane.low_mm / @cell_mm..=lane.high_mm / @cell_mm {
-        state = @part_in(whole_lane, cell).with_error(lane, @accuracy)
+        var state = @part_in(whole_lane, cell).with_error(lane, @accuracy)
+        state.cost += @stirring_cost(state.foot_mm - state.high_mm)
         @slots.push(Cell { cheapest: state, front_runner: state })
       }
     }
@@ -381,8 +396,14 @@ fn Cells.turn(edit self, network: Network, from: Lane, onto: Lane, cost: F64) {
     state = @slots[slot].cheapest
     if state.has_turned { continue }
 
-    turned = State { ..state.turned(network), cost: state.cost + cost }
+    turned = state.turned(network)
     cell = turned.nearest_mm() / @cell_mm
-    @offer(@slot(onto, cell), @part_in(turned, cell))
+    var part = @part_in(turned, cell)
+
+    // The vehicle may turn this far past the reading, and that counts there and back. Up to a fine
+    // cell of it is only rounding.
+    past_mm = part.foot_mm - part.low_mm
+    part.cost += cost + 2.0 * @stirring_cost(past_mm - @fine_mm)
+    @offer(@slot(onto, cell), part)
   }
 }

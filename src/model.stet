@@ -185,6 +185,12 @@ fn Model.stirring_per_mm(self, from: Int, to: Int) -> F64 {
   stirring_cost * min(by_the_best, 1.0 / (stop.most_noise * 1000.0))
 }
 
+// The same cost, for a route that begins, ends or turns at a reading. There's none at either end of
+// the trace, where a reading that's near a link always has to be worth matching.
+internal fn Model.stirring_at(self, at: Int) -> F64 {
+  if 0 < at < @readings.size - 1 { @stirring_per_mm(at, at) } else { 0.0 }
+}
+
 // The search for the paths that lead on from an arc toward a reading.
 internal fn Model.query_after(self, arc: Arc, reading: Int, limit_mm: Int) -> Query {
   Query {
