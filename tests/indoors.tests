@@ -202,3 +202,9 @@ test "a move back is counted beside a wait indoors, with good readings or poor o
     expect found.routes.size == 1 and found.routes[0].steps.size == turns + 1
   }
 }
+
+test "a short wait indoors that's seldom read isn't a ride round the block" {
+  readings = going_indoors(across_town(320, 42.0), 5.0, 10s, () => 40.0)
+  expect readings.count(reading => reading.noise == 40.0) == 4
+  expect right_of_100(grid(false), 590.0, 740.0, () => readings) >= 98
+}
