@@ -208,3 +208,14 @@ test "a short wait indoors that's seldom read isn't a ride round the block" {
   expect readings.count(reading => reading.noise == 40.0) == 4
   expect right_of_100(grid(false), 590.0, 740.0, () => readings) >= 98
 }
+
+test "a short wait seldom gains travel or a gap from its poor readings, though they're sparse" {
+  set_time_limit(120s)
+  var rng = random.new(1), wrong = 0
+  for _ in 0..1000 {
+    (count, interval) = (2 + rng.below(12), [5s, 10s, 15s][rng.below(3)])
+    if not stays_put(edit rng, count, interval) { wrong += 1 }
+  }
+
+  expect wrong <= 20
+}
