@@ -43,6 +43,7 @@ None.
     where it began.
 26. A vehicle that's parked on my links gains no travel and no gap from its wait just because its
     readings there are poorer than those on the way, so long as they say how poor they are.
+    README.md says where the readings can't tell a wait from a ride.
 27. A move that's large enough to tell from its readings' noise is still counted, whether they're good
     or poor. Rule 23 says how large.
 
@@ -77,6 +78,9 @@ readings are left out before any of these apply, apart from those that refuse a 
   Good readings count most toward that mean. The route stays put there unless the readings clearly
   leave it, so real moves that small, such as laps of a square 3 times the noise across, may be lost.
   Readings that aren't seen to be a stop may still take a route a few times round a loop of that size.
+- Poor readings between two good ones are treated much like a stop, however few they are, if noise could
+  explain their scatter, and the vehicle had time to get to their mean and park. The good ones have to
+  be within 4 times the poor noise of there, and of each other. So such small moves may be lost too.
 - Poor readings that are a stop by themselves still are if a good one was taken on the way there.
 - A stop carries on past a reading that's over 4 times the noise from it, if at least four of the next
   six come back, and no more than `max_outliers` in a row are that far. One that's over 8 times the

@@ -63,7 +63,7 @@ internal fn shares_and_stops(readings: [Reading], options: Options) -> (List<Sha
   (shares, stops)
 }
 
-data Cluster {
+internal data Cluster {
   size: Int,
   least_noise: F64,
   most_noise: F64,
@@ -80,6 +80,26 @@ data Cluster {
   // The readings during a stop that are too far off to be part of it.
   absences: List<Int> = [],
 }
+
+fn Cluster.new(position: Point, noise: F64) -> Cluster {
+  Cluster { size: 1, least_noise: noise, most_noise: noise, noise, worth: 1.0, mean: position }
+}
+
+// All of these readings, if noise could explain their scatter. A few readings often spread further
+// than a stop may, so they're allowed the scatter of three more.
+internal fn Cluster.in_one_place(readings: [Reading], options: Options) -> Cluster? {
+  var cluster = Cluster.new(readings[0].position, options.noise_of(readings[0]))
+  for reading in readings[1..] { cluster.add(reading.position, options.noise_of(reading)) }
+  for reading in readings {
+    if reading.position.distance_to(cluster.mean) > options.radius_of(reading) { return none }
+  }
+
+  spread = (cluster.scatter / F64(cluster.size + 3)).sqrt()
+  if spread <= stop_spread * cluster.noise { cluster } else { none }
+}
+
+// The standard deviation of the mean's error along each axis.
+internal fn Cluster.mean_noise(self) -> F64 { @noise / @worth.sqrt() }
 
 fn Cluster.worth_at(self, noise: F64) -> F64 { (@noise / noise) * (@noise / noise) }
 
@@ -137,16 +157,7 @@ fn first_cluster(readings: [Reading], options: Options) -> (Cluster, Size) {
 // The first readings that stay within their search radius of their mean, and where they end. A stop
 // carries on past one that doesn't, if the next ones come back.
 fn gather(readings: [Reading], options: Options) -> (Cluster, Size) {
-  noise = options.noise_of(readings[0])
-  var cluster = Cluster {
-    size: 1,
-    least_noise: noise,
-    most_noise: noise,
-    noise,
-    worth: 1.0,
-    mean: readings[0].position,
-  }
-
+  var cluster = Cluster.new(readings[0].position, options.noise_of(readings[0]))
   for at in 1..readings.size {
     radius = options.radius_of(readings[at])
     distance = readings[at].position.distance_to(cluster.mean)

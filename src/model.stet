@@ -5,6 +5,7 @@
 
 import ./clusters { Share, Stop, shares_and_stops }
 import ./geometry { whole }
+import ./lulls { Lull, lulls_of }
 import ./network { Arc, Network }
 import ./search { Query }
 import ./trace { Options, Reading, is_poor_beside, radius_in_noise }
@@ -39,6 +40,7 @@ internal data Model {
   shares: List<Share>,
   weight_before: List<F64>,
   stops: List<Stop>,
+  lulls: List<Lull>,
   speed_limit_mm: Int,
   // This is only set to find out why a route had to be split.
   ignores_one_way: Bool = false,
@@ -46,6 +48,7 @@ internal data Model {
 
 internal fn Model.new(network: Network, readings: [Reading], options: Options) -> Model {
   (shares, stops) = shares_and_stops(readings, options)
+  lulls = lulls_of(readings, shares, options)
   var weight_before: List<F64> = [0.0]
   for at, share in shares { weight_before.push(weight_before[at] + share.weight) }
   Model {
@@ -55,6 +58,7 @@ internal fn Model.new(network: Network, readings: [Reading], options: Options) -
     shares,
     weight_before,
     stops,
+    lulls,
     speed_limit_mm: options.speed_limit_mm(),
   }
 }
@@ -137,7 +141,7 @@ internal data Leg {
   // The furthest that both the speed limit and the limit on detours allow.
   limit_mm: Int,
   cost_per_mm: F64,
-  // What each millimeter forward costs as well, if both readings are in one stop.
+  // What each millimeter forward costs as well, if both readings are in one stop or lull.
   stirring_per_mm: F64,
   // The cost of rejecting the readings between the two.
   base_cost: F64,
@@ -177,8 +181,14 @@ fn Model.pace_mm(self, reading: Int) -> i128 {
 // from the noise falls with the square root of the readings' weight, and so does this.
 //
 // The cost has to be the same all through a stop, or the noise wouldn't cancel out. It's set by the
-// best readings, but kept low enough that the poorest one's error can't pay for a split.
+// best readings, but kept low enough that the poorest one's error can't pay for a split. A lull
+// begins and ends with a good reading, so it always has that highest cost.
 fn Model.stirring_per_mm(self, from: Int, to: Int) -> F64 {
+  if @lulls.get(@lulls.partition_point(lull => lull.last < to)) is some(lull)
+      and lull.first <= from {
+    return stirring_cost / (lull.most_noise * 1000.0)
+  }
+
   if @shares[from].stop != @shares[to].stop { return 0.0 }
   stop = @stops[@shares[from].stop else return 0.0]
   by_the_best = stop.weight.sqrt() / (stop.least_noise * 1000.0)
