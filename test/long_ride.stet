@@ -2,7 +2,7 @@
 // get past the package's own checks at that size.
 
 import random
-import tracematch { Link, Matching, Network, Options, Reading, match_trace }
+import tracematch { Link, Matching, Network, Options, Point, Reading, match_trace }
 import ../bench/town { Habits, ride, town }
 
 fn main() -> u8 {
@@ -64,6 +64,18 @@ fn main() -> u8 {
   shuttled = match_trace(city, shuttle, phone).routes.map(route => route.length())
   Console.print("{shuttled} m shuttled")
   if shuttled.size != 1 or not shuttled[0].is_near(5.0 * 86_399.0, 100.0) { return 1 }
+
+  // Six hours indoors at a junction, where one reading in ten is good.
+  door = city.nodes[301]
+  indoors = List.filled_by(21_600, i => {
+    noise = if i % 10 == 0 { 4.0 } else { 25.0 }
+    position = Point { x: door.x + rng.normal() * noise, y: door.y + rng.normal() * noise }
+    Reading { time: Moment.from_seconds(i), position, noise }
+  })
+
+  strayed = match_trace(city, indoors, phone).routes.map(route => route.length())
+  Console.print("{strayed} m while parked")
+  if strayed.size != 1 or strayed[0] > 30.0 { return 1 }
 
   // About one street in six is ridden the wrong way, and one in a hundred is unmapped.
   if matched > day.size * 3 / 4 and wrong_way > 100 and paths > 10 and forks > 10 { 0 } else { 1 }
