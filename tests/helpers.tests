@@ -85,6 +85,11 @@ pub fn links_of(matching: Matching) -> List<List<Int>> {
   matching.routes.map(route => route.links())
 }
 
+// Each route's length, to the nearest meter.
+pub fn lengths_of(found: Matching) -> List<F64> {
+  found.routes.map(route => route.length().round())
+}
+
 pub fn causes(found: Matching) -> List<Cause> { found.gaps.map(gap => gap.cause) }
 
 pub fn gap_ranges(found: Matching) -> List<(Int, Int)> {

@@ -2,7 +2,9 @@
 
 import random { Rng }
 import tracematch { Link, Matching, Network, Point, Reading, match_trace }
-import ./helpers { Call, at, courier, making_calls, map_of, road, shaken, with_noise }
+import ./helpers {
+  Call, at, courier, lengths_of, links_of, making_calls, map_of, road, shaken, trace_of, with_noise,
+}
 
 // Exact readings of a round. Those after it gets to a call and before it leaves have
 // `noise_indoors`.
@@ -218,4 +220,18 @@ test "a short wait seldom gains travel or a gap from its poor readings, though t
   }
 
   expect wrong <= 20
+}
+
+test "a lap of a block is counted, unless its readings are poor enough to be a wait" {
+  corners = [(0, 0), (320, 0), (400, 0), (640, 0), (320, 80), (400, 80)]
+  network = map_of(corners, "0-1 1-2 2-3 1-4 4-5 5-2")
+  lap = [(380, 0), (400, 60), (350, 80), (320, 30)]
+  places =
+    List.filled_by(7, i => (20 + 50 * i, 0)) + lap + List.filled_by(6, i => (350 + 50 * i, 0))
+  (noise, length, links) =
+    each<(F64?, F64, List<Int>)>((none, 900.0, [0, 1, 5, 4, 3, 1, 2]), (40.0, 580.0, [0, 1, 2]))
+  readings = with_noise(trace_of(places, 10s), i => if 7 <= i <= 10 { noise } else { none })
+  found = match_trace(network, readings, courier)
+  expect links_of(found) == [links] and lengths_of(found) == [length]
+  expect found.gaps.is_empty() and not found.fates.has(:outlier) and found.forks.is_empty()
 }

@@ -3,6 +3,11 @@ import ./helpers { at, bike, links_of, map_of, picture, points_along, ride, time
 
 fn road() -> Network { map_of([(0, 0), (1000, 0)], "0-1") }
 
+test "the search radius is 4 times the option's noise" {
+  (noise, radius) = each((5.0, 20.0), (0.25, 1.0))
+  expect Options { ..bike, noise }.search_radius() == radius
+}
+
 test "a noisy trail is snapped around a corner" {
   network = map_of([(0, 0), (20, 0), (20, 40), (60, 0)], "0-1 2-1 1-3")
   readings = trace_of([(2, 1), (9, -2), (15, 1), (21, 4), (19, 11), (22, 18)], 1s)

@@ -4,8 +4,8 @@ import random
 import tracematch { Fork, Matching, Network, Options, Point, Reading, TraceProblem, match_trace }
 import ../bench/town { Habits, ride, town }
 import ./helpers {
-  at, causes, courier, gap_ranges, joins, links_of, map_of, picture, points_along, road, shaken,
-  timed, trace_of,
+  at, causes, courier, gap_ranges, joins, lengths_of, links_of, map_of, picture, points_along, road,
+  shaken, timed, trace_of,
 }
 
 // Link 0 comes from the west to (300, 0). Links 1, 2 and 3 go east, north and south from there.
@@ -108,6 +108,14 @@ test "trimming isn't repeated" {
   expect_one_route(trimmed(places, 15.0, network), 516.0, [0, 2, 2, 3])
 }
 
+test "a poke across several short links is trimmed only at its tip" {
+  network =
+    map_of([(0, 0), (300, 0), (600, 0), (300, 5), (300, 10), (300, 100)], "0-1 1-2 1-3 3-4 4-5")
+  places = along(50, 250) + List.filled(10, (300, 14)) + along(350, 550)
+  expect_one_route(trimmed(places, 0.0, network), 528.0, [0, 2, 3, 4, 4, 3, 2, 1])
+  expect_one_route(trimmed(places, 15.0, network), 520.0, [0, 2, 3, 3, 2, 1])
+}
+
 test "a stub stays whole if trimming would snap a reading over 4 times its noise away" {
   // The last reading is 16 m along link 1, and 20 m from the junction.
   (noise, length, links) =
@@ -132,6 +140,23 @@ test "a stub is taken out of the way that a fork took" {
   expect ways(before) == [([1, 6, 6, 2], [3, 7, 7, 4])]
   expect after.forks == [Fork { ..before.forks[0], taken: [1, 2] }]
   expect links_of(after) == [[0, 1, 2, 5]]
+}
+
+test "a stub is taken out of a fork that's on a later route" {
+  lanes: List<(Int, Int)> = [(0, 0), (100, 0), (200, 1), (200, -2), (300, 0), (400, 0), (200, 100)]
+  network = map_of(lanes + [(0, 1000), (400, 1000)], "0-1 1-2 2-4 1-3 3-4 4-5 2-6 3-6 7-8")
+  far_road = along(50, 250).map(((x, _)) => (x, 1000))
+  places = far_road + [(50, 0), (120, 0)] + List.filled(10, (200, 14)) + [(280, 0), (350, 0)]
+
+  before = trimmed(places, 0.0, network)
+  expect links_of(before) == [[8], [0, 1, 6, 6, 2, 5]] and lengths_of(before) == [200.0, 326.0]
+  expect gap_ranges(before) == [(5, 5)] and causes(before) == [:too_fast]
+  expect ways(before) == [([1, 6, 6, 2], [3, 7, 7, 4])] and before.forks[0].route == 1
+
+  after = trimmed(places, 15.0, network)
+  expect links_of(after) == [[8], [0, 1, 2, 5]] and lengths_of(after) == [200.0, 300.0]
+  expect after.forks == [Fork { ..before.forks[0], taken: [1, 2] }]
+  expect after.routes[0] == before.routes[0] and after.gaps == before.gaps
 }
 
 test "a fork between two side streets goes with its stub" {
