@@ -1,17 +1,16 @@
 // Works out why each gap is there, so that a rider who broke a rule isn't taken for a hole in the
-// map. It matches the trace again with a rule relaxed, and sees which gaps close. Nothing that's
-// found that way becomes part of a route.
+// map. It matches the trace again with a rule relaxed, and sees which gaps close.
 
-import ./assembly { arcs_between, level_travel_mm }
+import ./assembly { level_travel_mm }
 import ./cause_rules {
   blames_speeding_nearby, has_paths_only_where_unmapped, outruns, outruns_past_noise,
   reports_speeding, reports_wrong_way,
 }
-import ./gaps { Cause, Gap, blames_nobody_off_the_map, blames_only_speeders, gaps_around, keeps_to }
-import ./lattice { Lattice, State }
+import ./gaps { Cause, Gap, blames_nobody_off_the_map, blames_only_speeders, keeps_to }
+import ./lattice { State }
 import ./missing_paths { MissingPath, is_in_reach, missing_path, stretches_of }
 import ./model { Model }
-import ./overruling { most_scattered }
+import ./rematch { Rematch }
 import ./route { Route }
 import ./trace { Options, Reading, own_noise }
 
@@ -42,8 +41,8 @@ internal fn diagnose(edit gaps: [Gap], routes: [Route], model: Model) -> List<Mi
 
   if gaps.is_empty() { return [] }
 
-  two_way = rematch(model.relaxed(1))
-  at_speed = rematch(model.relaxed(speeding))
+  two_way = Rematch.new(model.relaxed(1))
+  at_speed = Rematch.new(model.relaxed(speeding))
   excused = which_sped_round(gaps, two_way, model)
   var paths = List<MissingPath>()
   for g in 0..gaps.size {
@@ -57,10 +56,10 @@ internal fn diagnose(edit gaps: [Gap], routes: [Route], model: Model) -> List<Mi
 
 // The gap has the cause that it must, going by what the relaxed matchings find.
 pub spec fn reports_broken_rules(gap: Gap, routes: [Route], model: Model) -> Bool {
-  two_way = rematch(model.relaxed(1))
+  two_way = Rematch.new(model.relaxed(1))
   goes_against = two_way.goes_against_a_link(surroundings(gap, routes))
   is_excused = has_sped_round(gap.span(), two_way, model)
-  at_speed = rematch(model.relaxed(4)).gaps
+  at_speed = Rematch.new(model.relaxed(4)).gaps
   reports_wrong_way(
     gap, routes, two_way.gaps, goes_against, is_excused, model.network, model.readings,
     model.options,
@@ -103,7 +102,7 @@ fn diagnose_gap(
   options = model.options
   around = surroundings(gap, routes)
   if not is_excused
-      and has_closed(around, two_way.gaps)
+      and two_way.closes(around)
       and not is_off_the_map(gap, model)
       and two_way.goes_against_a_link(around) {
     return (:wrong_way, [])
@@ -121,7 +120,7 @@ fn diagnose_gap(
   }
 
   if may_have_sped
-      and has_closed(around, at_speed.gaps)
+      and at_speed.closes(around)
       and not may_be_shortcut(gap.span(), at_speed, model) {
     return (:too_fast, [])
   }
@@ -167,70 +166,15 @@ proof fn noise_exceeds_rounding(from: Reading, to: Reading, options: Options) {
   }
 }
 
-// A matching under relaxed rules. It has a state for each reading that it matched, in order.
-data Rematch { model: Model, states: List<State>, gaps: List<Gap> }
-
-fn rematch(take model: Model) -> Rematch {
-  lattice = Lattice.new(model)
-  chains = lattice.best_chains()
-  spans = chains.map(chain => {
-    (lattice.states[chain[0]].reading, lattice.states[chain[chain.size - 1]].reading)
-  })
-
-  Rematch {
-    states: chains.flat_map(chain => chain.map(at => lattice.states[at])),
-    gaps: gaps_around(spans, model.readings.size, model.options.max_outliers),
-    model,
-  }
-}
-
-// The states that cover a span of readings, from the last that's not after its first.
-fn Rematch.states_across(self, span: (Int, Int)) -> [State] {
-  first = max(@states.partition_point(state => state.reading <= span.0) - 1, 0)
-  end = min(@states.partition_point(state => state.reading < span.1) + 1, @states.size)
-  @states[first..max(first, end)]
-}
-
-// Whether it has every reading of a span on one route.
-fn Rematch.follows(self, span: (Int, Int)) -> Bool {
-  first = @states.partition_point(state => state.reading < span.0)
-  end = @states.partition_point(state => state.reading <= span.1)
-  has_closed(span, @gaps) and end - first == span.1 - span.0 + 1
-}
-
-// Whether one of its routes ends in a span, and the next begins there.
-fn Rematch.is_split_within(self, span: (Int, Int)) -> Bool {
-  next = @gaps.get(@gaps.partition_point(gap => gap.first <= span.0)) else return false
-  next.end <= span.1
-}
-
 // Whether a speeder could have got to a span from the last reading that's matched before it, and on
 // from there to the next.
-fn Rematch.could_visit(self, span: (Int, Int)) -> Bool {
-  readings = @model.readings
-  options = Options { ..@model.options, speed_limit: @model.options.speed_limit * F64(speeding) }
-  before = @states[..@states.partition_point(state => state.reading < span.0)].last_items(1)
-  after = @states[@states.partition_point(state => state.reading <= span.1)..].first_items(1)
-  before.all(state => is_in_reach(readings[state.reading], readings[span.0], options))
-    and after.all(state => is_in_reach(readings[span.1], readings[state.reading], options))
-}
-
-// Whether it uses a one-way link in the wrong direction in a span. A gap may also close because it
-// has only moved, since steady speeding can be split almost anywhere.
-fn Rematch.goes_against_a_link(self, span: (Int, Int)) -> Bool {
-  network = @model.network
-  states = @states_across(span)
-  for i, state in states {
-    if not network.allows(state.arc) { return true }
-    if i > 0
-        and state.previous() is not none
-        and arcs_between(states[i - 1], state.on_arrival(network), @model)
-          .any(arc => not network.allows(arc)) {
-      return true
-    }
-  }
-
-  false
+fn could_visit(span: (Int, Int), at_speed: Rematch, model: Model) -> Bool {
+  readings = model.readings
+  options = Options { ..model.options, speed_limit: model.options.speed_limit * F64(speeding) }
+  before = at_speed.matched_before(span.0) else span.0
+  after = at_speed.matched_after(span.1) else span.1
+  is_in_reach(readings[before], readings[span.0], options)
+    and is_in_reach(readings[span.1], readings[after], options)
 }
 
 // A gap may lie a few readings before or after whatever caused it, so this goes as far as the
@@ -242,15 +186,6 @@ fn surroundings(gap: Gap, routes: [Route]) -> (Int, Int) {
 }
 
 fn middle_reading(route: Route) -> Int { route.snaps[route.snaps.size / 2].reading }
-
-// Whether another matching has no gap in a span of readings.
-fn has_closed(span: (Int, Int), others: [Gap]) -> Bool {
-  claim if every other in others { other.end <= span.0 or other.first > span.1 } { result }
-
-  (from, to) = span
-  next = others.get(others.partition_point(other => other.end <= from)) else return true
-  next.first > to
-}
 
 // Whether a gap has readings, and none is near a link. Another matching can close such a gap, by
 // rejecting them all and going round by links that the vehicle was never seen on. One reading near
@@ -272,13 +207,13 @@ fn which_sped_round(gaps: [Gap], two_way: Rematch, model: Model) -> List<Bool> {
   doubtful = gaps.map(gap => may_hide_speeding(gap.span(), two_way, model))
   if not doubtful.has(true) { return doubtful }
 
-  lawful = rematch(model.faster(speeding))
+  lawful = Rematch.new(model.faster(speeding))
   List.filled_by(gaps.size, g => doubtful[g] and lawful.follows(gaps[g].span()))
 }
 
 // Only claims call this. As a `spec fn`, the prover can't work out what it returns in `diagnose`.
 fn has_sped_round(span: (Int, Int), two_way: Rematch, model: Model) -> Bool {
-  may_hide_speeding(span, two_way, model) and rematch(model.faster(4)).follows(span)
+  may_hide_speeding(span, two_way, model) and Rematch.new(model.faster(4)).follows(span)
 }
 
 // Whether the trail outruns the limit in a span, and opening one-way links closes that span by
@@ -287,7 +222,7 @@ fn may_hide_speeding(span: (Int, Int), two_way: Rematch, model: Model) -> Bool {
   claim if result { outruns_limit(span, model.readings, model.options) }
 
   outruns_limit(span, model.readings, model.options)
-    and has_closed(span, two_way.gaps)
+    and two_way.closes(span)
     and not two_way.follows(span)
 }
 
@@ -331,8 +266,7 @@ fn gets_ahead(from: Reading, to: Reading, options: Options, allowance: F64) -> B
 // Whether opening one-way links closes all of the stretches, and goes against one in some of them.
 fn are_wrong_way(stretches: [List<Int>], two_way: Rematch) -> Bool {
   spans = stretches.map(stretch => (stretch[0], stretch[stretch.size - 1]))
-  spans.all(span => has_closed(span, two_way.gaps))
-    and spans.any(span => two_way.goes_against_a_link(span))
+  spans.all(span => two_way.closes(span)) and spans.any(span => two_way.goes_against_a_link(span))
 }
 
 // Whether some reading in a span outruns the limit by more than `excess` times the noise, with both
@@ -363,7 +297,7 @@ fn shows_a_street(
 ) -> Bool {
   span = (stretch[0], stretch[stretch.size - 1])
   is_cut_off = gap.span().0 < span.0 and span.1 < gap.span().1
-  if is_cut_off and not at_speed.could_visit(span) { return false }
+  if is_cut_off and not could_visit(span, at_speed, model) { return false }
 
   excusable = if has_plainly_sped or is_cut_off { model.options.max_outliers } else { 0 }
   if stretch.count(at => not model.is_near_a_link(at)) > excusable { return true }
@@ -396,7 +330,7 @@ fn is_explained_by_racing(gap: Gap, around: (Int, Int), model: Model) -> Bool {
   (from, to) = around
   (first, last) = gap.span()
   part = Model.new(model.network, model.readings[from..to + 1], model.options)
-  at_speed = rematch(part.relaxed(racing))
+  at_speed = Rematch.new(part.relaxed(racing))
   at_speed.gaps.is_empty() and not may_be_shortcut((first - from, last - from), at_speed, part)
 }
 
@@ -432,18 +366,4 @@ fn saves_distance(way: [State], model: Model) -> Bool {
   (from, to) = (model.readings[way[0].reading], model.readings[way[way.size - 1].reading])
   saving = F64(travel_mm.abs()) / 1000.0 - from.position.distance_to(to.position)
   saving > least_saving * model.options.noise_between(from, to)
-}
-
-// The states of one route around a reading that it rejects, out to the nearest on each side that
-// isn't poor beside it. Poor readings fit the way round a block, and would hide what's saved.
-fn Rematch.states_around(self, rejected: Int) -> [State]? {
-  next = @states.partition_point(state => state.reading < rejected)
-  (before, after) = (
-    @states[..next].last_items(most_scattered + 1),
-    @states[next..].first_items(most_scattered + 1),
-  )
-  first = try before.find_last_where(state => not @model.is_poor_beside(state.reading, rejected))
-  last = try after.find_where(state => not @model.is_poor_beside(state.reading, rejected))
-  way = @states[next - before.size + first..next + last + 1]
-  if way[1..].all(state => state.previous() is not none) { way } else { none }
 }
