@@ -6,30 +6,23 @@ import ./cause_rules {
   blames_speeding_nearby, has_paths_only_where_unmapped, outruns, outruns_past_noise,
   reports_speeding, reports_wrong_way,
 }
-import ./gaps { Cause, Gap, blames_nobody_off_the_map, blames_only_speeders, keeps_to }
+import ./gaps { Cause, Gap, blames_nobody_off_the_map, blames_only_speeders }
 import ./lattice { State }
-import ./missing_paths { MissingPath, is_in_reach, missing_path, stretches_of }
+import ./missing_paths { MissingPath, missing_path }
 import ./model { Model }
+import ./outrunning { has_fast_step, has_fast_step_on_the_map, is_in_reach, rounding }
 import ./rematch { Rematch }
 import ./route { Route }
+import ./stretches { Stretch, first_stretch, stretches_of }
 import ./trace { Options, Reading, own_noise }
 
 // How many times the speed limit is tried, for any gap and for one where the trail plainly races.
 const speeding = 4
 const racing = 1_000_000
 
-// How far past the limit a trail has to get for that to be plain, as a multiple of the noise.
-const plain_excess = 8.0
-
-// How far past the limit noise may carry a reading, as a multiple of the noise.
-const noisy_excess = 4.0
-
 // How much a trail has to save between two readings to be a shortcut, as a multiple of the noise.
 // With less, a noisy or sparse trail that rounds a mapped corner would often count as one.
 const least_saving = 5.0
-
-// In meters. Without it, rounding could put a trail that's exactly at the limit over it.
-const rounding = 1e-6
 
 // Sets the cause of each gap, and returns the paths that seem to be missing from the map.
 internal fn diagnose(edit gaps: [Gap], routes: [Route], model: Model) -> List<MissingPath> {
@@ -108,7 +101,7 @@ fn diagnose_gap(
     return (:wrong_way, [])
   }
 
-  may_have_sped = outruns_limit(around, readings, options)
+  may_have_sped = has_fast_step(around, :at_all, model)
 
   // A reading that's past the limit by more than the noise allows is past it by more than rounding.
   prove every at in 1..readings.size {
@@ -125,13 +118,11 @@ fn diagnose_gap(
     return (:too_fast, [])
   }
 
-  stretches = stretches_of(gap, readings, options)
-  if may_have_sped
-      and races(stretches, readings, options)
-      and is_explained_by_racing(gap, around, model) {
+  if may_have_sped and may_have_raced(gap, model) and is_explained_by_racing(gap, around, model) {
     return (:too_fast, [])
   }
 
+  stretches = stretches_of(gap, readings, options)
   var suspects = stretches.filter(stretch => {
     missing_path(gap, index, stretch, routes, readings, options) is not none
   })
@@ -139,7 +130,7 @@ fn diagnose_gap(
   // Wild readings break the trail, and can keep a gap from closing under any rules. So then each
   // stretch is judged alone.
   (first, last) = gap.span()
-  is_broken = stretches[0].size <= last - first
+  is_broken = not stretches[0].is_all_of(gap)
   if is_broken
       and not is_excused
       and not is_off_the_map(gap, model)
@@ -148,8 +139,8 @@ fn diagnose_gap(
     return (:wrong_way, [])
   }
 
-  if is_broken and may_have_sped and outruns_on_the_map(around, 0.0, model) {
-    has_plainly_sped = outruns_on_the_map((first, last), noisy_excess, model)
+  if is_broken and may_have_sped and has_fast_step_on_the_map(around, :at_all, model) {
+    has_plainly_sped = has_fast_step_on_the_map((first, last), :past_noise, model)
     suspects.retain(stretch => shows_a_street(stretch, gap, has_plainly_sped, at_speed, model))
   }
 
@@ -191,10 +182,11 @@ fn middle_reading(route: Route) -> Int { route.snaps[route.snaps.size / 2].readi
 // rejecting them all and going round by links that the vehicle was never seen on. One reading near
 // a link is enough to say no, since the others may be wild.
 fn is_off_the_map(gap: Gap, model: Model) -> Bool {
+  for at in gap.first..gap.end {
+    if model.is_near_a_link(at) { return false }
+  }
+
   gap.first < gap.end
-    and not model.readings[gap.first..gap.end].any(
-      reading => model.network.passes_near(reading.position, model.options.radius_of(reading))
-    )
 }
 
 // For each gap, whether its readings show a lawful way round that only needs more speed. Few traces
@@ -219,109 +211,41 @@ fn has_sped_round(span: (Int, Int), two_way: Rematch, model: Model) -> Bool {
 // Whether the trail outruns the limit in a span, and opening one-way links closes that span by
 // rejecting a reading. That reading may show a speeder's lawful way round.
 fn may_hide_speeding(span: (Int, Int), two_way: Rematch, model: Model) -> Bool {
-  claim if result { outruns_limit(span, model.readings, model.options) }
+  claim if result { has_fast_step(span, :at_all, model) }
 
-  outruns_limit(span, model.readings, model.options)
-    and two_way.closes(span)
-    and not two_way.follows(span)
-}
-
-// Whether some reading in a span is further from the one before it than the limit allows. Snaps
-// can't show this, since they may be far from where the vehicle was.
-fn outruns_limit(span: (Int, Int), readings: [Reading], options: Options) -> Bool {
-  claim if keeps_to(options.speed_limit, readings) { not result }
-  claim result == any at in 1..readings.size {
-    span.0 < at <= span.1 and outruns(readings[at - 1], readings[at], options.speed_limit, 1e-6)
-  }
-
-  (first, last) = span
-  for at in first..last {
-    if gets_ahead(readings[at], readings[at + 1], options, rounding) { return true }
-  }
-
-  false
-}
-
-// Whether some reading in a span outruns the limit by more than noise could explain.
-fn outruns_noise(span: (Int, Int), readings: [Reading], options: Options) -> Bool {
-  claim result == any at in 1..readings.size {
-    span.0 < at <= span.1 and outruns_past_noise(readings[at - 1], readings[at], options)
-  }
-
-  (first, last) = span
-  for at in first..last {
-    (from, to) = (readings[at], readings[at + 1])
-    if gets_ahead(from, to, options, noisy_excess * options.noise_between(from, to)) { return true }
-  }
-
-  false
-}
-
-// Whether two readings are further apart than the limit allows, by more than `allowance` meters.
-fn gets_ahead(from: Reading, to: Reading, options: Options, allowance: F64) -> Bool {
-  in_time = options.speed_limit * (to.time - from.time).float_seconds()
-  from.position.distance_to(to.position) > in_time + allowance
+  has_fast_step(span, :at_all, model) and two_way.closes(span) and not two_way.follows(span)
 }
 
 // Whether opening one-way links closes all of the stretches, and goes against one in some of them.
-fn are_wrong_way(stretches: [List<Int>], two_way: Rematch) -> Bool {
-  spans = stretches.map(stretch => (stretch[0], stretch[stretch.size - 1]))
+fn are_wrong_way(stretches: [Stretch], two_way: Rematch) -> Bool {
+  spans = stretches.map(stretch => stretch.span())
   spans.all(span => two_way.closes(span)) and spans.any(span => two_way.goes_against_a_link(span))
-}
-
-// Whether some reading in a span outruns the limit by more than `excess` times the noise, with both
-// it and the one before it near links. A jump to a wild reading seldom counts.
-fn outruns_on_the_map(span: (Int, Int), excess: F64, model: Model) -> Bool {
-  for at in span.0..span.1 {
-    (from, to) = (model.readings[at], model.readings[at + 1])
-    allowance = max(excess * model.options.noise_between(from, to), rounding)
-    if gets_ahead(from, to, model.options, allowance)
-        and model.is_near_a_link(at)
-        and model.is_near_a_link(at + 1) {
-      return true
-    }
-  }
-
-  false
 }
 
 // Whether a stretch of a speeder's broken trail is more than wild readings, or travel along links.
 // A few readings off the map prove nothing if the rider plainly sped, or if they're cut off from
 // both ends of the gap.
 fn shows_a_street(
-  stretch: [Int],
+  stretch: Stretch,
   gap: Gap,
   has_plainly_sped: Bool,
   at_speed: Rematch,
   model: Model,
 ) -> Bool {
-  span = (stretch[0], stretch[stretch.size - 1])
+  span = stretch.span()
   is_cut_off = gap.span().0 < span.0 and span.1 < gap.span().1
   if is_cut_off and not could_visit(span, at_speed, model) { return false }
 
   excusable = if has_plainly_sped or is_cut_off { model.options.max_outliers } else { 0 }
-  if stretch.count(at => not model.is_near_a_link(at)) > excusable { return true }
+  if stretch.numbers.count(at => not model.is_near_a_link(at)) > excusable { return true }
   not has_plainly_sped
     and (at_speed.is_split_within(span) or may_be_shortcut(span, at_speed, model))
 }
 
-// Whether the trail across a gap jumps, or gets far ahead of the limit. A ride may come back to
-// where it began, so this compares readings that are 1, 2, 4 and so on apart.
-fn races(stretches: [List<Int>], readings: [Reading], options: Options) -> Bool {
-  [stretch] = stretches else return true
-  var apart = 1
-  while apart < stretch.size {
-    for i in apart..stretch.size {
-      (from, to) = (readings[stretch[i - apart]], readings[stretch[i]])
-      if gets_ahead(from, to, options, plain_excess * options.noise_between(from, to)) {
-        return true
-      }
-    }
-
-    apart *= 2
-  }
-
-  false
+// Whether the trail across a gap jumps, or gets far ahead of the limit.
+fn may_have_raced(gap: Gap, model: Model) -> Bool {
+  stretch = first_stretch(gap.span(), model.readings, model.options)
+  stretch.span() != gap.span() or stretch.pulls_far_ahead(model.readings, model.options)
 }
 
 // Whether a gap closes at any speed, with no sign of a shortcut. Few gaps get this far, so only the
@@ -339,9 +263,9 @@ fn is_explained_by_racing(gap: Gap, around: (Int, Int), model: Model) -> Bool {
 // and breaks the limit by no more than noise could. The readings' speed can't settle it alone,
 // since a vehicle that's a little over the limit gains less at each reading than noise does.
 fn may_be_shortcut(span: (Int, Int), at_speed: Rematch, model: Model) -> Bool {
-  claim if outruns_noise(span, model.readings, model.options) { not result }
+  claim if has_fast_step(span, :past_noise, model) { not result }
 
-  if outruns_noise(span, model.readings, model.options) { return false }
+  if has_fast_step(span, :past_noise, model) { return false }
 
   states = at_speed.states_across(span)
   for i in 1..states.size {

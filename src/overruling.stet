@@ -4,8 +4,8 @@
 // the good readings between them a few at a time, where those alone would have made a gap. So the
 // poor readings among such good ones are overruled, and may not be matched.
 
-import ./missing_paths { is_in_reach }
 import ./model { Model }
+import ./outrunning { is_in_reach }
 import ./trace { Options, Reading, is_poor_beside }
 
 // More poor readings in a row than this are a poor spell, of which good ones say nothing.
