@@ -65,6 +65,14 @@ test "a one-way link that's passed between two readings is the wrong way" {
   expect_wrong_way(found, 10, (5, 5))
 }
 
+test "more speed is tried on a whole gap before its stretches are taken for the wrong way" {
+  // The trail jumps 300 m on the one-way link, and goes against it at 5 m/s on each side of that.
+  network = map_of([(0, 0), (300, 0), (1300, 0), (1600, 0)], "0-1 2>1 2-3")
+  places = List.filled_by(28, i => (50 * i + (if i < 14 { 0 } else { 250 }), 0))
+  found = match_trace(network, trace_of(places, 10s), courier)
+  expect causes(found) == [:too_fast] and found.missing_paths.is_empty()
+}
+
 // Blocks of about 90 m.
 fn new_town(edit rng: Rng) -> Network {
   network = town.town(edit rng, 8)
