@@ -1,16 +1,11 @@
-// Runs of readings that are taken in one place.
-//
-// They tend to share one error. If each counted in full, a minute at a red light could outweigh the
-// rest of a ride, and pull the route up the wrong street. So a cluster of readings shares a fixed
-// weight, however many it has. Its poor readings take little of that from its good ones.
-//
-// A vehicle that goes to and fro stays near one place too. Each of its passes gets that weight.
+// Runs of readings that are taken in one place, and how they're spread. staying_put.stet says what
+// they're for.
 
 import ./geometry { Point }
 import ./trace { Options, Reading, is_poor_beside }
-import ./turns { turns_of }
 
-// A cluster counts for as much as this many readings.
+// A cluster counts for as much as this many readings. Its poor readings take little of that from
+// its good ones.
 const full_size = 6
 
 // How far a stop's readings may be from their mean, as a root mean square, with each measured in
@@ -20,48 +15,6 @@ const stop_spread = 1.75
 // How far a parked vehicle's readings may be from their mean along any one line, measured in the
 // same way. Noise alone makes it about 1.
 const parked_spread = 1.44
-
-// A reading's part in its cluster. Its weight is above 0, and at most 1. If the cluster is a stop,
-// `stop` is its position among the stops. `least_noise` is that of the cluster's best reading.
-internal data Share { weight: F64, stop: Int?, least_noise: F64, turns_back: Bool }
-
-// The range of a stop's noise, and the weight of its best reading.
-internal data Stop { least_noise: F64, most_noise: F64, weight: F64 }
-
-internal fn shares_and_stops(readings: [Reading], options: Options) -> (List<Share>, List<Stop>) {
-  turns = turns_of(readings, options)
-  var shares = List<Share>(), stops = List<Stop>()
-  while shares.size < readings.size {
-    first = shares.size
-    (cluster, end) = first_cluster(readings[first..], options)
-
-    // A parked vehicle's noise turns back too, now and then.
-    turn_count = if cluster.may_be_moving() {
-      turns[first..first + end].count(turn => turn)
-    } else {
-      0
-    }
-
-    var stop: Int? = none
-    if cluster.is_stop() and turn_count == 0 {
-      stop = stops.size
-      (least_noise, most_noise) = (cluster.least_noise, cluster.most_noise)
-      stops.push(Stop { least_noise, most_noise, weight: cluster.weight_at(least_noise) })
-    }
-
-    for at in first..first + end {
-      weight = min(cluster.weight_at(options.noise_of(readings[at])) * F64(turn_count + 1), 1.0)
-      turns_back = turn_count > 0 and turns[at]
-      shares.push(Share { weight, stop, least_noise: cluster.least_noise, turns_back })
-    }
-
-    for at in cluster.absences {
-      shares[first + at] = Share { ..shares[first + at], weight: 1.0, stop: none }
-    }
-  }
-
-  (shares, stops)
-}
 
 internal data Cluster {
   size: Int,
@@ -119,17 +72,18 @@ fn Cluster.add(edit self, position: Point, noise: F64) {
 
 // The weight of a reading that has this noise. The cluster counts as the number of such readings
 // that it's worth, if that's less than its size.
-fn Cluster.weight_at(self, noise: F64) -> F64 {
+internal fn Cluster.weight_at(self, noise: F64) -> F64 {
   min(F64(full_size) / min(F64(@size), @worth / @worth_at(noise)), 1.0)
 }
 
 // It has too many readings to count in full, and noise is nearly enough to explain their scatter.
-fn Cluster.is_stop(self) -> Bool {
+// So it's a stop, unless the trail turns back in it.
+internal fn Cluster.is_stop(self) -> Bool {
   @size > full_size and (@scatter / F64(@size)).sqrt() <= stop_spread * @noise
 }
 
 // It has too few readings to tell, or they're more drawn out than a parked vehicle's.
-fn Cluster.may_be_moving(self) -> Bool {
+internal fn Cluster.may_be_moving(self) -> Bool {
   widest_scatter = (@scatter + @stretch.hypot(@slant)) / 2.0
   @size <= full_size or (widest_scatter / F64(@size)).sqrt() > parked_spread * @noise
 }
@@ -137,7 +91,7 @@ fn Cluster.may_be_moving(self) -> Bool {
 // The first cluster, and where it ends. The last good reading on the way to an indoor stop would
 // hold the mean away from there, so a cluster that's no stop ends where a stop of poorer readings
 // begins.
-fn first_cluster(readings: [Reading], options: Options) -> (Cluster, Size) {
+internal fn first_cluster(readings: [Reading], options: Options) -> (Cluster, Size) {
   (cluster, end) = gather(readings, options)
   if cluster.is_stop() { return (cluster, end) }
 

@@ -18,12 +18,6 @@ test "a stop's spread is measured in each reading's own noise" {
   expect end == 8 and cluster.is_stop() == is_stop
 }
 
-test "poor readings in one place share a weight, and take little of a good one's" {
-  (shares, _) =
-    shares_and_stops(readings_of([(0.0, 5.0)][..] + List.filled(59, (0.0, 50.0))), options)
-  expect shares[0].weight == 1.0 and shares[1..].all(share => share.weight == 0.1)
-}
-
 test "a cluster may be moving if it's longer than 5 times the noise, in any direction" {
   // Evenly spaced readings spread by their length over √12.
   (length, is_moving) = each((24.9, false), (25.1, true))

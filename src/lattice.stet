@@ -119,7 +119,8 @@ fn Lattice.without(overruled: Set<Int>, model: Model) -> Lattice {
     if lattice.add_column(reading, earliest_source, cells.survivors(), pause.cost) is some(column) {
       open.push(column)
       for last in column.first..column.end {
-        cost = cells.cost_on_ending(lattice.states[last]) + split_cost
+        state = lattice.states[last]
+        cost = state.cost + cells.stirring_to_end(state) + split_cost
         if cost < pause.cost { pause = Pause { cost, last } }
       }
     }
@@ -201,10 +202,7 @@ data Cells {
   cell_mm: Int,
   // The length of a fine cell, which is that of the best reading in its cluster.
   fine_mm: Int,
-  // In a stop, legs charge for travel between the places that are level with the readings. That
-  // only comes to the vehicle's own travel if it carries on. So a route that begins, ends or turns
-  // here pays at this rate for what the legs leave out, or it would profit from the reading's
-  // error.
+  // The price of stirring, which is 0 unless the reading is in a stop or a lull.
   stirring_per_mm: F64,
   lanes: List<Lane> = [],
   slots: List<Cell> = [],
@@ -221,10 +219,23 @@ fn Cells.new(model: Model, reading: Int) -> Cells {
   Cells { reading, accuracy, cell_mm, fine_mm, stirring_per_mm: model.stirring_at(reading) }
 }
 
-fn Cells.stirring_cost(self, unpaid_mm: Int) -> F64 { @stirring_per_mm * F64(max(unpaid_mm, 0)) }
+// In a stop or a lull, legs charge for travel between the places that are level with the readings.
+// That only comes to the vehicle's own travel if it carries on. So a route that begins, ends or
+// turns here pays for what the legs leave out, or it would profit from the reading's error.
+fn Cells.cost_of_unpaid(self, unpaid_mm: Int) -> F64 { @stirring_per_mm * F64(max(unpaid_mm, 0)) }
 
-fn Cells.cost_on_ending(self, state: State) -> F64 {
-  state.cost + @stirring_cost(state.low_mm - state.foot_mm)
+fn Cells.stirring_to_begin(self, state: State) -> F64 {
+  @cost_of_unpaid(state.foot_mm - state.high_mm)
+}
+
+fn Cells.stirring_to_end(self, state: State) -> F64 {
+  @cost_of_unpaid(state.low_mm - state.foot_mm)
+}
+
+// The vehicle may turn past the reading, and that counts there and back. Up to a fine cell of it is
+// only rounding.
+fn Cells.stirring_to_turn(self, turned: State) -> F64 {
+  2.0 * @cost_of_unpaid(turned.foot_mm - turned.low_mm - @fine_mm)
 }
 
 // Each cell begins as the start of a new route.
@@ -260,7 +271,7 @@ fn Cells.add_lanes(edit self, model: Model, start: Pause) {
 
       for cell in lane.low_mm / @cell_mm..=lane.high_mm / @cell_mm {
         var state = @part_in(whole_lane, cell).with_error(lane, @accuracy)
-        state.cost += @stirring_cost(state.foot_mm - state.high_mm)
+        state.cost += @stirring_to_begin(state)
         @slots.push(Cell { cheapest: state, front_runner: state })
       }
     }
@@ -399,11 +410,7 @@ fn Cells.turn(edit self, network: Network, from: Lane, onto: Lane, cost: F64) {
     turned = state.turned(network)
     cell = turned.nearest_mm() / @cell_mm
     var part = @part_in(turned, cell)
-
-    // The vehicle may turn this far past the reading, and that counts there and back. Up to a fine
-    // cell of it is only rounding.
-    past_mm = part.foot_mm - part.low_mm
-    part.cost += cost + 2.0 * @stirring_cost(past_mm - @fine_mm)
+    part.cost += cost + @stirring_to_turn(part)
     @offer(@slot(onto, cell), part)
   }
 }

@@ -3,11 +3,10 @@
 // A cost is a negative log of likelihood, so costs add up, and the cheapest explanation of a trace
 // is the likeliest.
 
-import ./clusters { Share, Stop, shares_and_stops }
 import ./geometry { whole }
-import ./lulls { Lull, lulls_of }
 import ./network { Arc, Network }
 import ./search { Query }
+import ./staying_put { Lull, Share, lulls_of, shares_of, stirring_between }
 import ./trace { Options, Reading, is_poor_beside, radius_in_noise }
 
 // Ending a route. No connection that costs more than this is worth making.
@@ -24,9 +23,6 @@ const rejection_cost = 3.0
 // between them, or a vehicle that doubles back would be taken to have jumped.
 const turning_cost = 5.0
 
-// Going as far as the noise during a stop, if its readings counted in full.
-const stirring_cost = 1.0
-
 // The detour that's plausible however close two readings are, as a multiple of the noise.
 const detour_allowance = 24.0
 
@@ -39,7 +35,6 @@ internal data Model {
   // last.
   shares: List<Share>,
   weight_before: List<F64>,
-  stops: List<Stop>,
   lulls: List<Lull>,
   speed_limit_mm: Int,
   // This is only set to find out why a route had to be split.
@@ -47,7 +42,7 @@ internal data Model {
 }
 
 internal fn Model.new(network: Network, readings: [Reading], options: Options) -> Model {
-  (shares, stops) = shares_and_stops(readings, options)
+  shares = shares_of(readings, options)
   lulls = lulls_of(readings, shares, options)
   var weight_before: List<F64> = [0.0]
   for at, share in shares { weight_before.push(weight_before[at] + share.weight) }
@@ -57,7 +52,6 @@ internal fn Model.new(network: Network, readings: [Reading], options: Options) -
     options,
     shares,
     weight_before,
-    stops,
     lulls,
     speed_limit_mm: options.speed_limit_mm(),
   }
@@ -155,7 +149,7 @@ internal fn Model.leg(self, from: Int, to: Int) -> Leg {
   detour_mm = (@options.max_detour - 1.0) * straight_mm + detour_allowance * noise_mm
   in_time_mm = @pace_mm(to) - @pace_mm(from)
   weight = if @are_far_apart(from, to) { 1.0 } else { max(@weight(from), @weight(to)) }
-  stirring_per_mm = @stirring_per_mm(from, to)
+  stirring_per_mm = stirring_between(from, to, @shares, @lulls)
   base_cost = @outliers_cost(from + 1, to)
   Leg {
     straight_mm,
@@ -176,29 +170,10 @@ fn Model.pace_mm(self, reading: Int) -> i128 {
   i128(@speed_limit_mm) * i128(micros) / 1_000_000
 }
 
-// A loop that's no bigger than the noise lets a route follow every reading of a parked vehicle,
-// with no U-turn to pay for, so travel during a stop has a cost of its own. What a route can gain
-// from the noise falls with the square root of the readings' weight, and so does this.
-//
-// The cost has to be the same all through a stop, or the noise wouldn't cancel out. It's set by the
-// best readings, but kept low enough that the poorest one's error can't pay for a split. A lull
-// begins and ends with a good reading, so it always has that highest cost.
-fn Model.stirring_per_mm(self, from: Int, to: Int) -> F64 {
-  if @lulls.get(@lulls.partition_point(lull => lull.last < to)) is some(lull)
-      and lull.first <= from {
-    return stirring_cost / (lull.most_noise * 1000.0)
-  }
-
-  if @shares[from].stop != @shares[to].stop { return 0.0 }
-  stop = @stops[@shares[from].stop else return 0.0]
-  by_the_best = stop.weight.sqrt() / (stop.least_noise * 1000.0)
-  stirring_cost * min(by_the_best, 1.0 / (stop.most_noise * 1000.0))
-}
-
-// The same cost, for a route that begins, ends or turns at a reading. There's none at either end of
-// the trace, where a reading that's near a link always has to be worth matching.
+// The price of stirring for a route that begins, ends or turns at a reading. There's none at either
+// end of the trace, where a reading that's near a link always has to be worth matching.
 internal fn Model.stirring_at(self, at: Int) -> F64 {
-  if 0 < at < @readings.size - 1 { @stirring_per_mm(at, at) } else { 0.0 }
+  if 0 < at < @readings.size - 1 { stirring_between(at, at, @shares, @lulls) } else { 0.0 }
 }
 
 // The search for the paths that lead on from an arc toward a reading.
@@ -213,8 +188,8 @@ internal fn Model.query_after(self, arc: Arc, reading: Int, limit_mm: Int) -> Qu
 }
 
 // Compares travel along the network with the straight distance between the readings. `travel_mm` is
-// between the places level with each reading, so noise can make it negative. Over a stop, that
-// cancels out, and leaves the distance that the route really goes.
+// between the places level with each reading, so noise can make it negative. Over a stop or a
+// lull, that cancels out, and leaves the distance that the route really goes.
 internal fn Leg.cost(self, travel_mm: Int) -> F64 {
   @base_cost
     + (F64(travel_mm.abs()) - @straight_mm).abs() * @cost_per_mm

@@ -1,7 +1,17 @@
-import ./clusters { shares_and_stops }
 import ./geometry { Point }
 
 const options = Options { speed_limit: 9.0, noise: 5.0 }
+
+test "poor readings in one place share a weight, and take little of a good one's" {
+  readings = List.filled_by(60, i => Reading {
+    time: Moment.epoch(),
+    position: Point { x: 0.0, y: 0.0 },
+    noise: if i == 0 { 5.0 } else { 50.0 },
+  })
+
+  shares = shares_of(readings, options)
+  expect shares[0].weight == 1.0 and shares[1..].all(share => share.weight == 0.1)
+}
 
 // The readings are at these x, and all but the first and last have a noise of 40.
 fn has_lull(xs: [Int], interval: Duration) -> Bool {
@@ -11,7 +21,7 @@ fn has_lull(xs: [Int], interval: Duration) -> Bool {
     noise: if 0 < i < xs.size - 1 { 40.0 } else { 5.0 },
   })
 
-  lulls = lulls_of(readings, shares_and_stops(readings, options).0, options)
+  lulls = lulls_of(readings, shares_of(readings, options), options)
   lulls.map(lull => (lull.first, lull.last)) == [(0, xs.size - 1)]
 }
 
