@@ -23,6 +23,21 @@ const rejection_cost = 3.0
 // between them, or a vehicle that doubles back would be taken to have jumped.
 const turning_cost = 5.0
 
+// Turning back where the trail shows it: at a reading that's far from the one before, or at one
+// where the trail itself turns back. At the full cost, a delivery up a side street would be
+// rejected as an outlier, and a shuttle left standing in mid-run.
+const far_turning_cost = 2.0
+const shown_turning_cost = 3.0
+
+// Turning back at a reading that may have strayed, if it counts in full. At the usual cost, its
+// error might pay for the turn, and the route would poke into side streets to follow the noise.
+const stray_turning_cost = 7.0
+
+// A reading may have strayed if it's between these distances from the one before it, as multiples
+// of the noise. Nearer, the two agree, and further, noise is unlikely to be why they don't.
+const least_stray = 2.0
+const most_stray = 5.0
+
 // The detour that's plausible however close two readings are, as a multiple of the noise.
 const detour_allowance = 24.0
 
@@ -107,19 +122,18 @@ internal fn Model.outliers_cost(self, first: Int, end: Int) -> F64 {
   if first == end { 0.0 } else { rejection_cost * @weight(first) + @gap_cost(first, end) }
 }
 
-// A U-turn is cheaper where the trail shows one. Otherwise a delivery up a side street would be
-// rejected as an outlier, and a shuttle left standing in mid-run. It's dearer where one reading's
-// error might pay for it, or the route would poke into side streets to follow the noise.
 internal fn Model.u_turn_cost(self, at: Int) -> F64 {
-  if at > 0 and @are_far_apart(at - 1, at) { return 2.0 }
-  if @shares[at].turns_back { return 3.0 }
-  if at > 0 and @may_have_strayed(at) { max(7.0 * @weight(at), turning_cost) } else { turning_cost }
+  if at > 0 and @are_far_apart(at - 1, at) { return far_turning_cost }
+  if @shares[at].turns_back { return shown_turning_cost }
+  if at > 0 and @may_have_strayed(at) { return max(stray_turning_cost * @weight(at), turning_cost) }
+  turning_cost
 }
 
 // Whether a reading disagrees with the one before it, but by no more than noise may.
 fn Model.may_have_strayed(self, at: Int) -> Bool {
   (from, to) = (@readings[at - 1], @readings[at])
-  2.0 < from.position.distance_to(to.position) / @options.noise_between(from, to) <= 5.0
+  apart = from.position.distance_to(to.position) / @options.noise_between(from, to)
+  least_stray < apart <= most_stray
 }
 
 // Whether two readings are too far apart to have been taken in one place.
