@@ -27,6 +27,9 @@ pub data Fork {
   odds: F64,
 }
 
+// A fork, and the step of its untrimmed route at which `taken` begins.
+internal data PlacedFork { fork: Fork, first_step: Int }
+
 // The arcs that a chain of states follows. `entered` has the position in the chain of the first
 // state that's on or past each arc, and `reached` has the position of each state's own arc.
 data Course { arcs: List<Arc>, entered: List<Int>, reached: List<Int> }
@@ -118,20 +121,19 @@ fn Rival.passes(self, history: [Int], lattice: Lattice, model: Model) -> List<Pa
 // One route, while it's searched for forks.
 data Survey { index: Int, chain: [Int], course: Course, draft: read Draft, max_extra_cost: F64 }
 
-// The forks of a route, in order, each with the step at which `taken` begins. They don't overlap:
-// one that's within another is left out.
+// The forks of a route, in order. They don't overlap: one that's within another is left out.
 internal fn forks_of(
   draft: Draft,
   index: Int,
   chain: [Int],
   lattice: Lattice,
   model: Model,
-) -> List<(Fork, Int)> {
+) -> List<PlacedFork> {
   course = Course.new(chain, lattice, model)
   survey = Survey { index, chain, course, draft, max_extra_cost: model.options.doubt_odds.ln() }
 
   // The course's arcs from `unsettled` on are in, or after, a fork that has been found.
-  var forks = List<(Fork, Int)>(), unsettled = survey.course.arcs.size
+  var forks = List<PlacedFork>(), unsettled = survey.course.arcs.size
   for i in reverse 1..chain.size + 1 {
     var rivals = if i == chain.size {
       survey.rivals_at_end(lattice)
@@ -143,7 +145,7 @@ internal fn forks_of(
     for rival in rivals {
       if rival.rejoins > unsettled { continue }
       (fork, first_arc) = survey.fork_with(rival, lattice, model) else continue
-      forks.push((fork, draft.steps_before[first_arc]))
+      forks.push(PlacedFork { fork, first_step: draft.steps_before[first_arc] })
       unsettled = first_arc
     }
   }

@@ -4,11 +4,11 @@ import ./assembly { draft_through }
 import ./cause_rules { has_paths_only_where_unmapped }
 import ./diagnosis { diagnose, reports_broken_rules }
 import ./fork_rules
-import ./forks { Fork, forks_of }
+import ./forks { PlacedFork, forks_of }
 import ./gaps { blames_nobody_off_the_map, blames_only_speeders, gaps_around, scraps_among }
 import ./ignoring { Usable, differs_only_in_numbering, renumbered }
 import ./lattice { Lattice }
-import ./matching { Matching, fates_of }
+import ./matching { Matching, Untrimmed, fates_of }
 import ./matching_rules
 import ./model { Model }
 import ./network { Network }
@@ -45,10 +45,9 @@ pub fn match_usable(network: Network, readings: [Reading], options: Options) -> 
   claim blames_only_speeders(result.gaps, readings, options.speed_limit)
   claim blames_nobody_off_the_map(result.gaps, network, readings, options)
   claim gives_due_causes(result, network, readings, options)
-  claim only_trims(result, explain(network, readings, options).0, options.max_stub)
+  claim only_trims(result, explain(network, readings, options).into_matching(), options.max_stub)
 
-  (untrimmed, fork_starts) = explain(network, readings, options)
-  found = without_stubs(untrimmed, fork_starts, network, readings, options)
+  found = without_stubs(explain(network, readings, options), network, readings, options)
 
   // The search isn't proved. If it had a bug, stopping would be better than a false route.
   if not check_matching(found, network, readings, options) {
@@ -160,32 +159,27 @@ fn check_matching(
     and path_rules.check_coverage(found, readings, options)
 }
 
-// The matching before it's trimmed, and the step of its route at which each fork begins.
-fn explain(network: Network, readings: [Reading], options: Options) -> (Matching, List<Int>) {
+fn explain(network: Network, readings: [Reading], options: Options) -> Untrimmed {
   model = Model.new(network, readings, options)
-  (routes, forks, fork_starts) = routes_and_forks(model)
+  (routes, forks) = routes_and_forks(model)
   var gaps = gaps_around(routes.map(route => route.span()), readings.size, options.max_outliers)
   missing_paths = diagnose(edit gaps, routes, model)
   fates = fates_of(readings.size, routes, gaps)
-  (Matching { fates, routes, gaps, forks, missing_paths }, fork_starts)
+  Untrimmed { fates, routes, gaps, forks, missing_paths }
 }
 
-fn routes_and_forks(model: Model) -> (List<Route>, List<Fork>, List<Int>) {
+fn routes_and_forks(model: Model) -> (List<Route>, List<PlacedFork>) {
   lattice = Lattice.new(model)
   chains = lattice.best_chains()
   drafts = chains.map(chain => draft_through(chain.map(at => lattice.states[at]), model))
   scraps = scraps_among(drafts.map(draft => draft.route), model.readings, model.options)
 
-  var routes = List<Route>(), forks = List<Fork>(), fork_starts = List<Int>()
+  var routes = List<Route>(), forks = List<PlacedFork>()
   for i, draft in take drafts {
     if scraps.has(i) { continue }
-    for (fork, start) in forks_of(draft, routes.size, chains[i], lattice, model) {
-      forks.push(fork)
-      fork_starts.push(start)
-    }
-
+    forks.append(forks_of(draft, routes.size, chains[i], lattice, model))
     routes.push(take draft.route)
   }
 
-  (routes, forks, fork_starts)
+  (routes, forks)
 }

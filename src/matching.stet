@@ -1,6 +1,6 @@
 // All that was found out about a trace.
 
-import ./forks { Fork }
+import ./forks { Fork, PlacedFork }
 import ./gaps { Gap }
 import ./missing_paths { MissingPath }
 import ./route { Route, Snap }
@@ -22,6 +22,20 @@ pub fn Matching.snap(self, reading: Int) -> Snap? {
   require 0 <= reading < @fates.size
 
   if @fates[reading] is :matched(route, snap) { @routes[route].snaps[snap] } else { none }
+}
+
+// A matching before its stubs are trimmed, whose forks still know where they are on their routes.
+internal data Untrimmed {
+  fates: List<Fate>,
+  routes: List<Route>,
+  gaps: List<Gap>,
+  forks: List<PlacedFork>,
+  missing_paths: List<MissingPath>,
+}
+
+internal fn Untrimmed.into_matching(take self) -> Matching {
+  Untrimmed { fates, routes, gaps, forks, missing_paths } = take self
+  Matching { fates, routes, gaps, forks: forks.map(placed => placed.fork), missing_paths }
 }
 
 internal fn fates_of(reading_count: Size, routes: [Route], gaps: [Gap]) -> List<Fate> {

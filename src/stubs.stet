@@ -1,8 +1,8 @@
 // Trims the stubs by which noise pokes a route a few meters into a side street. It works on a
 // finished matching, so that it has no say in any fate, gap, cause or missing path.
 
-import ./forks { Fork }
-import ./matching { Matching }
+import ./forks { Fork, PlacedFork }
+import ./matching { Matching, Untrimmed }
 import ./network { Network }
 import ./route { Milestone, Route, Step }
 import ./route_rules { distance_mm }
@@ -13,17 +13,15 @@ import ./trace { Options, Reading }
 // what's left of that when the end of a link is as far from its node as rounding can put it.
 const spare_radius = 0.00098
 
-// `fork_starts` has, for each fork, the step of its route at which `taken` begins.
 internal fn without_stubs(
-  take found: Matching,
-  fork_starts: [Int],
+  take found: Untrimmed,
   network: Network,
   readings: [Reading],
   options: Options,
 ) -> Matching {
-  claim only_trims(result, old found, options.max_stub)
+  claim only_trims(result, (old found).into_matching(), options.max_stub)
 
-  if options.max_stub == 0.0 { return found }
+  if options.max_stub == 0.0 { return found.into_matching() }
 
   follows_gap = Set.of(found.gaps.filter_map(gap => gap.route_after))
   precedes_gap = Set.of(found.gaps.filter_map(gap => gap.route_before))
@@ -33,12 +31,8 @@ internal fn without_stubs(
   })
 
   routes = List.filled_by(kept.size, r => trimmed_route(found.routes[r], kept[r], network))
-  var forks = List<Fork>()
-  for f, fork in found.forks {
-    if trimmed_fork(fork, kept[fork.route][fork_starts[f]..]) is some(rest) { forks.push(rest) }
-  }
-
-  Matching { ..found, routes, forks }
+  forks = found.forks.filter_map(placed => trimmed_fork(placed, kept[placed.fork.route]))
+  Matching { ..found.into_matching(), routes, forks }
 }
 
 // Whether there's a gap just before a route, and just after it.
@@ -115,11 +109,12 @@ fn trimmed_route(route: Route, kept: [Bool], network: Network) -> Route {
   Route.along(network, steps, milestones)
 }
 
-// `kept` begins at the fork's first step. It's none if no choice is left.
-fn trimmed_fork(fork: Fork, kept: [Bool]) -> Fork? {
+// `kept` is for all of the route's steps. It's none if no choice is left.
+fn trimmed_fork(placed: PlacedFork, kept: [Bool]) -> Fork? {
+  PlacedFork { fork, first_step } = placed
   var taken = List<Int>()
   for i, link in fork.taken {
-    if kept[i] { taken.push(link) }
+    if kept[first_step + i] { taken.push(link) }
   }
 
   if taken.is_empty() or taken == fork.alternative { none } else { Fork { ..fork, taken } }
