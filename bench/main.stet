@@ -2,7 +2,7 @@
 
 import random
 import tracematch { Link, Network, Options, Point, Reading, match_trace }
-import ./town { Habits, ride, town }
+import ./town { Habits, town, wander }
 
 const phone = Options { speed_limit: 10.0, noise: 5.0 }
 
@@ -54,7 +54,7 @@ fn main() {
   Console.print("a map of {city.links.size} links in {(Clock.monotonic() - start).ms()} ms")
 
   habits = Habits { speed: 5.0, interval: 1s, noise: 5.0, stop_chance: 0.002, wild_chance: 0.001 }
-  var day = ride(edit rng, city, habits, 86_400).readings
+  var day = wander(edit rng, city, habits, 86_400).readings
   report("a day, every second", city, day, phone)
   report("a day, with stubs trimmed", city, day, Options { ..phone, max_stub: 15.0 })
   report("a short ride", city, day[..600], phone)
@@ -65,7 +65,7 @@ fn main() {
   for i in 500..510 { day[i].position.x = -1000.0 }
   report("a day with a gap", city, day, phone)
 
-  sparse = ride(edit rng, city, Habits { ..habits, interval: 30s }, 2880).readings
+  sparse = wander(edit rng, city, Habits { ..habits, interval: 30s }, 2880).readings
   report("a day, every 30 seconds", city, sparse, phone)
 
   across = [city.nodes[0], city.nodes[1], city.nodes[500_500], city.nodes[500_501]]
@@ -73,6 +73,6 @@ fn main() {
   report("a silence of 56 km", city, silent, phone)
 
   village = town(edit rng, 30)
-  readings = ride(edit rng, village, habits, 10_000).readings
+  readings = wander(edit rng, village, habits, 10_000).readings
   report("links of 2 m", in_pieces(village, 40), readings, phone)
 }

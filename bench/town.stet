@@ -3,25 +3,54 @@
 import random { Rng }
 import tracematch { Link, Network, Point, Reading }
 
-// A grid of uneven blocks, about 80 m across. The streets at its edge are two-way, and every third
-// of the others is one-way, so every junction can be reached and left.
-pub fn town(edit rng: Rng, side: Int) -> Network {
-  nodes = List.filled_by(side * side, i => Point {
-    x: F64(i % side) * 80.0 + rng.float() * 20.0,
-    y: F64(i / side) * 80.0 + rng.float() * 20.0,
-  })
+// One street of a grid. Its links point toward the higher nodes, unless it's reversed.
+pub data Street { is_one_way: Bool, is_reversed: Bool = false }
 
+// Joins nodes that are in rows of `side`. Each row and each column is a street, and `street_at`
+// says what those with each number are like.
+pub fn grid(nodes: [Point], side: Int, street_at: fn(Int) -> Street) -> Network {
   var links = List<Link>()
   for street in 0..side {
-    is_one_way = street % 3 == 1 and street < side - 1
+    Street { is_one_way, is_reversed } = street_at(street)
     for block in 1..side {
-      (a, b) = if street % 2 == 0 { (block - 1, block) } else { (block, block - 1) }
+      (a, b) = if is_reversed { (block, block - 1) } else { (block - 1, block) }
       links.push(Link { from: street * side + a, to: street * side + b, is_one_way })
       links.push(Link { from: a * side + street, to: b * side + street, is_one_way })
     }
   }
 
-  Network.new(nodes, links) catch _ { panic("a town's links join its own nodes") }
+  Network.new(nodes, links) catch _ { panic("a grid's links join its own nodes") }
+}
+
+// A grid of square blocks, with a corner at (0, 0).
+pub fn even_grid(side: Int, block: Int, street_at: fn(Int) -> Street) -> Network {
+  nodes =
+    List.filled_by(side * side, i => Point { x: F64(i % side * block), y: F64(i / side * block) })
+  grid(nodes, side, street_at)
+}
+
+// A grid of uneven blocks, about `block` meters across. The streets at its edge are two-way, and
+// every third of the others is one-way, so every junction can be reached and left.
+pub fn town(edit rng: Rng, side: Int, block: F64 = 80.0) -> Network {
+  scale = block / 80.0
+  nodes = List.filled_by(side * side, i => Point {
+    x: (F64(i % side) * 80.0 + rng.float() * 20.0) * scale,
+    y: (F64(i / side) * 80.0 + rng.float() * 20.0) * scale,
+  })
+
+  grid(nodes, side, street => Street {
+    is_one_way: street % 3 == 1 and street < side - 1,
+    is_reversed: street % 2 == 1,
+  })
+}
+
+pub fn all_two_way(network: Network) -> Network {
+  Network.new(network.nodes, network.links.map(link => Link { ..link, is_one_way: false }))
+}
+
+// The same map with one link left off. Those after it move down by one.
+pub fn without_link(network: Network, link: Int) -> Network {
+  Network.new(network.nodes, network.links[..link] + network.links[link + 1..])
 }
 
 pub data Habits {
@@ -39,8 +68,10 @@ pub data Habits {
 // `places` has where the vehicle really was at each reading.
 pub data Ride { links: List<Int> = [], places: List<Point> = [], readings: List<Reading> = [] }
 
+pub fn Ride.middle_link(self) -> Int { @links[@links.size / 2] }
+
 // Wanders legally, and mostly straight on, for `count` readings.
-pub fn ride(edit rng: Rng, network: Network, habits: Habits, count: Int) -> Ride {
+pub fn wander(edit rng: Rng, network: Network, habits: Habits, count: Int) -> Ride {
   exits = exits_of(network)
   var trip = Ride {}, from = rng.below(network.nodes.size), along = 0.0, wait = 0s
   var (link, to) = exits[from][0]

@@ -2,20 +2,20 @@
 // get past the package's own checks at that size.
 
 import random
-import tracematch { Link, Matching, Network, Options, Point, Reading, match_trace }
-import ../bench/town { Habits, ride, town }
+import tracematch { Matching, Network, Options, Point, Reading, match_trace }
+import ../bench/town { Habits, all_two_way, town, wander }
 
 fn main() -> u8 {
   var rng = random.new(1)
   city = town(edit rng, 300)
 
   // The rider ignores one-way streets, and some streets are left off the map.
-  two_way = Network.new(city.nodes, city.links.map(link => Link { ..link, is_one_way: false }))
+  two_way = all_two_way(city)
   network = Network.new(city.nodes, city.links.filter(link => (link.from + link.to) % 97 != 0))
 
   habits = Habits { speed: 5.0, interval: 1s, noise: 5.0, stop_chance: 0.002, wild_chance: 0.001 }
-  day = ride(edit rng, two_way, habits, 86_400).readings
-  sparse = ride(edit rng, city, Habits { ..habits, interval: 30s }, 2880).readings
+  day = wander(edit rng, two_way, habits, 86_400).readings
+  sparse = wander(edit rng, city, Habits { ..habits, interval: 30s }, 2880).readings
   phone = Options { speed_limit: 10.0, noise: 5.0 }
 
   found = match_trace(network, day, phone)
@@ -46,7 +46,8 @@ fn main() -> u8 {
   if not paths * 9 / 10 <= uneven_paths <= paths * 11 / 10 { return 1 }
 
   // A day of speeding, with a burst of wild readings in every forty.
-  var sped = ride(edit rng, city, Habits { speed: 20.0, interval: 1s, noise: 5.0 }, 86_400).readings
+  var sped =
+    wander(edit rng, city, Habits { speed: 20.0, interval: 1s, noise: 5.0 }, 86_400).readings
   for i in 0..sped.size {
     if 20 <= i % 40 < 25 { sped[i].position.x = -9000.0 }
   }

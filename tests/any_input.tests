@@ -5,6 +5,7 @@ import random { Rng }
 import tracematch {
   Fate, Fork, Link, Matching, Network, Options, Point, Reading, Route, Step, match_trace,
 }
+import ../bench/town { all_two_way }
 import ./helpers { courier, map_of, trace_of, with_noise }
 
 // The grid is coarse, so nodes coincide, and links overlap, repeat or loop back to one node.
@@ -388,9 +389,7 @@ test "a trail that keeps to the limit is never too fast, on any map" (seed: u32)
 
 test "on a map with no one-way links, no gap is the wrong way" (seed: u32) {
   var rng = random.new(seed)
-  tangled = tangle(edit rng, 1.0)
-  network =
-    Network.new(tangled.nodes, tangled.links.map(link => Link { ..link, is_one_way: false }))
+  network = all_two_way(tangle(edit rng, 1.0))
   options = Options { speed_limit: 12.0, noise: 2.0, max_outliers: rng.below(4) }
   found = match_trace(network, erratic_trail(edit rng, network, 1.0), options)
   expect found.gaps.all(gap => gap.cause is not :wrong_way)

@@ -101,7 +101,11 @@ pub fn joins(found: Matching) -> List<(Int?, Int?)> {
   found.missing_paths.map(path => (path.leaves_link, path.rejoins_link))
 }
 
-pub fn road() -> Network { map_of([(0, 0), (600, 0)], "0-1") }
+// One two-way link, that goes east from (0, 0).
+pub fn road(length: Int = 600) -> Network { map_of([(0, 0), (length, 0)], "0-1") }
+
+// It goes far enough each way that no ride to and fro reaches an end.
+pub fn long_road() -> Network { map_of([(-2000, 0), (2000, 0)], "0-1") }
 
 // Readings 4 to 6 have this noise, and are this far to the side of the road.
 pub fn swerve(aside: Int, noise: F64?) -> List<Reading> {

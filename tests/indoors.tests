@@ -1,9 +1,11 @@
 // A courier who parks and goes indoors, where the readings are poor and say so.
 
 import random { Rng }
-import tracematch { Link, Matching, Network, Point, Reading, match_trace }
+import tracematch { Matching, Network, Point, Reading, match_trace }
+import ../bench/town { Street, even_grid }
 import ./helpers {
-  Call, at, courier, lengths_of, links_of, making_calls, map_of, road, shaken, trace_of, with_noise,
+  Call, at, courier, lengths_of, links_of, long_road, making_calls, map_of, road, shaken, trace_of,
+  with_noise,
 }
 
 // Exact readings of a round. Those after it gets to a call and before it leaves have
@@ -27,17 +29,8 @@ fn going_indoors(
 }
 
 // Blocks of 80 m. The streets that cross at (320, 320) may be one-way, to the east and the north.
-fn grid(has_one_way: Bool) -> Network {
-  var links = List<Link>()
-  for street in 0..9 {
-    is_one_way = has_one_way and street == 4
-    for block in 0..8 {
-      links.push(Link { from: street * 9 + block, to: street * 9 + block + 1, is_one_way })
-      links.push(Link { from: block * 9 + street, to: block * 9 + street + 9, is_one_way })
-    }
-  }
-
-  Network.new(List.filled_by(81, i => at(i % 9 * 80, i / 9 * 80)), links)
+fn downtown(has_one_way: Bool) -> Network {
+  even_grid(9, 80, street => Street { is_one_way: has_one_way and street == 4 })
 }
 
 fn along_the_road(wait: F64) -> List<Call> {
@@ -83,13 +76,13 @@ test "a wait indoors at a junction isn't a ride round the town" {
   noise = each(25.0, 40.0)
   readings = going_indoors(across_town(320, 600.0), 5.0, 1s, () => noise)
   expect readings.size == 729
-  expect right_of_100(grid(false), 590.0, 740.0, () => readings) >= 98
+  expect right_of_100(downtown(false), 590.0, 740.0, () => readings) >= 98
 }
 
 test "nor is a long one that has a few good readings" {
   set_time_limit(300s)
   var rng = random.new(100)
-  right = right_of_100(grid(false), 590.0, 740.0, () => {
+  right = right_of_100(downtown(false), 590.0, 740.0, () => {
     going_indoors(across_town(320, 1800.0), 5.0, 1s, () => if rng.chance(0.1) { 4.0 } else { 25.0 })
   })
 
@@ -99,7 +92,7 @@ test "nor is a long one that has a few good readings" {
 test "a wait indoors on a one-way street isn't taken for going the wrong way" {
   set_time_limit(300s)
   readings = going_indoors(across_town(360, 600.0), 5.0, 1s, () => 25.0)
-  expect right_of_100(grid(true), 590.0, 740.0, () => readings) >= 98
+  expect right_of_100(downtown(true), 590.0, 740.0, () => readings) >= 98
 }
 
 test "doubling back after a wait indoors is counted, and the wait isn't" {
@@ -132,7 +125,7 @@ fn stays_put(edit rng: Rng, count: Int, interval: Duration) -> Bool {
   (poor, good_share) = ([12.0, 25.0, 40.0][rng.below(3)], [0.0, 0.0, 0.02, 0.3][rng.below(4)])
   readings =
     going_indoors(calls, 5.0, interval, () => if rng.chance(good_share) { 4.0 } else { poor })
-  found = match_trace(grid(has_one_way), shaken(readings, rng.below(1 << 32), courier), courier)
+  found = match_trace(downtown(has_one_way), shaken(readings, rng.below(1 << 32), courier), courier)
 
   // A route's ends, and a turn, are only placed as well as the readings there allow.
   seen = distance_seen(readings)
@@ -171,8 +164,6 @@ fn to_and_fro(edit rng: Rng, turns: Int, size: F64, wait_chance: F64) -> List<Ca
   calls + [Call { place: Point { x: x + 200.0, y: 0.0 } }]
 }
 
-fn long_road() -> Network { map_of([(-2000, 0), (2000, 0)], "0-1") }
-
 test "doubling back from a wait indoors doesn't split the route" {
   set_time_limit(120s)
   for seed in 0..200 {
@@ -208,7 +199,7 @@ test "a move back is counted beside a wait indoors, with good readings or poor o
 test "a short wait indoors that's seldom read isn't a ride round the block" {
   readings = going_indoors(across_town(320, 42.0), 5.0, 10s, () => 40.0)
   expect readings.count(reading => reading.noise == 40.0) == 4
-  expect right_of_100(grid(false), 590.0, 740.0, () => readings) >= 98
+  expect right_of_100(downtown(false), 590.0, 740.0, () => readings) >= 98
 }
 
 test "a short wait seldom gains travel or a gap from its poor readings, though they're sparse" {

@@ -1,8 +1,8 @@
 // Simulated rides, whose true routes are known.
 
 import random
-import tracematch { Network, Options, match_trace }
-import ../bench/town { Habits, ride, town }
+import tracematch { Options, match_trace }
+import ../bench/town { Habits, town, wander, without_link }
 import ./helpers { at, map_of, timed }
 
 const phone = Options { speed_limit: 10.0, noise: 5.0 }
@@ -12,7 +12,7 @@ const phone = Options { speed_limit: 10.0, noise: 5.0 }
 fn expect_found(habits: Habits, count: Int, seed: Int) {
   var rng = random.new(seed)
   network = town(edit rng, 12)
-  trip = ride(edit rng, network, habits, count)
+  trip = wander(edit rng, network, habits, count)
   found = match_trace(network, trip.readings, phone)
   expect found.routes.size == 1 and found.gaps.is_empty()
 
@@ -74,13 +74,12 @@ test "a street that's left off the map is reported each time that it's used" {
   var rng = random.new(each(1..=6))
   network = town(edit rng, 12)
   trip =
-    ride(edit rng, network, Habits { speed: 5.0, interval: each(200ms, 1s, 3s), noise: 5.0 }, 900)
-  lost = trip.links[trip.links.size / 2]
-  var links = copy network.links
-  street = links.remove(lost)
+    wander(edit rng, network, Habits { speed: 5.0, interval: each(200ms, 1s, 3s), noise: 5.0 }, 900)
+  lost = trip.middle_link()
+  street = network.links[lost]
   middle = network.point_at(lost, network.lengths_mm[lost] / 2)
 
-  found = match_trace(Network.new(network.nodes, links), trip.readings, phone)
+  found = match_trace(without_link(network, lost), trip.readings, phone)
   expect found.missing_paths.size == trip.links.count(link => link == lost)
   expect found.gaps.size == found.missing_paths.size
   for path in found.missing_paths {

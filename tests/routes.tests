@@ -1,7 +1,5 @@
-import tracematch { Network, Options, Step, match_trace }
-import ./helpers { at, bike, links_of, map_of, picture, points_along, ride, timed, trace_of }
-
-fn road() -> Network { map_of([(0, 0), (1000, 0)], "0-1") }
+import tracematch { Options, Step, match_trace }
+import ./helpers { at, bike, links_of, map_of, picture, points_along, ride, road, timed, trace_of }
 
 test "the search radius is 4 times the option's noise" {
   (noise, radius) = each((5.0, 20.0), (0.25, 1.0))
@@ -90,39 +88,41 @@ test "a long wait at each end doesn't make a detour plausible" {
 
 test "wild readings are rejected, at the ends of a trace too" {
   places = [(5, 70), (10, 0), (15, 0), (600, 0), (25, 0), (30, 90), (35, -90), (40, 0), (9, 9)]
-  found = match_trace(road(), trace_of(places, 1s), bike)
+  found = match_trace(road(1000), trace_of(places, 1s), bike)
   expect picture(found) == "x00x0xx0x" and found.gaps.is_empty() and found.snap(0) is none
 }
 
 test "too many wild readings in a row make a gap" {
   var readings = ride([(0, 0), (55, 0)], 5.0)
   for i in 4..8 { readings[i].position.y = 500.0 }
-  expect picture(match_trace(road(), readings, bike)) == "0000....1111"
-  expect picture(match_trace(road(), readings, Options { ..bike, max_outliers: 4 }))
+  expect picture(match_trace(road(1000), readings, bike)) == "0000....1111"
+  expect picture(match_trace(road(1000), readings, Options { ..bike, max_outliers: 4 }))
     == "0000xxxx0000"
 }
 
 test "a trail may begin and end off the map" {
   readings = ride([(0, 30), (0, 0), (50, 0), (50, 30)], 10.0)
-  found = match_trace(road(), readings, bike)
+  found = match_trace(road(1000), readings, bike)
   expect picture(found) == "...000000..."
   expect found.gaps.map(gap => (gap.first, gap.end)) == [(0, 3), (9, 12)]
 }
 
 test "there may be no readings, one reading or no map" {
   one = trace_of([(5, 1)], 1s)
-  expect match_trace(road(), [], bike).gaps.is_empty()
-  expect match_trace(road(), one, bike).routes[0].points(road()) == [at(5, 0), at(5, 0)]
+  expect match_trace(road(1000), [], bike).gaps.is_empty()
+  expect match_trace(road(1000), one, bike).routes[0].points(road(1000)) == [at(5, 0), at(5, 0)]
   expect picture(match_trace(map_of([], ""), one, bike)) == "."
 }
 
 test "readings that share a time share a place" {
-  found = match_trace(road(), trace_of([(50, 0), (51, 1), (49, -1)], 0s), bike)
+  found = match_trace(road(1000), trace_of([(50, 0), (51, 1), (49, -1)], 0s), bike)
   expect picture(found) == "000" and found.routes[0].length() == 0.0
 }
 
 test "readings that are out of order are refused" {
-  expect match_trace(road(), trace_of([(5, 0), (9, 0)], -1s), bike) fails :reading_out_of_order(1)
+  expect match_trace(road(1000), trace_of([(5, 0), (9, 0)], -1s), bike) fails :reading_out_of_order(
+    1
+  )
 }
 
 test "a long wait at a junction doesn't pull the route up a side street" {
@@ -135,6 +135,6 @@ test "a long wait at a junction doesn't pull the route up a side street" {
 
 test "a cart that's read only at each end of its run has every trip matched" {
   places = List.filled_by(20, i => (100 * (i % 2), 0))
-  found = match_trace(road(), trace_of(places, 30s), bike)
+  found = match_trace(road(1000), trace_of(places, 30s), bike)
   expect found.routes.map(route => route.length()) == [1900.0]
 }

@@ -1,10 +1,10 @@
 // Telling a rider who speeds from one who takes a way that the map lacks.
 
-import random { Rng }
-import tracematch { Cause, Matching, Network, Options, Point, match_trace }
-import ../bench/town { Habits }
+import random
+import tracematch { Cause, Matching, Network, Options, match_trace }
+import ../bench/town { Habits, town, wander, without_link }
 import ./helpers {
-  at, causes, courier, gap_ranges, joins, map_of, points_along, ride, shaken, timed, trace_of,
+  at, causes, courier, gap_ranges, joins, map_of, points_along, ride, road, shaken, timed, trace_of,
   with_noise,
 }
 
@@ -38,8 +38,7 @@ test "noise seldom hides a short passage" {
 }
 
 test "speeding by less than the noise at each reading is too fast" {
-  road: List<(Int, Int)> = [(0, 0), (1200, 0)]
-  found = match_trace(map_of(road, "0-1"), ride(road, 12.0), courier)
+  found = match_trace(road(1200), ride([(0, 0), (1200, 0)], 12.0), courier)
   expect found.fates.size == 101 and causes(found) == List.filled(10, :too_fast)
   expect found.missing_paths.is_empty()
 }
@@ -50,23 +49,15 @@ test "speeding round a block is too fast" {
   expect causes(found) == [:too_fast] and found.missing_paths.is_empty()
 }
 
-// Blocks of about 45 m, so that the way round one is seldom far out of reach.
-fn old_town(edit rng: Rng) -> Network {
-  network = town.town(edit rng, 8)
-  nodes = network.nodes.map(node => Point { x: node.x * 45.0 / 80.0, y: node.y * 45.0 / 80.0 })
-  Network.new(nodes, network.links)
-}
-
-// Matches 600 m of riding in an old town. If `is_mapped` is false, the map lacks one of its
-// streets.
+// Matches 600 m of riding in a town whose blocks are so small that the way round one is seldom far
+// out of reach. If `is_mapped` is false, the map lacks one of its streets.
 fn match_town_ride(seed: Int, habits: Habits, is_mapped: Bool) -> Matching {
   var rng = random.new(seed)
-  network = old_town(edit rng)
+  network = town(edit rng, 8, block: 45.0)
   count = (600.0 / habits.speed / habits.interval.float_seconds()).to_int() else panic("it moves")
-  trip = town.ride(edit rng, network, habits, count)
-  var links = copy network.links
-  if not is_mapped { _ = links.remove(trip.links[trip.links.size / 2]) }
-  match_trace(Network.new(network.nodes, links), trip.readings, courier)
+  trip = wander(edit rng, network, habits, count)
+  mapped = if is_mapped { network } else { without_link(network, trip.middle_link()) }
+  match_trace(mapped, trip.readings, courier)
 }
 
 test "a rider who keeps to the limit in a town is never too fast" (seed: u32) {
@@ -155,13 +146,11 @@ test "poor readings among good ones seldom make a town's unmapped street too fas
   var gaps = List<Cause>()
   for seed in 0..40 {
     var rng = random.new(seed)
-    network = town.town(edit rng, 8)
-    trip = town.ride(edit rng, network, Habits { speed: 5.0, interval: 3s, noise: 0.0 }, 40)
+    network = town(edit rng, 8)
+    trip = wander(edit rng, network, Habits { speed: 5.0, interval: 3s, noise: 0.0 }, 40)
     readings =
       shaken(with_noise(trip.readings, i => if i % 3 == 1 { 40.0 } else { none }), seed, courier)
-    var links = copy network.links
-    _ = links.remove(trip.links[trip.links.size / 2])
-    gaps.append(causes(match_trace(Network.new(network.nodes, links), readings, courier)))
+    gaps.append(causes(match_trace(without_link(network, trip.middle_link()), readings, courier)))
   }
 
   expect gaps.size >= 35 and gaps.count(cause => cause is :unmapped) * 10 >= gaps.size * 9
@@ -172,8 +161,8 @@ test "poor readings among good ones seldom make speeding in a town a missing pat
   var gaps = List<Cause>()
   for seed in 0..15 {
     var rng = random.new(seed)
-    network = town.town(edit rng, 8)
-    trip = town.ride(edit rng, network, habits, 60)
+    network = town(edit rng, 8)
+    trip = wander(edit rng, network, habits, 60)
     readings =
       shaken(with_noise(trip.readings, i => if i % 3 == 1 { 40.0 } else { none }), seed, courier)
     gaps.append(causes(match_trace(network, readings, courier)))

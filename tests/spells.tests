@@ -1,31 +1,19 @@
 // Simulated rounds in a town, with spells of poor readings.
 
 import random { Rng }
-import tracematch { Link, Network, Point, Reading, match_trace }
-import ../bench/town { Habits, Ride }
+import tracematch { Network, match_trace }
+import ../bench/town { Habits, Ride, Street, even_grid, wander, without_link }
 import ./helpers { courier, shaken, with_noise }
 
 // Blocks of 70 m. A quarter of the streets are one-way, and none of those is at the edge.
 fn town_of_small_blocks() -> Network {
-  side = 12
-  nodes = List.filled_by(side * side, i => Point { x: F64(i % side * 70), y: F64(i / side * 70) })
-  var links = List<Link>()
-  for street in 0..side {
-    is_one_way = street % 4 == 1
-    for block in 1..side {
-      (a, b) = if street % 8 == 1 { (block - 1, block) } else { (block, block - 1) }
-      links.push(Link { from: street * side + a, to: street * side + b, is_one_way })
-      links.push(Link { from: a * side + street, to: b * side + street, is_one_way })
-    }
-  }
-
-  Network.new(nodes, links)
+  even_grid(12, 70, street => Street { is_one_way: street % 4 == 1, is_reversed: street % 8 != 1 })
 }
 
 // A quarter of an hour, read every 3 s. Good spells last 1 to 3 minutes, and poor ones 1 to 4.
 fn round_with_spells(seed: Int, network: Network) -> Ride {
   var rng = random.new(seed), noises = List<F64>()
-  var trip = town.ride(edit rng, network, Habits { speed: 5.0, interval: 3s, noise: 0.0 }, 300)
+  var trip = wander(edit rng, network, Habits { speed: 5.0, interval: 3s, noise: 0.0 }, 300)
   while noises.size < trip.readings.size {
     noises.grow_by(20 + rng.below(41), 4.0)
     noises.grow_by(20 + rng.below(61), [12.0, 20.0, 40.0][rng.below(3)])
@@ -68,9 +56,7 @@ test "an unmapped street in a good spell is found, between poor spells" {
   for seed in 0..12 {
     trip = round_with_spells(seed, network)
     (lost, at) = street_in_a_good_spell(trip, network) else continue
-    var links = copy network.links
-    _ = links.remove(lost)
-    paths = match_trace(Network.new(network.nodes, links), trip.readings, courier).missing_paths
+    paths = match_trace(without_link(network, lost), trip.readings, courier).missing_paths
     tried += 1
     if paths.any(path => path.first_reading <= at <= path.last_reading) { reported += 1 }
   }

@@ -2,7 +2,7 @@
 
 import random
 import tracematch { Fork, Matching, Network, Options, Point, Reading, TraceProblem, match_trace }
-import ../bench/town { Habits, ride, town }
+import ../bench/town { Habits, town, wander }
 import ./helpers {
   at, causes, courier, gap_ranges, joins, lengths_of, links_of, map_of, picture, points_along, road,
   shaken, timed, trace_of,
@@ -172,7 +172,7 @@ test "a fork between two side streets goes with its stub" {
 // that were ridden.
 fn round_with_stops(seed: Int, network: Network) -> (List<Reading>, Set<Int>) {
   var rng = random.new(seed), places = List<Point>()
-  links = ride(edit rng, network, Habits { speed: 5.0, interval: 3s, noise: 0.0 }, 80).links
+  links = wander(edit rng, network, Habits { speed: 5.0, interval: 3s, noise: 0.0 }, 80).links
   junctions = List.filled_by(links.size - 1, i => {
     (link, next) = (network.links[links[i]], network.links[links[i + 1]])
     network.nodes[if link.to == next.from or link.to == next.to { link.to } else { link.from }]

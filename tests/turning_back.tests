@@ -3,7 +3,7 @@
 import random { Rng }
 import tracematch { Link, Network, Options, Point, Reading, match_trace }
 import ../bench/town { town }
-import ./helpers { Call, at, courier, making_calls, map_of, road, shaken, trace_of }
+import ./helpers { Call, at, courier, long_road, making_calls, map_of, road, shaken, trace_of }
 
 // A ride along the road that waits at its middle, and then goes back this far before it carries on.
 fn overshoot(back: Int, wait: F64) -> List<Reading> {
@@ -95,7 +95,7 @@ test "every move back or to and fro is counted, unless it's small enough to be l
     seen += readings[i - 1].position.distance_to(readings[i].position)
   }
 
-  found = match_trace(map_of([(-2000, 0), (2000, 0)], "0-1"), readings, courier)
+  found = match_trace(long_road(), readings, courier)
   expect found.routes.size == 1 and found.routes[0].steps.size == turns + 1
 
   // A turn may be snapped as far as the noise past its reading, and that counts there and back.

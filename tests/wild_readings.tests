@@ -2,7 +2,7 @@
 
 import random { Rng }
 import tracematch { Network, Options, Point, Reading, match_trace }
-import ../bench/town { Habits }
+import ../bench/town { Habits, town, wander }
 import ./helpers { at, causes, courier, gap_ranges, map_of, points_along, ride, shaken, timed }
 
 const round_the_park: List<(Int, Int)> = [
@@ -80,10 +80,10 @@ fn with_any_bursts(take readings: List<Reading>, edit rng: Rng) -> List<Reading>
 
 test "no bursts turn speeding along a town's streets into a missing path" (seed: u32) {
   var rng = random.new(seed)
-  network = town.town(edit rng, 8)
+  network = town(edit rng, 8)
   speed = [10.5, 13.0, 20.0, 30.0, 60.0][rng.below(5)]
   habits = Habits { speed, interval: 500ms * (1 + rng.below(4)), noise: 0.0 }
-  readings = with_any_bursts(town.ride(edit rng, network, habits, 100).readings, edit rng)
+  readings = with_any_bursts(wander(edit rng, network, habits, 100).readings, edit rng)
   found = match_trace(network, readings, Options { ..courier, max_outliers: rng.below(4) })
   expect found.missing_paths.is_empty() and not causes(found).has(:unmapped)
 }

@@ -1,8 +1,8 @@
 // Telling a rider who goes the wrong way from one who takes a street that the map lacks.
 
-import random { Rng }
+import random
 import tracematch { Cause, Gap, Link, Matching, Network, Options, Point, Reading, match_trace }
-import ../bench/town { Habits }
+import ../bench/town { Habits, all_two_way, town, wander, without_link }
 import ./helpers {
   at, causes, courier, gap_ranges, joins, map_of, points_along, ride, shaken, timed, trace_of,
 }
@@ -73,13 +73,6 @@ test "more speed is tried on a whole gap before its stretches are taken for the 
   expect causes(found) == [:too_fast] and found.missing_paths.is_empty()
 }
 
-// Blocks of about 90 m.
-fn new_town(edit rng: Rng) -> Network {
-  network = town.town(edit rng, 8)
-  nodes = network.nodes.map(node => Point { x: node.x * 90.0 / 80.0, y: node.y * 90.0 / 80.0 })
-  Network.new(nodes, network.links)
-}
-
 fn distance_to_link(point: Point, link: Link, network: Network) -> F64 {
   (from, to) = (network.nodes[link.from], network.nodes[link.to])
   (dx, dy) = (to.x - from.x, to.y - from.y)
@@ -100,11 +93,9 @@ test "a lawful rider who's seen only off a town's map has found a missing path" 
   var seen = 0
   for seed in 0..100 {
     var rng = random.new(seed)
-    whole = new_town(edit rng)
-    trip = town.ride(edit rng, whole, habits, 30)
-    var links = copy whole.links
-    _ = links.remove(trip.links[trip.links.size / 2])
-    network = Network.new(whole.nodes, links)
+    whole = town(edit rng, 8, block: 90.0)
+    trip = wander(edit rng, whole, habits, 30)
+    network = without_link(whole, trip.middle_link())
 
     found = match_trace(network, trip.readings, courier)
     for g, gap in found.gaps {
@@ -117,15 +108,11 @@ test "a lawful rider who's seen only off a town's map has found a missing path" 
   expect seen >= 10
 }
 
-fn all_two_way(network: Network) -> Network {
-  Network.new(network.nodes, network.links.map(link => Link { ..link, is_one_way: false }))
-}
-
 // A town, and a ride along its streets that takes no notice of which are one-way.
 fn heedless_ride(seed: Int, habits: Habits) -> (Network, List<Reading>) {
   var rng = random.new(seed)
-  network = new_town(edit rng)
-  (network, town.ride(edit rng, all_two_way(network), habits, 60).readings)
+  network = town(edit rng, 8, block: 90.0)
+  (network, wander(edit rng, all_two_way(network), habits, 60).readings)
 }
 
 test "a ride that's split for ignoring a town's one-way streets is the wrong way" (seed: u32) {
@@ -186,9 +173,9 @@ test "a gap whose only reading is wild isn't the wrong way, though the ride was"
 // The causes of the gaps in 200 seconds of noisy riding that obeys a town's one-way streets.
 fn causes_in_town(seed: Int, speed: F64, interval: Duration) -> List<Cause> {
   var rng = random.new(seed)
-  network = town.town(edit rng, 8)
+  network = town(edit rng, 8)
   habits = Habits { speed, interval, noise: courier.noise }
-  trip = town.ride(edit rng, network, habits, 200_000 / interval.ms())
+  trip = wander(edit rng, network, habits, 200_000 / interval.ms())
   causes(match_trace(network, trip.readings, courier))
 }
 
@@ -287,7 +274,7 @@ test "a gap that one-way links cause is the wrong way, unless it shows a speeder
   var excused = 0, blamed = 0
   for seed in 0..1200 {
     var rng = random.new(seed)
-    streets = town.town(edit rng, 6)
+    streets = town(edit rng, 6)
     network = if rng.chance(0.5) { in_lanes(streets) } else { streets }
     habits = Habits {
       speed: [8.0, 12.0, 16.0][rng.below(3)],
@@ -297,7 +284,7 @@ test "a gap that one-way links cause is the wrong way, unless it shows a speeder
     }
 
     ridden = if rng.chance(0.5) { all_two_way(streets) } else { streets }
-    readings = town.ride(edit rng, ridden, habits, 12).readings
+    readings = wander(edit rng, ridden, habits, 12).readings
     two_way = match_trace(all_two_way(network), readings, courier)
     if two_way.gaps.size > 0 { continue }
 
