@@ -35,21 +35,9 @@ pub fn ride(corners: [(Int, Int)], speed: F64) -> List<Reading> {
   timed(points_along(corners.map(((x, y)) => at(x, y)), speed), 1s)
 }
 
+// Points that are `spacing` meters apart, along the way from corner to corner.
 pub fn points_along(corners: [Point], spacing: F64) -> List<Point> {
-  var points = List<Point>(), along = 0.0
-  for i in 1..corners.size {
-    (from, to) = (corners[i - 1], corners[i])
-    length = (to.x - from.x).hypot(to.y - from.y)
-    while along <= length {
-      x = from.x + (to.x - from.x) * along / length
-      points.push(Point { x, y: from.y + (to.y - from.y) * along / length })
-      along += spacing
-    }
-
-    along -= length
-  }
-
-  points
+  walk(corners.map(place => Call { place }), 1.0, spacing).map(seen => seen.place)
 }
 
 // Gives each reading the noise that `noise_at` returns for its number.
@@ -118,21 +106,54 @@ pub data Call { place: Point, wait: F64 = 0.0 }
 
 // Exact readings of a vehicle that makes these calls at a steady speed.
 pub fn making_calls(calls: [Call], speed: F64, interval: Duration) -> List<Reading> {
-  var points = List<Point>(), from = calls[0].place, left_at = 0.0
+  going_indoors(calls, speed, interval, () => none)
+}
+
+// The same, where those after it gets to a call and before it leaves have `noise_indoors`.
+pub fn going_indoors(
+  calls: [Call],
+  speed: F64,
+  interval: Duration,
+  noise_indoors: fn() -> F64?,
+) -> List<Reading> {
+  sightings = walk(calls, speed, interval.float_seconds())
+  readings = timed(sightings.map(seen => seen.place), interval)
+  with_noise(readings, i => if sightings[i].is_waiting { noise_indoors() } else { none })
+}
+
+data Sighting { place: Point, is_waiting: Bool }
+
+// Where a vehicle that makes these calls is at first, and then every `interval` seconds.
+fn walk(calls: [Call], speed: F64, interval: F64) -> List<Sighting> {
+  var sightings = List<Sighting>(), from = calls[0].place, left_at = 0.0
   for Call { place, wait } in calls {
     took = from.distance_to(place) / speed
+    (arrives_at, leaves_at) = (left_at + took, left_at + took + wait)
     loop {
-      seconds = (interval * points.size).float_seconds() - left_at
-      if seconds > took + wait + 1e-9 { break }
-      part = if seconds < took and took > 0.0 { seconds / took } else { 1.0 }
-      points.push(Point {
-        x: from.x + (place.x - from.x) * part,
-        y: from.y + (place.y - from.y) * part,
-      })
+      now = interval * F64(sightings.size)
+      if now > leaves_at + 1e-9 { break }
+
+      here = if now < arrives_at { partway(from, place, now - left_at, took) } else { place }
+      sightings.push(Sighting { place: here, is_waiting: arrives_at < now < leaves_at })
     }
 
-    (from, left_at) = (place, left_at + took + wait)
+    (from, left_at) = (place, leaves_at)
   }
 
-  timed(points, interval)
+  sightings
+}
+
+// It divides last, so that a place that's a whole number of meters along comes out exact.
+fn partway(from: Point, to: Point, part: F64, total: F64) -> Point {
+  Point { x: from.x + (to.x - from.x) * part / total, y: from.y + (to.y - from.y) * part / total }
+}
+
+// The length of the line through the readings.
+pub fn distance_seen(readings: [Reading]) -> F64 {
+  var seen = 0.0
+  for i in 1..readings.size {
+    seen += readings[i - 1].position.distance_to(readings[i].position)
+  }
+
+  seen
 }

@@ -4,28 +4,8 @@ import random { Rng }
 import tracematch { Matching, Network, Point, Reading, match_trace }
 import ../bench/town { Street, even_grid }
 import ./helpers {
-  Call, at, courier, lengths_of, links_of, long_road, making_calls, map_of, road, shaken, trace_of,
-  with_noise,
-}
-
-// Exact readings of a round. Those after it gets to a call and before it leaves have
-// `noise_indoors`.
-fn going_indoors(
-  calls: [Call],
-  speed: F64,
-  interval: Duration,
-  noise_indoors: fn() -> F64,
-) -> List<Reading> {
-  var readings = making_calls(calls, speed, interval), from = calls[0].place, left_at = 0.0
-  for Call { place, wait } in calls {
-    arrived_at = left_at + from.distance_to(place) / speed
-    (from, left_at) = (place, arrived_at + wait)
-    for i, edit reading in readings {
-      if arrived_at < (interval * i).float_seconds() < left_at { reading.noise = noise_indoors() }
-    }
-  }
-
-  readings
+  Call, at, courier, distance_seen, going_indoors, lengths_of, links_of, long_road, making_calls,
+  map_of, road, shaken, trace_of, with_noise,
 }
 
 // Blocks of 80 m. The streets that cross at (320, 320) may be one-way, to the east and the north.
@@ -130,15 +110,6 @@ fn stays_put(edit rng: Rng, count: Int, interval: Duration) -> Bool {
   // A route's ends, and a turn, are only placed as well as the readings there allow.
   seen = distance_seen(readings)
   is_one_route(found, seen - 100.0, seen + 30.0 + 2.0 * poor)
-}
-
-fn distance_seen(readings: [Reading]) -> F64 {
-  var seen = 0.0
-  for i in 1..readings.size {
-    seen += readings[i - 1].position.distance_to(readings[i].position)
-  }
-
-  seen
 }
 
 test "no long wait gains travel or a gap from its poor readings" {

@@ -3,7 +3,9 @@
 import random { Rng }
 import tracematch { Link, Network, Options, Point, Reading, match_trace }
 import ../bench/town { town }
-import ./helpers { Call, at, courier, long_road, making_calls, map_of, road, shaken, trace_of }
+import ./helpers {
+  Call, at, courier, distance_seen, long_road, making_calls, map_of, road, shaken, trace_of,
+}
 
 // A ride along the road that waits at its middle, and then goes back this far before it carries on.
 fn overshoot(back: Int, wait: F64) -> List<Reading> {
@@ -90,16 +92,11 @@ test "every move back or to and fro is counted, unless it's small enough to be l
   }
 
   readings = making_calls(calls + [Call { place: Point { x: x + 200.0, y: 0.0 } }], speed, interval)
-  var seen = 0.0
-  for i in 1..readings.size {
-    seen += readings[i - 1].position.distance_to(readings[i].position)
-  }
-
   found = match_trace(long_road(), readings, courier)
   expect found.routes.size == 1 and found.routes[0].steps.size == turns + 1
 
   // A turn may be snapped as far as the noise past its reading, and that counts there and back.
-  lost_per_turn = (seen - found.routes[0].length()) / F64(turns)
+  lost_per_turn = (distance_seen(readings) - found.routes[0].length()) / F64(turns)
   expect -2.0 * courier.noise <= lost_per_turn <= 5.0 * courier.noise
 }
 
