@@ -47,7 +47,6 @@ larger, and ignored readings are left out first.
 ### Routes and gaps
 - Coordinates have to be within ±1e9 m. A link's length is rounded up to a millimeter, and is at
   least 1 mm. The speed limit is rounded down to a millimeter a second.
-- A gap has no readings if the trail goes straight from one route to the next.
 - A snap isn't always the nearest point of its link. It's moved where the nearest would mean going
   backward or too fast.
 - Between two readings, the vehicle is taken to have gone a shortest way. A long silence doesn't split
